@@ -1,0 +1,80 @@
+// A sale, and the entry that carries one from a clerk to the ledger. The socket, the ledger and a
+// clerk's desk all spell an entry in the same way, as fields with tabs between them.
+import csv
+
+const max_name_bytes = 200
+const max_id_bytes = 64
+
+// A name has no tab or line break, so it can't pass for another field or another record.
+pub type Name = Text where is_name(it)
+pub type Kilograms = Decimal(3)
+pub type Money = Decimal(2)
+pub type Weight = Kilograms where it > 0
+pub type Price = Money where it >= 0
+
+pub data Sale { boat: Name, species: Name, weight: Weight, buyer: Name, price: Price }
+
+// A client gives each entry a new id before it saves it, and sends that id with every retry. It's
+// all that tells a retry from a second sale with the same details.
+pub type Id = Text where is_id(it)
+
+pub data Entry { id: Id, sale: Sale }
+
+pub table Problem | message: Str {
+  bad_shape       | "expected boat, species, weight, buyer, price"
+  bad_id          | "an id is 1 to 64 letters, digits and dashes"
+  bad_name        | "a name is 1 to 200 bytes of printable text"
+  bad_weight      | "the weight is a number of kilograms above 0, with at most 3 decimal places"
+  bad_price       | "the price is a number from 0 up, with at most 2 decimal places"
+}
+
+fn is_name(text: Str) -> Bool {
+  not text.is_blank()
+    and text.size <= max_name_bytes
+    and not text.chars.any(char => char is '\t' | '\n' or char.is_unsafe_to_print())
+}
+
+fn is_id(text: Str) -> Bool {
+  1 <= text.size <= max_id_bytes
+    and text.bytes.all(byte => byte.is_letter() or byte.is_digit() or byte == '-')
+}
+
+fn read_name(text: Str) -> Name { Name.of(text) else fail Problem.bad_name }
+
+fn read_weight(text: Str) -> Weight? { Weight.of(try Kilograms.read(text)) }
+
+fn read_price(text: Str) -> Price? { Price.of(try Money.read(text)) }
+
+fn Sale.from_fields(fields: [Str]) -> Sale {
+  [boat, species, weight, buyer, price] = fields else fail Problem.bad_shape
+  Sale {
+    boat: read_name(boat),
+    species: read_name(species),
+    weight: read_weight(weight) else fail Problem.bad_weight,
+    buyer: read_name(buyer),
+    price: read_price(price) else fail Problem.bad_price,
+  }
+}
+
+// Reads a line as a clerk types it, with commas between the fields and quotes around a name that
+// has a comma in it.
+pub fn Sale.from_typed(line: Str) -> Sale {
+  leniency = csv.Leniency { trim_around_quotes: true }
+  rows = csv.rows(csv.repair(line, ',', leniency), ',') catch _ { fail Problem.bad_shape }
+  [cells] = rows else fail Problem.bad_shape
+  Sale.from_fields(cells.map(cell => cell.trim()))
+}
+
+pub fn Sale.describe(self) -> Text {
+  "{@weight} kg of {@species} from {@boat} to {@buyer} at {@price}"
+}
+
+pub fn Entry.from_fields(fields: [Str]) -> Entry {
+  id = fields.first() else fail Problem.bad_shape
+  Entry { id: Id.of(id) else fail Problem.bad_id, sale: Sale.from_fields(fields[1..]) }
+}
+
+pub fn Entry.to_fields(self) -> Text {
+  Sale { boat, species, weight, buyer, price } = @sale
+  "{@id}\t{boat}\t{species}\t{weight}\t{buyer}\t{price}"
+}

@@ -1,0 +1,48 @@
+const cod = Sale { boat: "Marie", species: "cod", weight: 41.5, buyer: "Olsen", price: 180 }
+
+test "a typed line is read" {
+  expect Sale.from_typed(" Marie, cod,41.5 , Olsen, 180") == cod
+  expect Sale.from_typed(`Søstjernen, sea bass, 0.001, "Berg, Lund & Co", 0`) == Sale {
+    boat: "Søstjernen",
+    species: "sea bass",
+    weight: 0.001,
+    buyer: "Berg, Lund & Co",
+    price: 0,
+  }
+
+  expect cod.describe() == "41.500 kg of cod from Marie to Olsen at 180.00"
+}
+
+test "a decimal comma is refused, and doesn't shift the fields" {
+  expect Sale.from_typed("Marie, cod, 41,5, Olsen, 180") fails :bad_shape
+  expect Sale.from_typed("Marie, cod, 41, Olsen, 180,50") fails :bad_shape
+}
+
+test "a missing field or an open quote is refused" {
+  expect Sale.from_typed(
+    each("", "Marie, cod, 41.5, Olsen", `"Marie, cod, 1, Olsen, 2`)
+  ) fails :bad_shape
+}
+
+test "a bad name is refused" {
+  name = each("", " ", "a\tb", "a\u{1b}[2J", "x".repeat(201))
+  expect Sale.from_typed("{name}, cod, 1, Olsen, 2") fails :bad_name
+}
+
+test "a number is never rounded or guessed" {
+  weight = each("0", "-1", "1.0005", "heavy", "", "99999999999999999999")
+  expect Sale.from_typed("Marie, cod, {weight}, Olsen, 2") fails :bad_weight
+  price = each("-0.01", "1.005", "$2", "", "99999999999999999999")
+  expect Sale.from_typed("Marie, cod, 1, Olsen, {price}") fails :bad_price
+}
+
+test "a bad id is refused" {
+  id = each("", "a b", "../a", "x".repeat(65))
+  expect Entry.from_fields([id, "Marie", "cod", "1", "Olsen", "2"]) fails :bad_id
+}
+
+test "an entry reads back from one line" (entry: Entry) {
+  line = entry.to_fields()
+  expect not line.has('\n') and not line.has('\r')
+  expect Entry.from_fields(line.split('\t').list()) == entry
+}
