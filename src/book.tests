@@ -1,0 +1,19 @@
+import ./sale { Sale }
+
+fn lot(id: Id, boat: sale.Name) -> Entry {
+  Entry { id, sale: Sale { boat, species: "cod", weight: 40, buyer: "Olsen", price: 180 } }
+}
+
+test "a retry is recorded once, and two sales with the same details both count" {
+  var book = Book.new()
+  expect book.admit_all([lot("a", "Marie"), lot("b", "Marie"), lot("a", "Marie")])
+    == [:recorded(1), :recorded(2), :repeated(1)]
+  expect book.admit(lot("b", "Marie")) == :repeated(2)
+  expect book.entries == [lot("a", "Marie"), lot("b", "Marie")]
+}
+
+test "an id can't be used for another sale" {
+  var book = Book.new()
+  expect book.admit_all([lot("a", "Marie"), lot("a", "Freja")]) == [:recorded(1), :conflict]
+  expect book.entries == [lot("a", "Marie")]
+}
