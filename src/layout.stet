@@ -1,0 +1,52 @@
+// The bytes of the ledger file. It's text, so that a person can read it after a disaster:
+//
+//     fish auction ledger, format 1
+//     confirmed to byte 00000000000000000187  CHECKSUM
+//     NUMBER  BATCH  TIME  ID  BOAT  SPECIES  WEIGHT  BUYER  PRICE  CHECKSUM
+//
+// The second line is the mark, which is the only part that's ever overwritten. It moves past a
+// batch once that batch is on the disk, and before any of its sales is confirmed.
+import time
+import ./checked_line
+import ./sale { Entry }
+
+pub const title = "fish auction ledger, format 1\n"
+const mark_label = "confirmed to byte "
+const mark_digits = 20
+pub const header_size = title.size + mark_label.size + mark_digits + checked_line.overhead
+
+// The sales of one batch were written together, and have the same `batch` and `time`.
+pub data Record { number: Size, batch: Size, time: Moment, entry: Entry }
+
+pub fn empty_ledger() -> Text { title + mark_line(header_size) }
+
+pub fn mark_line(confirmed_size: Size) -> Text {
+  checked_line.write(mark_label + confirmed_size.zero_pad(mark_digits))
+}
+
+// Returns how much of the file has been confirmed, or none if the mark can't be read.
+pub fn read_mark(contents: [u8]) -> Size? {
+  claim if result is some(size) { size >= header_size }
+
+  line = try checked_line.read(try contents.slice(title.size, header_size))
+  size = try read_count(try line.strip_prefix(mark_label))
+  if size >= header_size { size } else { none }
+}
+
+pub fn Record.line(self) -> Text {
+  checked_line.write("{@number}\t{@batch}\t{time.format(@time)}\t{@entry.to_fields()}")
+}
+
+// `line` includes its newline.
+pub fn Record.read(line: [u8]) -> Record? {
+  fields = (try checked_line.read(line)).split('\t').list()
+  [number, batch, written, ..] = fields else return none
+  Record {
+    number: try read_count(number),
+    batch: try read_count(batch),
+    time: try time.parse(written),
+    entry: Entry.from_fields(fields[3..]) catch _ { return none },
+  }
+}
+
+fn read_count(digits: Str) -> Size? { Size.of(try digits.parse_digits(10)) }

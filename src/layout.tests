@@ -1,0 +1,28 @@
+import ./sale { Sale }
+
+test "a mark reads back, and always takes the same room" (size: Size) {
+  header = title + mark_line(size)
+  expect header.size == header_size
+  expect read_mark(header) == if size >= header_size { size } else { none }
+}
+
+test "a record reads back" (number: Size, batch: Size, seconds: u32, entry: Entry) {
+  record = Record { number, batch, time: Moment.from_seconds(seconds), entry }
+  expect Record.read(record.line()) == record
+}
+
+// Ledgers that are already on disk depend on these bytes.
+test "the layout doesn't change" {
+  cod = Sale { boat: "Marie", species: "cod", weight: 41.5, buyer: "Olsen", price: 180 }
+  record = Record {
+    number: 7,
+    batch: 3,
+    time: Moment.epoch(),
+    entry: Entry { id: "a1", sale: cod },
+  }
+
+  expect empty_ledger()
+    == "fish auction ledger, format 1\nconfirmed to byte 00000000000000000078\t9e30ff4a\n"
+  expect record.line()
+    == "7\t3\t1970-01-01T00:00:00.000Z\ta1\tMarie\tcod\t41.500\tOlsen\t180.00\tce6032a2\n"
+}
