@@ -1,0 +1,111 @@
+// Reads a ledger's bytes, and tells an unfinished last write from damage.
+//
+// The two can look just the same, so the mark decides, and not their looks. All that's before it
+// has to be perfect, and nothing after it was ever confirmed.
+import ./book { Book }
+import ./layout { Record, header_size }
+
+// What the first `size` bytes of a ledger hold.
+pub data Confirmed { book: Book, last_batch: Size, size: Size }
+
+pub table Flaw | text: Str {
+  no_title     | "it doesn't begin as a ledger of format 1 does"
+  cut_short    | "the file ends before its confirmed sales do"
+  bad_record   | "the line doesn't match its checksum, or isn't a sale"
+  out_of_order | "the sale's number isn't the next one, so lines were moved or removed"
+  repeated_id  | "the sale has the id of an earlier one"
+  stale_mark   | "more than one batch follows the mark on line 2, so it's out of date"
+}
+
+pub data Damage { flaw: Flaw, offset: Size, line: Int, intact_before: Int, intact_after: Int }
+
+pub fn Damage.explain(self) -> Text {
+  "the ledger is damaged at line {@line} (byte {@offset}): {@flaw.text}. "
+    + "Intact sales: {@intact_before} before that, and {@intact_after} from there on. "
+    + "Nothing was changed. Keep a copy of the file, and restore the damaged part from a backup."
+}
+
+// Reads the sales up to the mark, and passes each one to `visit`.
+//
+// A power cut can tear the mark itself. That's only written when every line is whole and on the
+// disk, so without a mark the whole file has to be perfect, and all of it is kept.
+pub fn read_confirmed(contents: [u8], visit: fn(Record)) -> Confirmed fails Damage {
+  claim if succeeds {
+    result.size == (layout.read_mark(contents) else contents.size)
+  }
+
+  claim if succeeds { header_size <= result.size <= contents.size }
+
+  // Every line that's kept is a sale in the book, so none is skipped.
+  claim if succeeds {
+    result.book.entries.size == count_lines(contents[header_size..result.size])
+  }
+
+  if not contents.starts_with(layout.title) { fail damage_at(contents, 0, :no_title) }
+  if contents.size < header_size { fail damage_at(contents, contents.size, :cut_short) }
+  size = layout.read_mark(contents) else contents.size
+
+  var book = Book.new(), last_batch: Size = 0, at: Size = header_size
+  while at < size {
+    invariant header_size <= at <= size and at <= contents.size
+    invariant book.entries.size == count_lines(contents[header_size..at])
+
+    line = first_line(contents[at..min(size, contents.size)])
+      else fail damage_at(contents, at, if size > contents.size { :cut_short } else { :bad_record })
+
+    record = Record.read(line) else fail damage_at(contents, at, :bad_record)
+    if record.number != book.entries.size + 1 { fail damage_at(contents, at, :out_of_order) }
+    if book.admit(record.entry) is not :recorded(_) { fail damage_at(contents, at, :repeated_id) }
+    visit(record)
+    last_batch = record.batch
+    at += line.size
+  }
+
+  Confirmed { book, last_batch, size }
+}
+
+// Returns what a daemon keeps of the ledger. It may trim the rest.
+pub fn recover(contents: [u8]) -> Confirmed fails Damage {
+  claim if succeeds {
+    result.size == (layout.read_mark(contents) else contents.size)
+  }
+
+  claim if succeeds { header_size <= result.size <= contents.size }
+
+  confirmed = read_confirmed(contents, _ => {})
+
+  // No crash leaves two unconfirmed batches, but a copy that was made of a busy ledger may have
+  // them, and then the sales of the first were confirmed.
+  rest = contents[confirmed.size..]
+  if count_intact(rest, record => record.batch > confirmed.last_batch + 1) > 0 {
+    fail damage_at(contents, confirmed.size, :stale_mark)
+  }
+
+  confirmed
+}
+
+fn damage_at(contents: [u8], offset: Size, flaw: Flaw) -> Damage {
+  Damage {
+    flaw,
+    offset,
+    line: count_lines(contents[..offset]) + 1,
+    intact_before: count_intact(contents[..offset], _ => true),
+    intact_after: count_intact(contents[offset..], _ => true),
+  }
+}
+
+// Counts the undamaged records that match, whatever lies between them.
+fn count_intact(bytes: [u8], matches: fn(Record) -> Bool) -> Int {
+  var count = 0, rest = bytes
+  while first_line(rest) is some(line) {
+    if Record.read(line) is some(record) and matches(record) { count += 1 }
+    rest = rest[line.size..]
+  }
+
+  count
+}
+
+// Returns the first line with its newline, or none if there's no whole line.
+fn first_line(bytes: [u8]) -> [u8]? { bytes[..(try bytes.find('\n')) + 1] }
+
+fn count_lines(bytes: [u8]) -> Int { bytes.count(byte => byte == '\n') }
