@@ -1,0 +1,144 @@
+// The ledger file: its lock, its recovery, and the flushes that make a batch durable.
+import file_details
+import io
+import unix
+import ./book { Book, Verdict }
+import ./layout { Record }
+import ./recovery
+import ./sale { Entry }
+
+// Another daemon holds the lock.
+pub data InUse {}
+
+// Something else removed, replaced or resized the file, so what's written to it may be lost.
+pub data Disturbed {}
+
+pub type Ledger {
+  path: Path,
+  lock: io.Lock,
+  identity: unix.Metadata,
+  confirmed_size: Size,
+  // This is none after a failure. What's in memory may then be ahead of the disk, so the next batch
+  // begins with the same recovery as a restart would.
+  writer: Writer?,
+}
+
+// An open file whose first `size` bytes are durable, and hold just the sales in `book`.
+type Writer { file: io.File, book: Book, last_batch: Size, size: Size }
+
+pub fn path_in(market: Path) -> Path { "{market}/ledger" }
+
+// Locks and recovers the ledger in the market's folder, and creates it if there's none.
+pub fn Ledger.open(market: Path) -> Ledger {
+  io.make_folders(market)
+
+  // The system releases the lock however this process ends, so it's never left stale.
+  lock = io.lock("{market}/", 0s) catch io.Error { reason: :busy, .. } { fail InUse {} }
+
+  // A new ledger appears whole, so a file that lacks its header is always damage.
+  path = path_in(market)
+  if not io.exists(path) { io.save_new(path, layout.empty_ledger()) }
+  io.sync_parent(path)  // An earlier run may have been killed before its new name was durable.
+
+  writer = Writer.recover(path, layout.header_size)
+  identity = file_details.metadata_of(writer.file)
+  Ledger { path, lock, identity, confirmed_size: writer.size, writer }
+}
+
+// Makes the batch's new sales durable together, and only then returns what to tell each clerk.
+pub fn Ledger.record(edit self, batch: [Entry]) -> List<Verdict> {
+  claim if succeeds { result.size == batch.size }
+  claim if succeeds { io.File.write_at never failed and io.File.sync never failed }
+  claim if succeeds {
+    after io.File.write_at(_, _, _) returned _ { io.File.sync returned _ }
+  }
+
+  @check_undisturbed()
+  var writer = @writer.take() else Writer.recover(@path, @confirmed_size)
+  verdicts = writer.record(batch)
+  (@confirmed_size, @writer) = (writer.size, writer)
+  @check_undisturbed()
+  verdicts
+}
+
+fn Ledger.check_undisturbed(self) {
+  now = file_details.metadata(@path, true) else fail Disturbed {}
+  if not now.is_same_file(@identity) { fail Disturbed {} }
+  if @writer is some(writer) and now.size != writer.size { fail Disturbed {} }
+}
+
+// `known_size` is how much of the file is already known to have been confirmed.
+fn Writer.recover(path: Path, known_size: Size) -> Writer {
+  // The file is only changed if it's undamaged, and then it's cut at the end of what's confirmed.
+  claim before io.File.resize(_, size) {
+    any recovery.recover(_) returned kept { size == kept.size }
+  }
+
+  claim before io.File.write_at(_, _, _) { recovery.recover returned _ }
+
+  file = io.open_to_write(path, create: false)
+  contents = file.read_all()
+  recovery.Confirmed { book, last_batch, size } = recovery.recover(contents)
+  if size < known_size { fail Disturbed {} }
+
+  // These steps are needed even if the file looks right. After a kill or a failed flush, a cut or a
+  // mark may read back from memory and not be on the disk, and a retry is about to rely on them.
+  file.resize(size)
+  file.sync()
+  move_mark(file, size)
+
+  if contents.size > size {
+    Log.line(
+      "trimmed an unfinished write of {contents.size - size} bytes, which was never confirmed"
+    )
+  }
+
+  if layout.read_mark(contents) is none { Log.line("rewrote the mark, which couldn't be read") }
+  Writer { file, book, last_batch, size }
+}
+
+fn Writer.record(edit self, batch: [Entry]) -> List<Verdict> {
+  claim if succeeds {
+    result.size == batch.size and every at, entry in batch { @book.bears_out(entry, result[at]) }
+  }
+
+  claim if succeeds and @book.entries.size > old @book.entries.size { append returned _ }
+
+  first_new = @book.entries.size
+  verdicts = @book.admit_all(batch)
+  if @book.entries.size == first_new { return verdicts }
+
+  @last_batch += 1
+  time = Clock.now()
+  var lines = ""
+  for place in first_new..@book.entries.size {
+    lines.add(
+      Record { number: place + 1, batch: @last_batch, time, entry: @book.entries[place] }.line()
+    )
+  }
+
+  append(@file, @size, lines)
+  @size += lines.size
+  verdicts
+}
+
+fn append(file: io.File, at: Size, lines: [u8]) {
+  // The mark never covers bytes that aren't on the disk yet.
+  claim before move_mark(_, size) {
+    size == at + lines.size
+      and io.File.write_at(_, at, lines) returned _
+      and after io.File.write_at(_, _, _) returned _ { io.File.sync returned _ }
+  }
+
+  claim if succeeds { move_mark returned _ }
+
+  file.write_at(at, lines)
+  file.sync()
+  move_mark(file, at + lines.size)
+}
+
+// This has a flush of its own. In a shared one, the mark could reach the disk before the sales did.
+fn move_mark(file: io.File, size: Size) {
+  file.write_at(layout.title.size, layout.mark_line(size))
+  file.sync()
+}

@@ -1,0 +1,114 @@
+import system { FakeDisk, FakeLog }
+import ./sale { Sale }
+
+with Fs, Disk, FileInfo, FileControl = FakeDisk.new(), Log = FakeLog.new()
+
+// Its line is long enough for a few sales to cross one of the disk's blocks.
+fn lot(id: sale.Id) -> Entry {
+  name = sale.Name.of("n".repeat(200)) else panic("that's a name")
+  Entry { id, sale: Sale { boat: name, species: name, weight: 40, buyer: name, price: 180 } }
+}
+
+fn lots(ids: Str) -> List<Entry> {
+  ids.words().map(id => lot(sale.Id.of(id) else panic("that's an id")))
+}
+
+fn run_once(ids: Str) -> List<Verdict> {
+  var ledger = Ledger.open("market")
+  ledger.record(lots(ids))
+}
+
+test "sales outlast a power cut, and a retry is recognized after it" {
+  expect run_once("a b") == [:recorded(1), :recorded(2)]
+  Disk.restart(each(0..10))
+  expect run_once("b c") == [:repeated(2), :recorded(3)]
+}
+
+test "a batch takes one write and one flush, and its mark another" {
+  var ledger = Ledger.open("market")
+  changes = Fs.changes_tried
+  _ = ledger.record(lots("a b c d e"))
+  expect Fs.changes_tried == changes + 4
+}
+
+test "a second daemon is kept out" {
+  _first = Ledger.open("market")
+  expect Ledger.open("market") fails InUse {}
+}
+
+test "an unfinished write is trimmed" {
+  _ = run_once("a")
+  whole = io.read("market/ledger")
+  io.save("market/ledger", whole + "2\t2\t2027".bytes)
+  _ = Ledger.open("market")
+  expect io.read("market/ledger") == whole
+  expect Log.lines.any(line => line.contains("trimmed an unfinished write of 8 bytes"))
+}
+
+test "a damaged ledger is left as it is" {
+  _ = run_once("a b")
+  damaged = io.read("market/ledger").replace("\ta\t", "\tx\t") + "unfinished".bytes
+  io.save("market/ledger", damaged)
+  expect Ledger.open("market") fails recovery.Damage { line: 3, .. }
+  expect io.read("market/ledger") == damaged
+}
+
+test "a failed write or flush confirms nothing, and the retry is durable" {
+  var ledger = Ledger.open("market")
+  _ = ledger.record(lots("a"))
+  Fs.failing_changes = [each(0..4)]
+  expect ledger.record(lots("b c d e f g h")) fails io.Error { .. }
+
+  // The failed bytes still read back, so a restart mustn't take them for saved either.
+  if each(false, true) {
+    _ = take ledger
+    ledger = Ledger.open("market")
+  }
+
+  expect ledger.record(lots("b c d e f g h"))[6] is :recorded(8) | :repeated(8)
+  _ = take ledger
+  Disk.restart(each(0..4))
+  expect run_once("a b h") == [:repeated(1), :repeated(2), :repeated(8)]
+}
+
+test "wherever the power fails, the ledger opens again with all that was confirmed" {
+  Fs.garbles_torn_writes = each(false, true)
+  changes = each(0..=36)
+  Disk.power_loss_after = changes
+  has_first = (run_once("a b") catch _ { [] }).size > 0
+  has_second = has_first and (run_once("c d e f g h") catch _ { [] }).size > 0
+  if changes == 36 { expect has_second }  // So no change was left out.
+
+  Disk.restart(each(0..10))
+  verdicts = run_once("a b c d e f g h")
+  for at, verdict in verdicts {
+    was_confirmed = if at < 2 { has_first } else { has_second }
+    expect verdict == :repeated(at + 1) or (verdict == :recorded(at + 1) and not was_confirmed)
+  }
+}
+
+type Meddling = removed | replaced | cut | added_to
+
+test "nothing is confirmed into a file that's been meddled with" {
+  var ledger = Ledger.open("market")
+  _ = ledger.record(lots("a"))
+  match each(Meddling.all) {
+    :removed => io.remove("market/ledger")
+    :replaced => io.save("market/ledger", io.read("market/ledger"))
+    :cut => io.open_to_write("market/ledger").resize(layout.header_size)
+    :added_to => io.open_to_write("market/ledger").add("a note\n")
+  }
+
+  expect ledger.record(lots(each("a", "b"))) fails Disturbed {}
+}
+
+test "an older copy that's put back after a failure isn't taken for the ledger" {
+  var ledger = Ledger.open("market")
+  _ = ledger.record(lots("a"))
+  Fs.failing_changes = [0]
+  expect ledger.record(lots("b")) fails io.Error { .. }
+  file = io.open_to_write("market/ledger")
+  file.resize(0)
+  file.add(layout.empty_ledger())
+  expect ledger.record(lots("b")) fails Disturbed {}
+}
