@@ -37,7 +37,11 @@ pub fn Ledger.open(market: Path) -> Ledger {
 
   // A new ledger appears whole, so a file that lacks its header is always damage.
   path = path_in(market)
-  if not io.exists(path) { io.save_new(path, layout.empty_ledger()) }
+  if not io.exists(path) {
+    io.save_new(path, layout.empty_ledger())
+    Log.line("started a new ledger")
+  }
+
   io.sync_parent(path)  // An earlier run may have been killed before its new name was durable.
 
   writer = Writer.recover(path, layout.header_size)

@@ -1,0 +1,49 @@
+// What's said on the socket. A client sends one line for each entry, and gets one line back.
+import ./sale { Entry, Problem }
+
+// This is more than the longest entry takes.
+pub const max_line_bytes = 1024
+
+pub type Reply =
+  | confirmed(number: Int)  // the sale is durable
+  | already(number: Int)    // the same, thanks to an earlier try
+  | failed(reason: Text)    // nothing is confirmed, so send it again later
+  | refused(reason: Text)   // it will never be recorded as it is
+
+pub fn socket_in(market: Path) -> Path { "{market}/socket" }
+
+pub fn request_line(entry: Entry) -> Text { "sale\t{entry.to_fields()}\n" }
+
+pub fn read_request(line: [u8]) -> Entry {
+  fields = line.utf8()?.strip_prefix("sale\t") else fail Problem.bad_shape
+  Entry.from_fields(fields.split('\t').list())
+}
+
+pub fn Reply.line(self) -> Text {
+  match self {
+    :confirmed(number) => "confirmed\t{number}\n"
+    :already(number) => "already\t{number}\n"
+    :failed(reason) => "failed\t{reason}\n"
+    :refused(reason) => "refused\t{reason}\n"
+  }
+}
+
+pub fn Reply.read(line: [u8]) -> Reply? {
+  (word, some(rest)) = (try line.utf8()).cut('\t') else return none
+  match word {
+    "confirmed" => :confirmed(try rest.to_int())
+    "already" => :already(try rest.to_int())
+    "failed" => :failed(rest)
+    "refused" => :refused(rest)
+    else => none
+  }
+}
+
+test "a request fits the limit, and reads back" (entry: Entry) {
+  line = request_line(entry)
+  expect line.size <= max_line_bytes and read_request(line.trim_suffix("\n")) == entry
+}
+
+test "a reply reads back" (reply: Reply) {
+  expect Reply.read(reply.line().trim_suffix("\n")) == reply
+}
