@@ -4,11 +4,13 @@ import io
 import system
 import ./daemon
 import ./ledger
+import ./listing
 import ./recovery
 
 // Keeps the sales ledger of a fish auction. MARKET is the folder for the ledger and its socket.
 type Command =
   | serve(market: cli.File)  // run the daemon that writes the ledger
+  | list(market: cli.File)   // print the confirmed sales as CSV
 
 Command is cli.Cli
 
@@ -36,9 +38,21 @@ fn serve(market: Path) -> u8 {
   0
 }
 
+fn list(market: Path) -> u8 {
+  listing.print(market) catch failure {
+    return match failure {
+      recovery.Damage(damage) => report(exit_damaged, damage.explain())
+      io.Error(e) => report(1, "{e}")
+    }
+  }
+
+  0
+}
+
 fn main() -> u8 {
   command = cli.read<Command>("fishledger") catch e { return cli.report(e) }
   match command {
     :serve(market) => serve(market.path())
+    :list(market) => list(market.path())
   }
 }

@@ -176,3 +176,41 @@ test "the daemon stops if its ledger is taken away" {
     expect main_host().take_service_exit_codes() == [4]
   })
 }
+
+// The listing's rows, without the column of times.
+fn without_times(listing: Str) -> List<Text> {
+  listing.lines().map(line => {
+    (number, some(rest)) = line.cut(',') else panic("a row has several cells")
+    "{number},{rest.cut(',').1 else panic("a row has several cells")}"
+  })
+}
+
+test "the listing shows the confirmed sales while the daemon runs" {
+  with_daemon(() => {
+    _ = sell("a") + ask("sale\tb\t=Freja\thake\t7\tBerg, Lund & Co\t0.5\n")
+    listing = run_command("list market")
+    expect listing.exit_code == 0 and listing.stdout.contains(",2027-03-01T09:00:")
+    expect without_times(listing.stdout) == [
+      "number,boat,species,weight,buyer,price",
+      "1,Marie,cod,41.500,Olsen,180.00",
+      `"2","'=Freja","hake","7.000","Berg, Lund & Co","0.50"`,  // A spreadsheet won't run this.
+    ]
+  })
+}
+
+test "the listing leaves out an unfinished write, and stops at damage" {
+  with_daemon(() => {
+    _ = sell("a") + sell("b")
+    main_host().kill()
+    whole = read_file("market/ledger") else panic("there's a ledger")
+    listing = run_command("list market")
+    write_file("market/ledger", whole + "3\t3\t20")
+    expect run_command("list market") == listing
+
+    write_file("market/ledger", whole.replace("\tb\t", "\tx\t"))
+    result = run_command("list market")
+    expect result.exit_code == 4 and result.stderr.contains("damaged at line 4")
+    expect result.stdout.lines() == listing.stdout.lines()[..2]
+    expect run_command("list elsewhere").exit_code == 1
+  })
+}
