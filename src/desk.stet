@@ -1,0 +1,64 @@
+// A clerk's own folder, which has a file for each entry that the daemon hasn't answered yet. The
+// files are numbered in the order that they were entered.
+import io
+import ./checked_line
+import ./sale { Entry }
+
+// Another clerk's client holds the lock.
+pub data InUse {}
+
+pub type Desk { folder: Path, lock: io.Lock }
+
+pub data Saved { place: Int, entry: Entry }
+
+// What an earlier run left: the entries to send again, and the files that hold no entry.
+pub data Leftovers { waiting: List<Saved> = [], damaged: List<Int> = [], last_place: Int = 0 }
+
+pub fn Desk.open(folder: Path) -> Desk {
+  io.make_folders(folder)
+  lock = io.lock("{folder}/lock", 0s) catch io.Error { reason: :busy, .. } { fail InUse {} }
+
+  // An earlier run may have been killed just before it made an entry's name durable.
+  io.sync(folder)
+  Desk { folder, lock }
+}
+
+pub fn Desk.leftovers(self) -> Leftovers {
+  var found = Leftovers {}
+  for name in io.list_names(@folder) {
+    digits = name.cut('.').0
+    number = digits.parse_digits(10) else continue
+    place = Int(u32.of(number) else continue)
+    found.last_place = max(found.last_place, place)
+    if name != file_name(place, "waiting") { continue }
+    match read_entry(io.read(@waiting_file(place))) {
+      some(entry) => found.waiting.push(Saved { place, entry })
+      none => found.damaged.push(place)
+    }
+  }
+
+  found
+}
+
+// The entry is durable when this returns.
+pub fn Desk.save(self, saved: Saved) {
+  io.save_new(@waiting_file(saved.place), checked_line.write(saved.entry.to_fields()))
+}
+
+pub fn Desk.forget(self, place: Int) { io.remove(@waiting_file(place)) }
+
+// Keeps an entry that can't be recorded for a person to look at, and returns where it is.
+pub fn Desk.set_aside(self, place: Int) -> Path {
+  kept: Path = "{@folder}/{file_name(place, "set-aside")}"
+  io.rename(@waiting_file(place), kept)
+  kept
+}
+
+fn Desk.waiting_file(self, place: Int) -> Path { "{@folder}/{file_name(place, "waiting")}" }
+
+fn file_name(place: Int, kind: Str) -> Text { "{place.zero_pad(10)}.{kind}" }
+
+fn read_entry(contents: [u8]) -> Entry? {
+  fields = try checked_line.read(contents)
+  Entry.from_fields(fields.split('\t').list()) catch _ { none }
+}

@@ -1,0 +1,37 @@
+import system { FakeDisk }
+import ./sale { Sale }
+
+with Fs, Disk, FileInfo, FileControl = FakeDisk.new()
+
+fn saved_at(place: Int) -> Saved {
+  cod = Sale { boat: "Marie", species: "cod", weight: 41.5, buyer: "Olsen", price: 180 }
+  Saved {
+    place,
+    entry: Entry { id: sale.Id.of("id-{place}") else panic("that's an id"), sale: cod },
+  }
+}
+
+test "entries outlast a power cut, in order, until they're forgotten" {
+  desk = Desk.open("desk")
+  for place in 8..=11 { desk.save(saved_at(place)) }
+  desk.forget(8)
+  _ = take desk
+  Disk.restart(each(0..10))
+  expect Desk.open("desk").leftovers()
+    == Leftovers { waiting: [saved_at(9), saved_at(10), saved_at(11)], last_place: 11 }
+}
+
+test "a damaged entry is reported, and one that's set aside keeps its place" {
+  desk = Desk.open("desk")
+  desk.save(saved_at(1))
+  io.update("desk/0000000001.waiting", contents => (contents else []).replace("180", "130"))
+  io.save("desk/notes.txt", "not an entry")
+  expect desk.leftovers() == Leftovers { damaged: [1], last_place: 1 }
+  expect io.exists(desk.set_aside(1))
+  expect desk.leftovers() == Leftovers { last_place: 1 }
+}
+
+test "two clerks can't share a desk" {
+  _first = Desk.open("desk")
+  expect Desk.open("desk") fails InUse {}
+}
