@@ -2,15 +2,18 @@
 import cli
 import io
 import system
+import ./clerk
 import ./daemon
+import ./desk
 import ./ledger
 import ./listing
 import ./recovery
 
 // Keeps the sales ledger of a fish auction. MARKET is the folder for the ledger and its socket.
 type Command =
-  | serve(market: cli.File)  // run the daemon that writes the ledger
-  | list(market: cli.File)   // print the confirmed sales as CSV
+  | serve(market: cli.File)                  // run the daemon that writes the ledger
+  | clerk(market: cli.File, desk: cli.File)  // enter sales, saving each in the folder DESK first
+  | list(market: cli.File)                   // print the confirmed sales as CSV
 
 Command is cli.Cli
 
@@ -38,6 +41,26 @@ fn serve(market: Path) -> u8 {
   0
 }
 
+fn enter_sales(market: Path, folder: Path) -> u8 {
+  if Terminal.is_terminal(:input) {
+    Log.line("Enter each sale as: boat, species, weight, buyer, price")
+  }
+
+  all_confirmed = clerk.run(market, folder) catch failure {
+    return match failure {
+      desk.InUse(_) => report(exit_in_use, "another clerk is using this desk")
+      clerk.CannotSave(e) => {
+        advice = "Start again, and only re-enter that sale if it isn't shown as waiting."
+        report(1, "couldn't save the last entry: {e.cause}. {advice}")
+      }
+      clerk.Stopped(_) => report(1, "stopped before every entry was answered")
+      io.Error(e) => report(1, "{e}")
+    }
+  }
+
+  if all_confirmed { 0 } else { 1 }
+}
+
 fn list(market: Path) -> u8 {
   listing.print(market) catch failure {
     return match failure {
@@ -53,6 +76,7 @@ fn main() -> u8 {
   command = cli.read<Command>("fishledger") catch e { return cli.report(e) }
   match command {
     :serve(market) => serve(market.path())
+    :clerk(market, folder) => enter_sales(market.path(), folder.path())
     :list(market) => list(market.path())
   }
 }

@@ -2,8 +2,10 @@
 import net
 import streams
 import tasks
+import ./checked_line
 import server/scenarios {
-  main_host, power_loss, read_file, run_command, set_disk_fault, start_command, wait, write_file,
+  CommandResult, becomes_true, main_host, power_loss, read_file, run_command, set_disk_fault,
+  start_command, wait, write_file,
 }
 
 with scenarios
@@ -213,4 +215,126 @@ test "the listing leaves out an unfinished write, and stops at damage" {
     expect result.stdout.lines() == listing.stdout.lines()[..2]
     expect run_command("list elsewhere").exit_code == 1
   })
+}
+
+const typed_cod = "Marie, cod, 41.5, Olsen, 180\n"
+const shown_cod = "41.500 kg of cod from Marie to Olsen at 180.00"
+
+fn lines_starting(output: Str, word: Str) -> List<Text> {
+  output.lines().filter(line => line.starts_with(word)).map(line => Text(line))
+}
+
+test "a clerk's identical sales both count, and a mistyped one is pointed out" {
+  with_daemon(() => {
+    expect run_command("clerk market desk", input: typed_cod)
+      == CommandResult { stdout: "saved: {shown_cod}\nconfirmed #1: {shown_cod}\n" }
+    result = run_command("clerk market desk", input: "\nMarie, cod\n{typed_cod}")
+    expect result.exit_code == 1
+    expect result.stdout.lines() == [
+      "not saved: expected boat, species, weight, buyer, price",
+      "saved: {shown_cod}",
+      "confirmed #2: {shown_cod}",
+    ]
+  })
+}
+
+test "a clerk goes on entering sales while the daemon is away" {
+  scenarios.run(main, autostart: false, () => {
+    client = start_command("clerk market desk", piped_input: (typed_cod + typed_cod).bytes)
+    wait(1m)
+    expect lines_starting(client.stdout(), "saved").size == 2
+    expect lines_starting(client.stdout(), "not confirmed yet").size == 1
+    expect not client.stdout().contains("confirmed #")
+    expect run_command("clerk market desk").exit_code == 3
+
+    main_host().start_service("serve market")
+    client.close_input()
+    expect client.wait_for_exit(1s) == 0
+    expect lines_starting(client.stdout(), "confirmed")
+      == ["confirmed #1: {shown_cod}", "confirmed #2: {shown_cod}"]
+  })
+}
+
+test "a clerk that was killed before the answer came learns that the sale was recorded" {
+  with_daemon(() => {
+    set_disk_fault(:slow(2s))
+    client = start_command("clerk market desk", piped_input: typed_cod.bytes)
+    expect becomes_true(30s, () => recorded_ids().size == 1)  // It's written, and being flushed.
+    client.signal(:kill)
+    set_disk_fault(:ok)
+    expect run_command("clerk market desk").stdout
+      == "waiting: {shown_cod}\nconfirmed #1 (from an earlier try): {shown_cod}\n"
+    expect run_command("clerk market desk") == CommandResult {} and recorded_ids().size == 1
+  })
+}
+
+test "a clerk keeps trying while the ledger can't be written" {
+  with_daemon(() => {
+    main_host().edit_disk(disk => { disk.denied = ["market/ledger"] })
+    client = start_command("clerk market desk", piped_input: typed_cod.bytes)
+    wait(5s)
+    expect client.stdout().contains("not confirmed yet: the ledger can't be written")
+    main_host().edit_disk(disk => { disk.denied = [] })
+    wait(2s)
+    expect lines_starting(client.stdout(), "confirmed") == ["confirmed #1: {shown_cod}"]
+  })
+}
+
+test "an entry that can't be saved isn't sent" {
+  with_daemon(() => {
+    expect run_command("clerk market desk") == CommandResult {}
+    set_disk_fault(:full)
+    result = run_command("clerk market desk", input: typed_cod)
+    expect result.exit_code == 1 and result.stdout == "" and result.stderr.contains("couldn't save")
+  })
+}
+
+test "a damaged or refused entry is set aside, and doesn't hold up the rest" {
+  with_daemon(() => {
+    _ = sell("a")
+    write_file("desk/0000000001.waiting", "rubbish")
+    write_file("desk/0000000002.waiting", checked_line.write("a\tFreja\teel\t1\tBerg\t2"))
+    result = run_command("clerk market desk", input: typed_cod)
+    expect result.exit_code == 1
+    for word in ["damaged", "refused", "confirmed #2"] {
+      expect lines_starting(result.stdout, word).size == 1
+    }
+
+    expect read_file("desk/0000000001.set-aside") == "rubbish"
+    expect read_file("desk/0000000002.set-aside") is not none
+  })
+}
+
+test "whatever fails, each entry that a clerk saw saved is recorded once" {
+  with_daemon(() => {
+    boats = ["Ada", "Bo"]
+    clients = simulate(() => tasks.map(boats, boat => {
+      client = start_command(
+        "clerk market {boat}",
+        piped_input: "{boat}, cod, 1, Olsen, 2\n".repeat(2).bytes,
+      )
+      client.close_input()
+      _ = client.wait_for_exit(20s)
+      client
+    }))
+
+    for client in clients { _ = client.wait_for_exit(1m) }
+    later = boats.map(boat => run_command("clerk market {boat}"))
+    restart_after_power_loss()
+    for at, boat in boats {
+      expect later[at].exit_code == 0
+      output = clients[at].stdout() + later[at].stdout
+      saved = lines_starting(output, "saved").size
+
+      // A crash may come between saving an entry and saying so.
+      recorded = column(4).count(name => name == boat)
+      expect saved <= recorded <= min(saved + 1, 2)
+      shown = Set.of(lines_starting(output, "confirmed").map(line => number_shown(line)))
+      expect shown.size == recorded and shown.all(number => column(4)[number - 1] == boat)
+    }
+  })
+}
+
+fn number_shown(line: Str) -> Int {
+  line.trim_prefix("confirmed #").cut(':').0.cut(' ').0.to_int() else panic("it has a number")
 }

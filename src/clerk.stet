@@ -1,0 +1,151 @@
+// A clerk's client. One task saves what's typed and another sends it, so the clerk can go on
+// entering sales while the daemon is away.
+import error
+import io
+import net
+import queue
+import streams
+import system
+import tasks
+import uuid
+import ./desk { Desk, Saved }
+import ./protocol { Reply }
+import ./sale { Entry, Id, Sale }
+
+const answer_timeout = 10s
+
+// Finding that the daemon is away costs it nothing, but each try on a failing disk is a recovery.
+const pause_without_answer = 50ms
+const pause_after_failure = 1s
+
+// The entry may or may not be on the desk.
+pub data CannotSave { cause: io.Error }
+
+// Another task has failed, and will say why.
+pub data Stopped {}
+
+shared port Unsent = queue.Queue<Saved> { handle }
+
+fn unsent(take request: queue.Request<Saved>) -> queue.Response<Saved> { Unsent.handle(request) }
+
+// Runs until the input has ended and every entry is answered. Returns whether all were confirmed.
+pub fn run(market: Path, folder: Path) -> Bool {
+  desk = Desk.open(folder)
+  leftovers = desk.leftovers()
+  for place in leftovers.damaged {
+    say("damaged: an entry can't be read, and is kept in {desk.set_aside(place).display()}")
+  }
+
+  with Unsent = queue.Queue<Saved>.new(system.no_limit) {
+    for saved in leftovers.waiting {
+      say("waiting: {saved.entry.sale.describe()}")
+      enqueue(saved)
+    }
+
+    (all_saved, all_confirmed) =
+      tasks.all(() => take_entries(desk, leftovers.last_place), () => send_entries(market, desk))
+    all_saved and all_confirmed and leftovers.damaged.is_empty()
+  }
+}
+
+// Returns whether every line was a sale.
+fn take_entries(desk: Desk, last_place: Int) -> Bool {
+  // Nothing is sent before it's saved with its id, or a restart could send it under another.
+  claim before enqueue(sent) { Desk.save(_, sent) returned _ }
+
+  var input = io.stdin(), place = last_place, all_saved = true
+  while input.read_line() is some(line) {
+    if line.trim().is_empty() { continue }
+    sale = read_sale(line) catch problem {
+      say("not saved: {problem.message}")
+      all_saved = false
+      continue
+    }
+
+    place += 1
+    saved = Saved { place, entry: Entry { id: new_id(), sale } }
+    desk.save(saved) catch cause { fail CannotSave { cause } }
+    say("saved: {sale.describe()}")
+    enqueue(saved)
+  }
+
+  queue.close(unsent)
+  all_saved
+}
+
+fn read_sale(line: [u8]) -> Sale { Sale.from_typed(line.utf8() else fail sale.Problem.bad_name) }
+
+fn new_id() -> Id {
+  Id.of("{uuid.v4(Random.bytes(16))}") else panic("a UUID is an id")
+}
+
+fn enqueue(saved: Saved) {
+  if not queue.put(unsent, saved) { fail Stopped {} }
+}
+
+// Returns whether every entry was confirmed.
+fn send_entries(market: Path, desk: Desk) -> Bool {
+  var all_confirmed = true
+  while queue.pop(unsent) is :ok(saved) {
+    if not deliver(market, desk, saved) { all_confirmed = false }
+  }
+
+  all_confirmed
+}
+
+// Sends an entry until the daemon confirms or refuses it, and returns whether it was confirmed.
+fn deliver(market: Path, desk: Desk, saved: Saved) -> Bool {
+  // An entry is only forgotten, or shown as confirmed, once the daemon has confirmed that entry.
+  claim before Desk.forget(_, place) { place == saved.place and show_confirmed returned _ }
+  claim before show_confirmed(entry, number, _) {
+    entry == saved.entry and any ask(_, asked) returned reply {
+      asked == entry and reply is :confirmed(given) | :already(given) and given == number
+    }
+  }
+
+  var has_warned = false
+  loop {
+    reply = ask(market, saved.entry)
+    (trouble, pause) = match reply {
+      :confirmed(number) | :already(number) => {
+        show_confirmed(saved.entry, number, reply is :already(_))
+        desk.forget(saved.place)
+        return true
+      }
+      :refused(reason) => {
+        kept = desk.set_aside(saved.place)
+        say("refused: {saved.entry.sale.describe()}: {reason}. It's kept in {kept.display()}")
+        return false
+      }
+      :failed(reason) => (reason, pause_after_failure)
+      none => ("the daemon isn't answering", pause_without_answer)
+    }
+
+    if not has_warned {
+      say("not confirmed yet: {trouble}. Saved entries will be sent again.")
+    }
+
+    has_warned = true
+    if tasks.sleep(pause) is not :woke { fail Stopped {} }
+  }
+}
+
+// Returns none if no answer came, and then the sale may or may not have been recorded. Each try has
+// its own connection, so a late answer can't be taken for another entry's.
+fn ask(market: Path, entry: Entry) -> Reply? {
+  tasks.limit_waits(answer_timeout, () => exchange(market, entry) catch _ { none })
+}
+
+fn exchange(market: Path, entry: Entry) -> Reply? fails error.Error {
+  connection = net.connect_at(protocol.socket_in(market))
+  connection.add(protocol.request_line(entry))
+  var lines = streams.LineReader.new(protocol.max_line_bytes)
+  if connection.next_line(edit lines) { Reply.read(lines.line()) } else { none }
+}
+
+fn show_confirmed(entry: Entry, number: Int, was_already_recorded: Bool) {
+  note = if was_already_recorded { " (from an earlier try)" } else { "" }
+  say("confirmed #{number}{note}: {entry.sale.describe()}")
+}
+
+fn say(line: Str) { io.write_stdout("{line}\n") }
