@@ -5,3 +5,5 @@ limits src/main.stet
   may listen on $1
   may connect to $1
   may edit $1, $2
+  may run /proc/self/exe clerk *, /proc/self/exe serve *
+  only src/drill may use programs

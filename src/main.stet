@@ -5,6 +5,7 @@ import system
 import ./clerk
 import ./daemon
 import ./desk
+import ./drill
 import ./ledger
 import ./listing
 import ./recovery
@@ -14,8 +15,18 @@ type Command =
   | serve(market: cli.File)                  // run the daemon that writes the ledger
   | clerk(market: cli.File, desk: cli.File)  // enter sales, saving each in the folder DESK first
   | list(market: cli.File)                   // print the confirmed sales as CSV
+  // kill a daemon during a made-up auction, and audit it
+  | drill(new_folder: cli.File, DrillOptions)
+
+data DrillOptions {
+  sales: drill.Count = 2000,  // how many lots are sold
+  clerks: drill.Count = 6,    // how many clerks enter them
+  kills: u32 = 40,            // how often the daemon is killed
+  seed: Int?,                 // repeats an earlier drill's lots, though not its timing
+}
 
 Command is cli.Cli
+DrillOptions is cli.Cli
 
 // These are beside 1 for any other failure, and 2 for a wrong command line.
 const exit_in_use: u8 = 3
@@ -72,11 +83,26 @@ fn list(market: Path) -> u8 {
   0
 }
 
+fn run_drill(folder: Path, options: DrillOptions) -> u8 {
+  DrillOptions { sales, clerks, kills, seed } = options
+  plan = drill.Plan { sales, clerks, kills, seed: seed else Random.below(1_000_000) }
+  books_balance = drill.run(folder, plan) catch failure {
+    return match failure {
+      drill.Broken(broken) => report(1, "the drill failed: {broken.reason}")
+      recovery.Damage(damage) => report(exit_damaged, damage.explain())
+      io.Error(e) => report(1, "{e}")
+    }
+  }
+
+  if books_balance { 0 } else { 1 }
+}
+
 fn main() -> u8 {
   command = cli.read<Command>("fishledger") catch e { return cli.report(e) }
   match command {
     :serve(market) => serve(market.path())
     :clerk(market, folder) => enter_sales(market.path(), folder.path())
     :list(market) => list(market.path())
+    :drill(folder, options) => run_drill(folder.path(), options)
   }
 }
