@@ -42,8 +42,25 @@ expect_exit 3 "$PROGRAM" serve market
 kill -KILL $daemon
 wait $daemon || true
 printf 'half a li' >> market/ledger
+
+# A clerk saves its sales while the daemon is away, and sends them when it returns.
+printf 'Marie, cod, 41.5, Olsen, 180\nMarie, cod, 41.5, Olsen, 180\n' > typed
+timeout 60 "$PROGRAM" clerk market desk < typed > shown &
+clerk=$!
+wait_for_text shown 'not confirmed yet'
 start_daemon
 expect_text log 'trimmed an unfinished write of 9 bytes'
+wait $clerk
+expect_text shown 'confirmed #2: 41.500 kg of cod from Marie to Olsen at 180.00'
+expect_exit 0 "$PROGRAM" list market
+test "$(grep -c ',Marie,cod,41.500,Olsen,180.00$' out)" = 2
 
 kill -TERM $daemon
 wait $daemon
+
+# Even in the last sale, damage isn't taken for an unfinished write.
+sed -i '$s/180.00/130.00/' market/ledger
+cp market/ledger damaged
+expect_exit 4 "$PROGRAM" serve market
+expect_text err 'damaged at line 4'
+cmp damaged market/ledger

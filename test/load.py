@@ -1,0 +1,111 @@
+#!/usr/bin/env python3
+# Tries the built daemon with a client that stops reading, writes that really fail, and a crowd.
+import os
+import resource
+import socket
+import subprocess
+import time
+
+PROGRAM = os.environ["PROGRAM"]
+CLIENTS = 200
+ROUNDS = int(os.environ.get("ROUNDS", 250))
+
+
+def start_daemon():
+    daemon = subprocess.Popen([PROGRAM, "serve", "market"], stderr=subprocess.PIPE, text=True)
+    assert any("ready" in line for line in daemon.stderr), "the daemon didn't start"
+    return daemon
+
+
+class Client:
+    def __init__(self):
+        self.socket = socket.socket(socket.AF_UNIX)
+        self.socket.connect("market/socket")
+        self.socket.settimeout(60)
+        self.replies = self.socket.makefile(encoding="utf-8")
+
+    def send(self, id, name="Marie"):
+        self.socket.sendall(f"sale\t{id}\t{name}\t{name}\t41.5\t{name}\t180\n".encode())
+
+    def reply(self):
+        return self.replies.readline().rstrip("\n")
+
+    def sell(self, id, name="Marie"):
+        self.send(id, name)
+        return self.reply()
+
+
+def check_client_that_stops_reading():
+    deaf = Client()
+    deaf.socket.settimeout(1)
+    try:
+        while True:
+            deaf.socket.sendall(b"nonsense\n" * 1000)
+    except TimeoutError:
+        pass  # The buffers are full both ways.
+
+    assert Client().sell("a") == "confirmed\t1"
+    deaf.socket.settimeout(60)
+    try:
+        while True:
+            deaf.socket.sendall(b"nonsense\n" * 1000)
+    except ConnectionError:
+        pass  # The daemon has cut it off.
+
+
+def check_failed_write(daemon):
+    client = Client()
+    limit = resource.prlimit(daemon.pid, resource.RLIMIT_FSIZE)
+    room = os.path.getsize("market/ledger") + 30
+    resource.prlimit(daemon.pid, resource.RLIMIT_FSIZE, (room, limit[1]))
+    assert client.sell("b") == "failed\tthe ledger can't be written"
+    resource.prlimit(daemon.pid, resource.RLIMIT_FSIZE, limit)
+    assert client.sell("b") == "confirmed\t2"
+
+
+def check_longest_entry():
+    assert Client().sell("c" * 64, "ø" * 100) == "confirmed\t3"
+
+
+# Returns the id that each number was confirmed for.
+def check_crowd():
+    clients = [Client() for _ in range(CLIENTS)]
+    confirmed = {}
+    began = time.monotonic()
+    for round in range(ROUNDS):
+        for at, client in enumerate(clients):
+            client.send(f"{round}-{at}")
+        for at, client in enumerate(clients):
+            word, number = client.reply().split("\t")
+            assert word == "confirmed"
+            confirmed[int(number)] = f"{round}-{at}"
+
+    assert len(confirmed) == CLIENTS * ROUNDS
+    print(f"{len(confirmed)} sales in {time.monotonic() - began:.1f} s")
+    return confirmed
+
+
+def check_books(confirmed):
+    with open("market/ledger", encoding="utf-8") as ledger:
+        records = [line.split("\t") for line in ledger.readlines()[2:]]
+
+    assert {int(record[0]): record[3] for record in records[3:]} == confirmed
+    assert int(records[-1][1]) < len(records) / 2, "flushes weren't shared"
+    assert Client().sell(records[-1][3]) == f"already\t{len(records)}"
+    listing = subprocess.run([PROGRAM, "list", "market"], capture_output=True, check=True)
+    assert listing.stdout.count(b"\n") == len(records) + 1
+
+
+daemon = start_daemon()
+try:
+    check_client_that_stops_reading()
+    check_failed_write(daemon)
+    check_longest_entry()
+    confirmed = check_crowd()
+    daemon.kill()
+    daemon.wait()
+    daemon = start_daemon()
+    check_books(confirmed)
+finally:
+    daemon.kill()
+    daemon.wait()
