@@ -105,8 +105,13 @@ fn deliver(market: Path, desk: Desk, saved: Saved) -> Bool {
 
   var has_warned = false
   loop {
-    reply = ask(market, saved.entry)
-    (trouble, pause) = match reply {
+    reply = ask(market, saved.entry) catch e {
+      socket = protocol.socket_in(market).display()
+      wait_to_retry("no answer at {socket} ({e})", pause_without_answer, edit has_warned)
+      continue
+    }
+
+    match reply {
       :confirmed(number) | :already(number) => {
         show_confirmed(saved.entry, number, reply is :already(_))
         desk.forget(saved.place)
@@ -117,30 +122,30 @@ fn deliver(market: Path, desk: Desk, saved: Saved) -> Bool {
         say("refused: {saved.entry.sale.describe()}: {reason}. It's kept in {kept.display()}")
         return false
       }
-      :failed(reason) => (reason, pause_after_failure)
-      none => ("the daemon isn't answering", pause_without_answer)
+      :failed(reason) => wait_to_retry(reason, pause_after_failure, edit has_warned)
     }
-
-    if not has_warned {
-      say("not confirmed yet: {trouble}. Saved entries will be sent again.")
-    }
-
-    has_warned = true
-    if tasks.sleep(pause) is not :woke { fail Stopped {} }
   }
 }
 
-// Returns none if no answer came, and then the sale may or may not have been recorded. Each try has
-// its own connection, so a late answer can't be taken for another entry's.
-fn ask(market: Path, entry: Entry) -> Reply? {
-  tasks.limit_waits(answer_timeout, () => exchange(market, entry) catch _ { none })
+fn wait_to_retry(trouble: Str, pause: Duration, edit has_warned: Bool) {
+  if not has_warned {
+    say("not confirmed yet: {trouble}. Saved entries will be sent again.")
+  }
+
+  has_warned = true
+  if tasks.sleep(pause) is not :woke { fail Stopped {} }
 }
 
-fn exchange(market: Path, entry: Entry) -> Reply? fails error.Error {
-  connection = net.connect_at(protocol.socket_in(market))
-  connection.add(protocol.request_line(entry))
-  var lines = streams.LineReader.new(protocol.max_line_bytes)
-  if connection.next_line(edit lines) { Reply.read(lines.line()) } else { none }
+// If this fails, the sale may or may not have been recorded. Each try has its own connection, so a
+// late answer can't be taken for another entry's.
+fn ask(market: Path, entry: Entry) -> Reply {
+  tasks.limit_waits(answer_timeout, () => {
+    connection = net.connect_at(protocol.socket_in(market))
+    connection.add(protocol.request_line(entry))
+    var lines = streams.LineReader.new(protocol.max_line_bytes)
+    if not connection.next_line(edit lines) { fail error.other("it hung up") }
+    Reply.read(lines.line()) else fail error.other("its reply can't be read")
+  })
 }
 
 fn show_confirmed(entry: Entry, number: Int, was_already_recorded: Bool) {

@@ -338,3 +338,24 @@ test "whatever fails, each entry that a clerk saw saved is recorded once" {
 fn number_shown(line: Str) -> Int {
   line.trim_prefix("confirmed #").cut(':').0.cut(' ').0.to_int() else panic("it has a number")
 }
+
+test "a clerk says why it can't reach the daemon" {
+  scenarios.run(main, autostart: false, () => {
+    client = start_command("clerk wrong-folder desk", piped_input: typed_cod.bytes)
+    wait(1s)
+    expect client.stdout().lines()[1].contains("wrong-folder/socket")
+  })
+}
+
+test "a clerk whose answer is overdue sends again, and the sale is recorded once" {
+  with_daemon(() => {
+    set_disk_fault(:stalled("market/ledger"))
+    client = start_command("clerk market desk", piped_input: typed_cod.bytes)
+    wait(25s)
+    expect lines_starting(client.stdout(), "not confirmed yet").size == 1
+    set_disk_fault(:ok)
+    client.close_input()
+    expect client.wait_for_exit(1m) == 0 and recorded_ids().size == 1
+    expect lines_starting(client.stdout(), "confirmed").map(line => number_shown(line)) == [1]
+  })
+}
