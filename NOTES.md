@@ -5,6 +5,8 @@
   number that the clerk typed, and does no arithmetic with it, so either will do.
 - **How is a mistyped sale corrected?** The spec has no way to, so a recorded sale can't be changed
   or removed.
+- **What should the operator do about damage?** The daemon only explains it. There's no command that
+  repairs a ledger, or that starts without the damaged sales.
 
 ## Rules that must always hold
 1. A sale that a clerk saw confirmed is always in the ledger, under the number that the clerk saw.
@@ -15,3 +17,27 @@
    explanation, and leaves the file as it is.
 6. An entry that a clerk saw saved is sent again until the daemon answers it.
 7. Only one daemon writes a ledger, and no client can hold up the others.
+
+## Other rules that a user would notice
+- A weight is in kilograms, above 0, with up to 3 decimal places. A price is 0 or more, with up to 2.
+  More places are refused, and never rounded.
+- A name is 1 to 200 bytes of printable text. A clerk puts quotes around one that has a comma.
+- An id is 1 to 64 letters, digits and dashes. A request over 1,024 bytes is refused.
+- A sale's time is when the daemon wrote it, in UTC, and not when the clerk typed it.
+- One clerk's sales are recorded in the order they were typed, one at a time.
+- A client tries again 50 ms after finding no daemon, and 1 s after `failed`. It waits 10 s for an
+  answer. At the end of its input, it waits until every entry is answered.
+- A client that's stopped keeps its entries, and shows them as `waiting` at its next start. It may
+  then show a confirmation for a second time, with the same number.
+- An entry that's damaged on the desk, or that the daemon refuses, is kept there as N.set-aside. That,
+  or a mistyped line, makes the client exit with 1 once the other entries are confirmed.
+- A client that can't save an entry stops at once.
+- After a failed write or flush, the daemon answers `failed` and stays up. It recovers the file again
+  before the next batch.
+- If the mark can't be read but every line is whole, the daemon keeps them all and rewrites the mark.
+  If more than one batch follows the mark, as in a copy of a busy ledger, that counts as damage.
+- If the ledger is missing at startup, the daemon starts a new one and logs that. Retries are only
+  recognized within one ledger, so empty the desks by letting the clients finish before you move it.
+- A client is cut off if it reads nothing for 5 s while a reply is stuck, or is silent for 60 s.
+- Anyone who may write to the socket can enter sales. Its mode follows the daemon's umask.
+- In `list`, a name that a spreadsheet would run as a formula gets a `'` in front.
