@@ -112,3 +112,12 @@ test "an older copy that's put back after a failure isn't taken for the ledger" 
   file.add(layout.empty_ledger())
   expect ledger.record(lots("b")) fails Disturbed {}
 }
+
+test "a torn mark is rewritten, and no sale is lost" {
+  _ = run_once("a b")
+  whole = io.read("market/ledger")
+  io.open_to_write("market/ledger").write_at(layout.header_size - 6, [0, 0, 0])
+  expect run_once("a b") == [:repeated(1), :repeated(2)]
+  expect io.read("market/ledger") == whole
+  expect Log.lines.any(line => line.contains("rewrote the mark"))
+}

@@ -359,3 +359,10 @@ test "a clerk whose answer is overdue sends again, and the sale is recorded once
     expect lines_starting(client.stdout(), "confirmed").map(line => number_shown(line)) == [1]
   })
 }
+
+test "the daemon exits if it can't listen" {
+  scenarios.run(main, autostart: false, files: [("market/socket", "not a socket")], () => {
+    result = run_command("serve market")
+    expect result.exit_code == 1 and result.stderr.contains("can't listen on the socket")
+  })
+}
