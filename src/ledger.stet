@@ -51,7 +51,10 @@ pub fn Ledger.open(market: Path) -> Ledger {
 
 // Makes the batch's new sales durable together, and only then returns what to tell each clerk.
 pub fn Ledger.record(edit self, batch: [Entry]) -> List<Verdict> {
-  claim if succeeds { result.size == batch.size }
+  claim if succeeds {
+    result.size == batch.size and Writer.record(_, batch) returned result
+  }
+
   claim if succeeds { io.File.write_at never failed and io.File.sync never failed }
   claim if succeeds {
     after io.File.write_at(_, _, _) returned _ { io.File.sync returned _ }
@@ -143,6 +146,16 @@ fn append(file: io.File, at: Size, lines: [u8]) {
 
 // This has a flush of its own. In a shared one, the mark could reach the disk before the sales did.
 fn move_mark(file: io.File, size: Size) {
+  claim if succeeds {
+    any io.File.write_at(_, at, line) returned _ {
+      at == layout.title.size and line == layout.mark_line(size).bytes
+    }
+  }
+
+  claim if succeeds {
+    after io.File.write_at(_, _, _) returned _ { io.File.sync returned _ }
+  }
+
   file.write_at(layout.title.size, layout.mark_line(size))
   file.sync()
 }

@@ -71,6 +71,9 @@ pub fn recover(contents: [u8]) -> Confirmed fails Damage {
   }
 
   claim if succeeds { header_size <= result.size <= contents.size }
+  claim if succeeds {
+    result.book.entries.size == count_lines(contents[header_size..result.size])
+  }
 
   confirmed = read_confirmed(contents, _ => {})
 
