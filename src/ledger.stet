@@ -83,6 +83,15 @@ fn Writer.recover(path: Path, known_size: Size) -> Writer {
 
   claim before io.File.write_at(_, _, _) { recovery.recover returned _ }
 
+  // The cut is on the disk before the mark is touched. If a power cut then tears the mark, there's
+  // no unfinished line left that could be taken for damage.
+  claim before io.File.write_at(_, _, _) {
+    io.File.resize returned _ and after io.File.resize(_, _) returned _ { io.File.sync returned _ }
+  }
+
+  // A retry is only answered from sales that a flushed mark covers.
+  claim if succeeds { move_mark(_, result.size) returned _ }
+
   file = io.open_to_write(path, create: false)
   contents = file.read_all()
   recovery.Confirmed { book, last_batch, size } = recovery.recover(contents)

@@ -121,3 +121,25 @@ test "a torn mark is rewritten, and no sale is lost" {
   expect io.read("market/ledger") == whole
   expect Log.lines.any(line => line.contains("rewrote the mark"))
 }
+
+test "wherever the power fails during recovery, the ledger opens again" {
+  _ = run_once("a b")
+  whole = io.read("market/ledger")
+  io.save("market/ledger", whole + "3\t2\t2027".bytes)
+
+  Fs.garbles_torn_writes = true
+  changes = each(0..=8)
+  Disk.power_loss_after = changes
+  has_opened = {
+    _ = Ledger.open("market")
+    true
+  } catch _ {
+    false
+  }
+
+  if changes == 8 { expect has_opened }  // So no change was left out.
+
+  Disk.restart(each(0..40))
+  expect run_once("a b") == [:repeated(1), :repeated(2)]
+  expect io.read("market/ledger") == whole
+}
