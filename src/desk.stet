@@ -15,6 +15,9 @@ pub data Saved { place: Int, entry: Entry }
 pub data Leftovers { waiting: List<Saved> = [], damaged: List<Int> = [], last_place: Int = 0 }
 
 pub fn Desk.open(folder: Path) -> Desk {
+  // What's found on the desk is on the disk, before the clerk is told that it's waiting.
+  claim if succeeds { io.sync(folder) returned _ }
+
   io.make_folders(folder)
   lock = io.lock("{folder}/lock", 0s) catch io.Error { reason: :busy, .. } { fail InUse {} }
 

@@ -35,3 +35,16 @@ test "two clerks can't share a desk" {
   _first = Desk.open("desk")
   expect Desk.open("desk") fails InUse {}
 }
+
+// The clerk won't enter that sale again, once it has been shown as waiting.
+test "an entry that was found outlasts a power cut, even if its client was killed while saving it" {
+  _ = Desk.open("desk")
+  file = io.create_new("desk/0000000001.waiting", replacing: none)
+  file.add(checked_line.write(saved_at(1).entry.to_fields()))
+  file.sync()
+  _ = take file
+
+  expect Desk.open("desk").leftovers().waiting == [saved_at(1)]
+  Disk.restart(each(0..10))
+  expect Desk.open("desk").leftovers().waiting == [saved_at(1)]
+}

@@ -30,6 +30,13 @@ pub fn path_in(market: Path) -> Path { "{market}/ledger" }
 
 // Locks and recovers the ledger in the market's folder, and creates it if there's none.
 pub fn Ledger.open(market: Path) -> Ledger {
+  // Nothing is created or recovered without the lock.
+  claim before io.save_new(_, _, _) { io.lock returned _ }
+  claim before Writer.recover(_, _) { io.lock returned _ }
+
+  // The ledger's name is on the disk before any sale is confirmed into it.
+  claim if succeeds { io.sync_parent(path_in(market)) returned _ }
+
   io.make_folders(market)
 
   // The system releases the lock however this process ends, so it's never left stale.

@@ -143,3 +143,15 @@ test "wherever the power fails during recovery, the ledger opens again" {
   expect run_once("a b") == [:repeated(1), :repeated(2)]
   expect io.read("market/ledger") == whole
 }
+
+test "sales outlast a power cut in a ledger whose creator was killed before its name was durable" {
+  io.make_folders("market")
+  file = io.create_new("market/ledger", replacing: none)
+  file.add(layout.empty_ledger())
+  file.sync()
+  _ = take file
+
+  expect run_once("a") == [:recorded(1)]
+  Disk.restart(each(0..10))
+  expect run_once("a") == [:repeated(1)]
+}
