@@ -67,6 +67,12 @@ pub fn Ledger.record(edit self, batch: [Entry]) -> List<Verdict> {
     after io.File.write_at(_, _, _) returned _ { io.File.sync returned _ }
   }
 
+  // The file is looked at before it's written, and again after the last flush.
+  claim before io.File.write_at(_, _, _) { Ledger.check_undisturbed returned _ }
+  claim if succeeds {
+    after io.File.sync(_) returned _ { Ledger.check_undisturbed returned _ }
+  }
+
   @check_undisturbed()
   var writer = @writer.take() else Writer.recover(@path, @confirmed_size)
   verdicts = writer.record(batch)
@@ -76,6 +82,14 @@ pub fn Ledger.record(edit self, batch: [Entry]) -> List<Verdict> {
 }
 
 fn Ledger.check_undisturbed(self) {
+  claim if succeeds {
+    any file_details.metadata(path, _) returned some(now) {
+      path == @path
+        and now.is_same_file(@identity)
+        and if @writer is some(writer) { now.size == writer.size }
+    }
+  }
+
   now = file_details.metadata(@path, true) else fail Disturbed {}
   if not now.is_same_file(@identity) { fail Disturbed {} }
   if @writer is some(writer) and now.size != writer.size { fail Disturbed {} }

@@ -1,4 +1,5 @@
 // These tests run the real main on a simulated machine.
+import io
 import net
 import streams
 import tasks
@@ -175,6 +176,45 @@ test "the daemon stops if its ledger is taken away" {
     scenarios.remove_file("market/ledger")
     expect number_in(sell("a")) is none
     wait(10s)
+    expect main_host().take_service_exit_codes() == [4]
+  })
+}
+
+type Meddling = removed | moved | replaced | cut
+
+fn meddle(meddling: Meddling, backup: Str) {
+  if meddling is :removed { scenarios.remove_file("market/ledger") }
+  if meddling is :moved | :replaced {
+    main_host().run_function(() => io.rename("market/ledger", "market/old", durable: false))
+  }
+
+  if meddling is :replaced | :cut { write_file("market/ledger", backup) }
+}
+
+test "nothing is confirmed into a ledger that's meddled with during either flush of a batch" {
+  with_daemon(() => {
+    expect sell("a") == "confirmed\t1"
+    backup = read_file("market/ledger") else panic("there's a ledger")
+    (meddling, delay) = (each(Meddling.all), each(100ms, 300ms))
+    set_disk_fault(:slow(200ms))
+    (reply, _) = tasks.all(
+      () => sell("b"),
+      () => {
+        wait(delay)
+        expect recorded_ids() == ["a", "b"]
+        meddle(meddling, backup)
+      },
+    )
+
+    stopping = "failed\tthe daemon is stopping"
+    if meddling is :removed {
+      // The flush itself fails then, so the daemon only stops at the next batch.
+      expect reply == "failed\tthe ledger can't be written" and sell("b") == stopping
+    } else {
+      expect reply == stopping
+    }
+
+    wait(500ms)  // The machine starts the daemon again after a second.
     expect main_host().take_service_exit_codes() == [4]
   })
 }
