@@ -12,7 +12,13 @@ pub type Reply =
 
 pub fn socket_in(market: Path) -> Path { "{market}/socket" }
 
-pub fn request_line(entry: Entry) -> Text { "sale\t{entry.to_fields()}\n" }
+pub fn request_line(entry: Entry) -> Text {
+  // It's one line, from which the daemon reads the very same entry.
+  claim result.bytes.find('\n') == result.size - 1
+  claim read_request(result.bytes[..result.size - 1]) == entry
+
+  "sale\t{entry.to_fields()}\n"
+}
 
 pub fn read_request(line: [u8]) -> Entry {
   fields = line.utf8()?.strip_prefix("sale\t") else fail Problem.bad_shape
@@ -20,6 +26,8 @@ pub fn read_request(line: [u8]) -> Entry {
 }
 
 pub fn Reply.line(self) -> Text {
+  claim result.ends_with("\n") and Reply.read(result.bytes[..result.size - 1]) == self
+
   match self {
     :confirmed(number) => "confirmed\t{number}\n"
     :already(number) => "already\t{number}\n"

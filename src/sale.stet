@@ -1,5 +1,7 @@
 // A sale, and the entry that carries one from a clerk to the ledger. The socket, the ledger and a
 // clerk's desk all spell an entry in the same way, as fields with tabs between them.
+part proofs/sale
+
 import csv
 
 const max_name_bytes = 200
@@ -31,7 +33,9 @@ pub table Problem | message: Str {
 fn is_name(text: Str) -> Bool {
   not text.is_blank()
     and text.size <= max_name_bytes
-    and not text.chars.any(char => char is '\t' | '\n' or char.is_unsafe_to_print())
+    and not text.has('\t')
+    and not text.has('\n')
+    and not text.chars.any(char => char.is_unsafe_to_print())
 }
 
 fn is_id(text: Str) -> Bool {
@@ -69,12 +73,33 @@ pub fn Sale.describe(self) -> Text {
   "{@weight} kg of {@species} from {@boat} to {@buyer} at {@price}"
 }
 
+pub spec fn is_one_field(text: [u8]) -> Bool { not text.has('\t') and not text.has('\n') }
+
+pub spec fn Entry.fields(self) -> [[u8]] {
+  Sale { boat, species, weight, buyer, price } = @sale
+  [@id, boat, species, fixed_point_text(weight.units, 3), buyer, fixed_point_text(price.units, 2)]
+}
+
+pub spec fn Entry.spelled(self) -> [u8] {
+  f = @fields()
+  f[0] + "\t" + f[1] + "\t" + f[2] + "\t" + f[3] + "\t" + f[4] + "\t" + f[5]
+}
+
 pub fn Entry.from_fields(fields: [Str]) -> Entry {
+  claim every entry: Entry {
+    if fields == entry.fields() { succeeds and result == entry }
+  }
+
   id = fields.first() else fail Problem.bad_shape
   Entry { id: Id.of(id) else fail Problem.bad_id, sale: Sale.from_fields(fields[1..]) }
 }
 
 pub fn Entry.to_fields(self) -> Text {
+  claim result == @spelled()
+  claim result.bytes.parts('\t') == @fields() and not result.has('\n') by {
+    fields_split_apart(self)
+  }
+
   Sale { boat, species, weight, buyer, price } = @sale
   "{@id}\t{boat}\t{species}\t{weight}\t{buyer}\t{price}"
 }
