@@ -6,7 +6,13 @@ pub const overhead = 10
 
 fn ending(text: [u8]) -> Text { "\t{Int(crc.crc32c(0, text)).hex(8)}\n" }
 
-pub fn write(text: Str) -> Text { "{text}{ending(text)}" }
+pub fn write(text: Str) -> Text {
+  claim read(result) == text
+  claim result.size == text.size + overhead
+  claim if not text.has('\n') { result.bytes.find('\n') == result.size - 1 }
+
+  "{text}{ending(text)}"
+}
 
 // Returns the line's text, or none if it's unfinished or damaged. `line` includes its newline.
 pub fn read(line: [u8]) -> Str? {

@@ -6,6 +6,8 @@
 //
 // The second line is the mark, which is the only part that's ever overwritten. It moves past a
 // batch once that batch is on the disk, and before any of its sales is confirmed.
+part proofs/layout
+
 import time
 import ./checked_line
 import ./sale { Entry }
@@ -21,6 +23,14 @@ pub data Record { number: Size, batch: Size, time: Moment, entry: Entry }
 pub fn empty_ledger() -> Text { title + mark_line(header_size) }
 
 pub fn mark_line(confirmed_size: Size) -> Text {
+  claim result.size == header_size - title.size
+  claim every contents: List<u8> {
+    if confirmed_size >= header_size and appears_at(contents, result, title.size) {
+      read_mark(contents) == confirmed_size
+    }
+  }
+
+  proof number_reads_back(confirmed_size, mark_digits)
   checked_line.write(mark_label + confirmed_size.zero_pad(mark_digits))
 }
 
@@ -33,7 +43,23 @@ pub fn read_mark(contents: [u8]) -> Size? {
   if size >= header_size { size } else { none }
 }
 
+// Whether a line is read as this sale, under this number.
+pub spec fn reads_as(line: [u8], number: Int, entry: Entry) -> Bool {
+  line.size <= 1 << 48
+    and Record.read(line) is some(record)
+    and record.number == number
+    and record.entry == entry
+}
+
 pub fn Record.line(self) -> Text {
+  claim result.bytes.find('\n') == result.size - 1
+  claim Record.read(result) is some(back) and back.batch == @batch
+  claim reads_as(result, @number, @entry)
+
+  proof number_reads_back(@number, 0)
+  proof number_reads_back(@batch, 0)
+  proof any_time_reads_back(@time)
+  proof columns_split_apart(decimal(@number), decimal(@batch), time.format(@time), @entry.spelled())
   checked_line.write("{@number}\t{@batch}\t{time.format(@time)}\t{@entry.to_fields()}")
 }
 
