@@ -51,6 +51,13 @@ pub spec fn reads_as(line: [u8], number: Int, entry: Entry) -> Bool {
     and record.entry == entry
 }
 
+// Whether these bytes are a line for each entry and nothing else, in order, numbered from `first`.
+pub spec fn spells(lines: [u8], first: Int, entries: [Entry]) -> Bool {
+  entry = entries.first() else return lines.is_empty()
+  end = lines.find('\n') else return false
+  reads_as(lines[..end + 1], first, entry) and spells(lines[end + 1..], first + 1, entries[1..])
+}
+
 pub fn Record.line(self) -> Text {
   claim result.bytes.find('\n') == result.size - 1
   claim Record.read(result) is some(back) and back.batch == @batch

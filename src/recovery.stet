@@ -25,6 +25,15 @@ pub fn Damage.explain(self) -> Text {
     + "Nothing was changed. Keep a copy of the file, and restore the damaged part from a backup."
 }
 
+// Whether the confirmed part of a file holds just these sales. It may end with anything.
+pub spec fn is_ledger_of(contents: [u8], book: Book) -> Bool {
+  if contents.size > 1 << 48 { return false }
+  size = layout.read_mark(contents) else contents.size
+  contents.starts_with(layout.title)
+    and header_size <= size <= contents.size
+    and layout.spells(contents[header_size..size], 1, book.entries)
+}
+
 // Reads the sales up to the mark, and passes each one to `visit`.
 //
 // A power cut can tear the mark itself. That's only written when every line is whole and on the
@@ -41,6 +50,12 @@ pub fn read_confirmed(contents: [u8], visit: fn(Record)) -> Confirmed fails Dama
     result.book.entries.size == count_lines(contents[header_size..result.size])
   }
 
+  // The book is what the lines say, and an undamaged ledger is never refused.
+  claim if succeeds { is_ledger_of(contents, result.book) }
+  claim every written: Book {
+    if is_ledger_of(contents, written) { succeeds and result.book.entries == written.entries }
+  }
+
   if not contents.starts_with(layout.title) { fail damage_at(contents, 0, :no_title) }
   if contents.size < header_size { fail damage_at(contents, contents.size, :cut_short) }
   size = layout.read_mark(contents) else contents.size
@@ -49,12 +64,24 @@ pub fn read_confirmed(contents: [u8], visit: fn(Record)) -> Confirmed fails Dama
   while at < size {
     invariant header_size <= at <= size and at <= contents.size
     invariant book.entries.size == count_lines(contents[header_size..at])
+    invariant layout.spells(contents[header_size..at], 1, book.entries)
+    invariant every written: Book {
+      if is_ledger_of(contents, written) {
+        done = book.entries.size
+        done <= written.entries.size
+          and book.entries == written.entries[..done]
+          and layout.spells(contents[at..size], done + 1, written.entries[done..])
+      }
+    }
 
     line = first_line(contents[at..min(size, contents.size)])
       else fail damage_at(contents, at, if size > contents.size { :cut_short } else { :bad_record })
 
     record = Record.read(line) else fail damage_at(contents, at, :bad_record)
     if record.number != book.entries.size + 1 { fail damage_at(contents, at, :out_of_order) }
+    proof layout.one_line_spells(line, record.number, record.entry)
+    proof layout.lines_join(contents[header_size..at], line, 1, book.entries, [record.entry])
+    prove contents[header_size..at + line.size] == contents[header_size..at] + line
     if book.admit(record.entry) is not :recorded(_) { fail damage_at(contents, at, :repeated_id) }
     visit(record)
     last_batch = record.batch
@@ -73,6 +100,21 @@ pub fn recover(contents: [u8]) -> Confirmed fails Damage {
   claim if succeeds { header_size <= result.size <= contents.size }
   claim if succeeds {
     result.book.entries.size == count_lines(contents[header_size..result.size])
+  }
+
+  claim if succeeds { is_ledger_of(contents, result.book) }
+
+  // It reads back the book that was written. Only whole lines after the mark can stop that.
+  claim every written: Book {
+    if is_ledger_of(contents, written) {
+      if succeeds {
+        result.book.entries == written.entries
+      } else {
+        fails Damage { flaw: :stale_mark, .. }
+          and layout.read_mark(contents) is some(size)
+          and contents[size..].has('\n')
+      }
+    }
   }
 
   confirmed = read_confirmed(contents, _ => {})
@@ -99,6 +141,8 @@ fn damage_at(contents: [u8], offset: Size, flaw: Flaw) -> Damage {
 
 // Counts the undamaged records that match, whatever lies between them.
 fn count_intact(bytes: [u8], matches: fn(Record) -> Bool) -> Int {
+  claim result == 0 or bytes.has('\n')
+
   var count = 0, rest = bytes
   while first_line(rest) is some(line) {
     if Record.read(line) is some(record) and matches(record) { count += 1 }

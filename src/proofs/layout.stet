@@ -20,3 +20,21 @@ proof fn columns_split_apart(number: [u8], batch: [u8], written: [u8], rest: [u8
   parts_join(number + "\t" + batch, '\t', written)
   parts_join(number + "\t" + batch + "\t" + written, '\t', rest)
 }
+
+pub proof fn one_line_spells(line: [u8], number: Int, entry: Entry) {
+  require line.find('\n') == line.size - 1, reads_as(line, number, entry)
+  claim spells(line, number, [entry])
+}
+
+pub proof fn lines_join(front: [u8], back: [u8], first: Int, earlier: [Entry], later: [Entry]) {
+  require spells(front, first, earlier), spells(back, first + earlier.size, later)
+  claim spells(front + back, first, earlier + later)
+
+  if earlier.size > 0 and front.find('\n') is some(end) {
+    lines_join(front[end + 1..], back, first + 1, earlier[1..], later)
+    prove (front + back).find('\n') == end
+    prove (front + back)[..end + 1] == front[..end + 1]
+    prove (front + back)[end + 1..] == front[end + 1..] + back
+    prove (earlier + later)[1..] == earlier[1..] + later
+  }
+}
