@@ -70,8 +70,28 @@ pub fn Record.line(self) -> Text {
   checked_line.write("{@number}\t{@batch}\t{time.format(@time)}\t{@entry.to_fields()}")
 }
 
+// The lines of a batch, whose first sale has the number `first`.
+pub fn batch_lines(entries: [Entry], first: Size, batch: Size, time: Moment) -> Text {
+  claim spells(result, first, entries)
+
+  var lines = ""
+  for at, entry in entries {
+    invariant spells(lines, first, entries[..at])
+
+    line = Record { number: first + at, batch, time, entry }.line()
+    proof one_line_spells(line, first + at, entry)
+    proof lines_join(lines, line, first, entries[..at], [entry])
+    lines.add(line)
+  }
+
+  lines
+}
+
 // `line` includes its newline.
 pub fn Record.read(line: [u8]) -> Record? {
+  claim never panics
+  claim terminates
+
   fields = (try checked_line.read(line)).split('\t').list()
   [number, batch, written, ..] = fields else return none
   Record {

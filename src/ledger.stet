@@ -3,7 +3,7 @@ import file_details
 import io
 import unix
 import ./book { Book, Verdict }
-import ./layout { Record }
+import ./layout
 import ./recovery
 import ./sale { Entry }
 
@@ -22,9 +22,41 @@ pub type Ledger {
   // begins with the same recovery as a restart would.
   writer: Writer?,
 }
+  claim if @writer is some(writer) { writer.is_in_step() and writer.size == @confirmed_size }
 
 // An open file whose first `size` bytes are durable, and hold just the sales in `book`.
-type Writer { file: io.File, book: Book, last_batch: Size, size: Size }
+type Writer {
+  file: io.File,
+  book: Book,
+  last_batch: Size,
+  size: Size,
+  lines: ProofOnly<List<u8>>,  // what follows the header: all that was recovered or appended
+}
+
+// Only a failed batch puts the book ahead of the file.
+spec fn Writer.is_in_step(self) -> Bool {
+  @size == layout.header_size + @lines.size and layout.spells(@lines, 1, @book.entries)
+}
+
+// A restart finds the writer's very book in a file that has its mark and its lines, whatever an
+// unfinished write left after them. `recovery.recover` claims the rest.
+pub proof fn a_restart_finds_the_book(ledger: Ledger, contents: [u8]) {
+  require contents.size <= 1 << 48  // No list can hold more.
+  claim if ledger.writer is some(writer) {
+    if (layout.title.bytes + layout.mark_line(writer.size) + writer.lines).is_prefix_of(contents) {
+      recovery.is_ledger_of(contents, writer.book)
+    }
+  }
+
+  if ledger.writer is some(writer) {
+    mark = layout.mark_line(writer.size)
+    if (layout.title.bytes + mark + writer.lines).is_prefix_of(contents) {
+      prove appears_at(contents, mark, layout.title.size)
+      prove layout.read_mark(contents) == writer.size
+      prove contents[layout.header_size..writer.size] == writer.lines
+    }
+  }
+}
 
 pub fn path_in(market: Path) -> Path { "{market}/ledger" }
 
@@ -60,6 +92,17 @@ pub fn Ledger.open(market: Path) -> Ledger {
 pub fn Ledger.record(edit self, batch: [Entry]) -> List<Verdict> {
   claim if succeeds {
     result.size == batch.size and Writer.record(_, batch) returned result
+  }
+
+  // Each verdict is borne out by the book that the file's lines spell, which never gets shorter.
+  claim @confirmed_size >= old @confirmed_size
+  claim if succeeds {
+    @writer is some(writer)
+      and every at, entry in batch { writer.book.bears_out(entry, result[at]) }
+  }
+
+  claim if succeeds and old @writer is some(earlier) and @writer is some(writer) {
+    earlier.book.entries.is_prefix_of(writer.book.entries)
   }
 
   claim if succeeds { io.File.write_at never failed and io.File.sync never failed }
@@ -99,7 +142,7 @@ fn Ledger.check_undisturbed(self) {
 fn Writer.recover(path: Path, known_size: Size) -> Writer {
   // The file is only changed if it's undamaged, and then it's cut at the end of what's confirmed.
   claim before io.File.resize(_, size) {
-    any recovery.recover(_) returned kept { size == kept.size }
+    size >= known_size and any recovery.recover(_) returned kept { size == kept.size }
   }
 
   claim before io.File.write_at(_, _, _) { recovery.recover returned _ }
@@ -112,6 +155,14 @@ fn Writer.recover(path: Path, known_size: Size) -> Writer {
 
   // A retry is only answered from sales that a flushed mark covers.
   claim if succeeds { move_mark(_, result.size) returned _ }
+
+  // The writer starts from the lines that were really read, and the book that they spell.
+  claim if succeeds { result.is_in_step() and result.size >= known_size }
+  claim if succeeds {
+    any io.File.read_all(_, _) returned found {
+      result.size <= found.size and result.lines == found[layout.header_size..result.size]
+    }
+  }
 
   file = io.open_to_write(path, create: false)
   contents = file.read_all()
@@ -131,31 +182,46 @@ fn Writer.recover(path: Path, known_size: Size) -> Writer {
   }
 
   if layout.read_mark(contents) is none { Log.line("rewrote the mark, which couldn't be read") }
-  Writer { file, book, last_batch, size }
+  Writer { file, book, last_batch, size, lines: proof_only(contents[layout.header_size..size]) }
 }
 
 fn Writer.record(edit self, batch: [Entry]) -> List<Verdict> {
+  proved require @is_in_step()
   claim if succeeds {
     result.size == batch.size and every at, entry in batch { @book.bears_out(entry, result[at]) }
   }
 
-  claim if succeeds and @book.entries.size > old @book.entries.size { append returned _ }
+  // The file gains the book's new sales, in one write at its end, and nothing else.
+  claim if succeeds {
+    @is_in_step() and (old @book.entries).is_prefix_of(@book.entries)
+  }
+
+  claim every entry in @book.entries[old @book.entries.size..] { batch.has(entry) }
+  claim append.calls.size <= 1
+  claim never uses files except [append]
+  claim if succeeds and @book.entries.size > old @book.entries.size {
+    any append(_, at, added) returned _ { at == old @size and @lines == old @lines + added }
+  }
+
+  claim if succeeds and @book.entries.size == old @book.entries.size {
+    append never called and @lines == old @lines
+  }
+
+  // No confirmed sale is ever overwritten, even by a batch that fails.
+  claim before io.File.write_at(_, at, bytes) {
+    at >= old @size or at + bytes.size <= layout.header_size
+  }
 
   first_new = @book.entries.size
   verdicts = @book.admit_all(batch)
   if @book.entries.size == first_new { return verdicts }
 
   @last_batch += 1
-  time = Clock.now()
-  var lines = ""
-  for place in first_new..@book.entries.size {
-    lines.add(
-      Record { number: place + 1, batch: @last_batch, time, entry: @book.entries[place] }.line()
-    )
-  }
-
+  lines = layout.batch_lines(@book.entries[first_new..], first_new + 1, @last_batch, Clock.now())
   append(@file, @size, lines)
+  proof layout.lines_join(@lines, lines, 1, old @book.entries, @book.entries[first_new..])
   @size += lines.size
+  @lines = proof_only(@lines + lines)
   verdicts
 }
 
