@@ -20,6 +20,8 @@ const options = listener.Options {
 
 pub data CannotListen {}
 
+type Call = (mailbox.Ticket, Entry)
+
 shared port Waiting = mailbox.Mailbox<Entry, Reply>
 
 // Runs until SIGTERM, or until the ledger can't be trusted any more.
@@ -32,14 +34,40 @@ pub fn serve(market: Path) {
 }
 
 fn write_batches(edit ledger: Ledger) {
+  // Each entry stays with the ticket that it came with, and only `answer_batch` replies.
+  claim before answer_batch(_, calls) {
+    every call in calls { was_received(call) }
+  }
+
+  claim never uses Waiting.reply except [answer_batch]
+
   while mailbox.receive(Waiting) is some(first) {
     _ = tasks.sleep(gather_time)
-    var calls: List<(mailbox.Ticket, Entry)> = [first]
+    var calls: List<Call> = [first]
     while Waiting.try_receive() is some(call) { calls.push(call) }
-
-    replies = settle(edit ledger, calls.map(call => call.1))
-    for at, reply in replies { Waiting.reply(calls[at].0, reply) }
+    answer_batch(edit ledger, calls)
   }
+}
+
+spec fn was_received(call: Call) -> Bool {
+  (any mailbox.receive<Entry, Reply>(_) returned some(got) { got == call })
+    or (any Waiting.try_receive() returned some(got) { got == call })
+}
+
+fn answer_batch(edit ledger: Ledger, calls: [Call]) {
+  // The replies go out in the order of the calls, each to its own caller, once the batch is
+  // settled.
+  claim before Waiting.reply(ticket, reply) {
+    at = Waiting.reply.calls.size
+    at < calls.size and ticket == calls[at].0 and any settle(_, batch) returned replies {
+      at < batch.size and at < replies.size and batch[at] == calls[at].1 and reply == replies[at]
+    }
+  }
+
+  claim if succeeds { Waiting.reply.calls.size == calls.size }
+
+  replies = settle(edit ledger, calls.map(call => call.1))
+  for at, reply in replies { Waiting.reply(calls[at].0, reply) }
 }
 
 // Records a batch, and returns the reply to each entry. The daemon outlasts a full or failing disk.
@@ -51,6 +79,22 @@ fn settle(edit ledger: Ledger, batch: [Entry]) -> List<Reply> {
     every reply in result { reply is :failed(_) }
   }
 
+  // Each reply is the verdict on the entry in the same place, or else the whole batch failed.
+  claim if succeeds {
+    (any Ledger.record(_, recorded) returned verdicts {
+      recorded == batch
+        and verdicts.size == result.size
+        and every at, reply in result { tells(reply, verdicts[at]) }
+    }) or (Ledger.record failed _ and every reply in result { reply is :failed(_) })
+  }
+
+  // Nobody is given a number unless the ledger has their very entry under it.
+  claim if succeeds {
+    every at, reply in result {
+      if reply is :confirmed(number) | :already(number) { ledger.holds(number, batch[at]) }
+    }
+  }
+
   verdicts = ledger.record(batch) catch io.Error(e) {
     Log.line("confirmed nothing of a batch of {batch.size}: {e}")
     return List.filled(batch.size, Reply.failed("the ledger can't be written"))
@@ -59,7 +103,18 @@ fn settle(edit ledger: Ledger, batch: [Entry]) -> List<Reply> {
   verdicts.map(reply_for)
 }
 
+spec fn tells(reply: Reply, verdict: Verdict) -> Bool {
+  match reply {
+    :confirmed(number) => verdict == :recorded(number)
+    :already(number) => verdict == :repeated(number)
+    :refused(_) => verdict is :conflict
+    :failed(_) => false
+  }
+}
+
 fn reply_for(verdict: Verdict) -> Reply {
+  claim tells(result, verdict)
+
   match verdict {
     :recorded(number) => :confirmed(number)
     :repeated(number) => :already(number)
@@ -82,7 +137,21 @@ fn listen(market: Path) -> Bool {
   has_listened
 }
 
+spec fn is_last_line_answered() -> Bool {
+  after listener.Connection.read_line(_, _) returned _ { answer returned _ }
+}
+
 fn answer_client(edit connection: listener.Connection) fails listener.EndReason {
+  // A client is only sent the answer to the line that it sent last, or that line's refusal.
+  claim before answer(line) {
+    last listener.Connection.read_line returned received and received == line
+  }
+
+  claim before listener.Connection.send(_, sent) {
+    (last answer returned reply and sent == reply.line().bytes and is_last_line_answered())
+      or (listener.Connection.read_line failed :too_long and sent.starts_with("refused\t"))
+  }
+
   loop {
     connection.mark_idle()
     line = connection.read_line(protocol.max_line_bytes) catch :too_long {
@@ -97,6 +166,17 @@ fn answer_client(edit connection: listener.Connection) fails listener.EndReason 
 }
 
 fn answer(line: [u8]) -> Reply {
+  // A request is only refused here if it can't be read. Any other verdict is the ledger's.
+  claim if protocol.read_request(line) returns entry {
+    (any mailbox.call<Entry, Reply>(_, asked, _) returned reply {
+      asked == entry and reply == result
+    }) or (mailbox.call failed _ and result is :failed(_))
+  }
+
+  claim if protocol.read_request(line) fails _ {
+    result is :refused(_) and mailbox.call never called
+  }
+
   entry = protocol.read_request(line) catch problem { return :refused(problem.message) }
   mailbox.call(Waiting, entry) catch _ { :failed("the daemon is stopping") }
 }

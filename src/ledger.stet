@@ -38,6 +38,11 @@ spec fn Writer.is_in_step(self) -> Bool {
   @size == layout.header_size + @lines.size and layout.spells(@lines, 1, @book.entries)
 }
 
+// Whether the ledger's flushed lines have this entry under this number.
+pub spec fn Ledger.holds(self, number: Int, entry: Entry) -> Bool {
+  @writer is some(writer) and writer.book.entries.get(number - 1) == entry
+}
+
 // A restart finds the writer's very book in a file that has its mark and its lines, whatever an
 // unfinished write left after them. `recovery.recover` claims the rest.
 pub proof fn a_restart_finds_the_book(ledger: Ledger, contents: [u8]) {

@@ -1,6 +1,7 @@
 // These tests run the real main on a simulated machine.
 import io
 import net
+import sim
 import streams
 import tasks
 import ./checked_line
@@ -72,6 +73,31 @@ test "clerks who send at once share a flush, even a sale and its own retry" {
     expect replies.count(reply => reply.starts_with("already")) == 1
     for at, reply in replies { expect number_in(reply) == number_of(ids[at]) }
     expect column(1).last() is "1" | "2"
+  })
+}
+
+test "each client in a batch gets its own verdict, even if another has hung up" {
+  with_daemon(() => {
+    expect sell("a") == "confirmed\t1"
+    requests = [
+      request("gone"),
+      request("b"),
+      request("a").replace("cod", "eel"),
+      request("a"),
+      request("c"),
+    ]
+    sim.set_max_delay(0ms)  // A task that's resumed late would miss the batch.
+    replies = simulate(only: [], () => tasks.map_index(requests.size, at => {
+      ask(requests[at], if at == 0 { 0 } else { 1 })
+    }))
+
+    expect column(1) == ["1", "2", "2", "2"]
+    expect replies[1..] == [
+      "confirmed\t{number_of("b")}",
+      "refused\tthat id belongs to a sale with other details",
+      "already\t1",
+      "confirmed\t{number_of("c")}",
+    ]
   })
 }
 
