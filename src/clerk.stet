@@ -30,6 +30,17 @@ fn unsent(take request: queue.Request<Saved>) -> queue.Response<Saved> { Unsent.
 
 // Runs until the input has ended and every entry is answered. Returns whether all were confirmed.
 pub fn run(market: Path, folder: Path) -> Bool {
+  // All that an earlier run left waiting is in the queue, before anything new is.
+  claim before take_entries(_, _) {
+    any Desk.leftovers(_) returned found {
+      every saved in found.waiting { enqueue(saved) returned _ }
+    }
+  }
+
+  // An entry only leaves the desk if it's answered, or if it can't be read.
+  claim never uses Desk.forget except [deliver]
+  claim never uses files except [files.read, Desk.open, Desk.save, Desk.forget, Desk.set_aside]
+
   desk = Desk.open(folder)
   leftovers = desk.leftovers()
   for place in leftovers.damaged {
@@ -37,7 +48,9 @@ pub fn run(market: Path, folder: Path) -> Bool {
   }
 
   with Unsent = queue.Queue<Saved>.new(system.no_limit) {
-    for saved in leftovers.waiting {
+    for at, saved in leftovers.waiting {
+      invariant every earlier in leftovers.waiting[..at] { enqueue(earlier) returned _ }
+
       say("waiting: {saved.entry.sale.describe()}")
       enqueue(saved)
     }
@@ -53,6 +66,22 @@ fn take_entries(desk: Desk, last_place: Int) -> Bool {
   // Nothing is sent before it's saved with its id, or a restart could send it under another.
   claim before enqueue(sent) { Desk.save(_, sent) returned _ }
 
+  // What's saved is the sale that was just typed, under an id that was drawn for it alone.
+  claim before Desk.save(_, saved) {
+    last read_sale returned saved.entry.sale
+      and last new_id returned saved.entry.id
+      and new_id.calls.size == Desk.save.calls.size + 1
+  }
+
+  // A sale is only shown as saved once it is, and each one that's saved is queued.
+  claim before show_saved(shown) {
+    last Desk.save(_, saved) returned _ and saved.entry.sale == shown
+  }
+
+  claim if succeeds {
+    after Desk.save(_, saved) returned _ { enqueue(saved) returned _ }
+  }
+
   var input = io.stdin(), place = last_place, all_saved = true
   while input.read_line() is some(line) {
     if line.trim().is_empty() { continue }
@@ -65,7 +94,7 @@ fn take_entries(desk: Desk, last_place: Int) -> Bool {
     place += 1
     saved = Saved { place, entry: Entry { id: new_id(), sale } }
     desk.save(saved) catch cause { fail CannotSave { cause } }
-    say("saved: {sale.describe()}")
+    show_saved(sale)
     enqueue(saved)
   }
 
@@ -85,6 +114,10 @@ fn enqueue(saved: Saved) {
 
 // Returns whether every entry was confirmed.
 fn send_entries(market: Path, desk: Desk) -> Bool {
+  claim if succeeds {
+    after queue.pop<Saved>(_) returned :ok(saved) { deliver(_, _, saved) returned _ }
+  }
+
   var all_confirmed = true
   while queue.pop(unsent) is :ok(saved) {
     if not deliver(market, desk, saved) { all_confirmed = false }
@@ -101,6 +134,15 @@ fn deliver(market: Path, desk: Desk, saved: Saved) -> Bool {
     entry == saved.entry and any ask(_, asked) returned reply {
       asked == entry and reply is :confirmed(given) | :already(given) and given == number
     }
+  }
+
+  // It's only given up on if the daemon has refused it, and never for a failure or for silence.
+  claim before Desk.set_aside(_, place) {
+    place == saved.place and last ask(_, saved.entry) returned :refused(_)
+  }
+
+  claim if succeeds {
+    if result { Desk.forget returned _ } else { Desk.set_aside returned _ }
   }
 
   var has_warned = false
@@ -139,6 +181,9 @@ fn wait_to_retry(trouble: Str, pause: Duration, edit has_warned: Bool) {
 // If this fails, the sale may or may not have been recorded. Each try has its own connection, so a
 // late answer can't be taken for another entry's.
 fn ask(market: Path, entry: Entry) -> Reply {
+  claim before net.Conn.add(_, sent) { sent == protocol.request_line(entry).bytes }
+  claim if succeeds { net.Conn.add returned _ and Reply.read returned some(result) }
+
   tasks.limit_waits(answer_timeout, () => {
     connection = net.connect_at(protocol.socket_in(market))
     connection.add(protocol.request_line(entry))
@@ -147,6 +192,8 @@ fn ask(market: Path, entry: Entry) -> Reply {
     Reply.read(lines.line()) else fail error.other("its reply can't be read")
   })
 }
+
+fn show_saved(sale: Sale) { say("saved: {sale.describe()}") }
 
 fn show_confirmed(entry: Entry, number: Int, was_already_recorded: Bool) {
   note = if was_already_recorded { " (from an earlier try)" } else { "" }

@@ -45,6 +45,12 @@ pub fn Desk.leftovers(self) -> Leftovers {
 
 // The entry is durable when this returns.
 pub fn Desk.save(self, saved: Saved) {
+  claim if succeeds {
+    any io.save_new(path, contents, _) returned _ {
+      path == @waiting_file(saved.place) and read_entry(contents) == saved.entry
+    }
+  }
+
   io.save_new(@waiting_file(saved.place), checked_line.write(saved.entry.to_fields()))
 }
 
@@ -62,6 +68,9 @@ fn Desk.waiting_file(self, place: Int) -> Path { "{@folder}/{file_name(place, "w
 fn file_name(place: Int, kind: Str) -> Text { "{place.zero_pad(10)}.{kind}" }
 
 fn read_entry(contents: [u8]) -> Entry? {
+  claim never panics
+  claim terminates
+
   fields = try checked_line.read(contents)
   Entry.from_fields(fields.split('\t').list()) catch _ { none }
 }

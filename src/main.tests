@@ -432,3 +432,28 @@ test "the daemon exits if it can't listen" {
     expect result.exit_code == 1 and result.stderr.contains("can't listen on the socket")
   })
 }
+
+// Stands in for a daemon that sends these bytes to one client and hangs up, and returns the
+// request.
+fn answer_once_with(reply: Str) -> Text {
+  main_host().run_function(() => {
+    io.make_folders("market")
+    server = net.listen_at("market/socket")
+    :ok(connection) = server.next_client() else panic("the clerk connects")
+    var lines = streams.LineReader.new(1024)
+    expect connection.next_line(edit lines)
+    connection.add(reply)
+    lines.line().utf8_lossy()
+  })
+}
+
+test "a reply that's cut off or garbled confirms nothing, and the same entry is sent again" {
+  scenarios.run(main, autostart: false, () => {
+    client = start_command("clerk market desk", piped_input: typed_cod.bytes)
+    client.close_input()
+    sent = answer_once_with(each("", "confirmed\t12", "confirmed\n", "confirmed\t\n", "sold\t1\n"))
+    expect answer_once_with("confirmed\t123\n") == sent
+    expect client.wait_for_exit(1s) == 0
+    expect lines_starting(client.stdout(), "confirmed") == ["confirmed #123: {shown_cod}"]
+  })
+}
