@@ -26,6 +26,8 @@ shared port Waiting = mailbox.Mailbox<Entry, Reply>
 
 // Runs until SIGTERM, or until the ledger can't be trusted any more.
 pub fn serve(market: Path) {
+  claim never uses files except [files.read, Ledger.open, Ledger.record]
+
   var ledger = Ledger.open(market)
   with Waiting = mailbox.new() {
     (_, has_listened) = tasks.all(() => write_batches(edit ledger), () => listen(market))

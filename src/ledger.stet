@@ -69,10 +69,21 @@ pub fn path_in(market: Path) -> Path { "{market}/ledger" }
 pub fn Ledger.open(market: Path) -> Ledger {
   // Nothing is created or recovered without the lock.
   claim before io.save_new(_, _, _) { io.lock returned _ }
+  claim before io.lock(_, _, shared) { not shared }
   claim before Writer.recover(_, _) { io.lock returned _ }
 
   // The ledger's name is on the disk before any sale is confirmed into it.
   claim if succeeds { io.sync_parent(path_in(market)) returned _ }
+
+  // An existing ledger is only changed by recovery.
+  claim never uses files except [
+    files.read,
+    io.make_folders,
+    io.lock,
+    io.save_new,
+    io.sync_parent,
+    Writer.recover,
+  ]
 
   io.make_folders(market)
 
@@ -121,6 +132,8 @@ pub fn Ledger.record(edit self, batch: [Entry]) -> List<Verdict> {
     after io.File.sync(_) returned _ { Ledger.check_undisturbed returned _ }
   }
 
+  claim never uses files except [files.read, Writer.recover, Writer.record]
+
   @check_undisturbed()
   var writer = @writer.take() else Writer.recover(@path, @confirmed_size)
   verdicts = writer.record(batch)
@@ -151,6 +164,15 @@ fn Writer.recover(path: Path, known_size: Size) -> Writer {
   }
 
   claim before io.File.write_at(_, _, _) { recovery.recover returned _ }
+  claim before recovery.recover(contents) { io.File.read_all returned contents }
+  claim before move_mark(_, size) { last io.File.resize(_, size) returned _ }
+  claim never uses files except [
+    files.read,
+    io.open_to_write,
+    io.File.resize,
+    io.File.sync,
+    move_mark,
+  ]
 
   // The cut is on the disk before the mark is touched. If a power cut then tears the mark, there's
   // no unfinished line left that could be taken for damage.
@@ -240,6 +262,10 @@ fn append(file: io.File, at: Size, lines: [u8]) {
 
   claim if succeeds { move_mark returned _ }
 
+  // The lines and the mark are all that it writes.
+  claim io.File.write_at.calls.size <= 2
+  claim never uses files except [io.File.write_at, io.File.sync]
+
   file.write_at(at, lines)
   file.sync()
   move_mark(file, at + lines.size)
@@ -256,6 +282,9 @@ fn move_mark(file: io.File, size: Size) {
   claim if succeeds {
     after io.File.write_at(_, _, _) returned _ { io.File.sync returned _ }
   }
+
+  claim io.File.write_at.calls.size <= 1
+  claim never uses files except [io.File.write_at, io.File.sync]
 
   file.write_at(layout.title.size, layout.mark_line(size))
   file.sync()

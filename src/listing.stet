@@ -9,6 +9,8 @@ import ./recovery
 
 // Passes each confirmed sale to `visit`, and fails if it comes to damage.
 pub fn each_record(market: Path, visit: fn(Record)) {
+  claim never uses files except [files.read]
+
   // The mark is read first. The daemon never changes the sales that it covers.
   file = io.open(ledger.path_in(market))
   var contents = file.reader(max_bytes: layout.header_size).read_all()
