@@ -155,3 +155,94 @@ test "sales outlast a power cut in a ledger whose creator was killed before its 
   Disk.restart(each(0..10))
   expect run_once("a") == [:repeated(1)]
 }
+
+type Change = u8 where it < 10
+type Fault = nothing | failed_change(Change) | power_cut(Change, seed: u8)
+type Aftermath = goes_on | forgets_cache | killed | rebooted(seed: u8)
+
+// With only eight ids, a batch often has retries in it.
+data Step { ids: List<Lot>, fault: Fault, aftermath: Aftermath }
+type Lot = u8 where it < 8
+type Steps = List<Step> where it.size <= 12 and it.all(step => step.ids.size <= 8)
+
+// Records a batch as the daemon would, after opening the ledger if it has to.
+fn try_batch(edit running: Ledger?, batch: [Entry]) -> List<Verdict> {
+  if running is none { running = Ledger.open("market") }
+  edit ledger = running else panic("it was just opened")
+  ledger.record(batch)
+}
+
+// Takes the steps and cuts the power, and returns the number that each id was confirmed under.
+fn take_steps(steps: [Step]) -> Map<sale.Id, Int> {
+  var running: Ledger? = Ledger.open("market"), told = Map<sale.Id, Int>()
+  for step in steps {
+    match step.fault {
+      :nothing => {}
+      :failed_change(after) => Fs.failing_changes = [Int(after)]
+      :power_cut(after, _) => Disk.power_loss_after = Int(after)
+    }
+
+    batch = lots(step.ids.map(id => "{id}").join(" "))
+    verdicts = try_batch(edit running, batch) catch io.Error(_) { [] }
+    if step.fault is :nothing { expect verdicts.size == batch.size }
+    for at, verdict in verdicts {
+      :recorded(number) | :repeated(number) = verdict else panic("no id has two sales")
+      if told.get(batch[at].id) is some(earlier) { expect verdict == :repeated(earlier) }
+      told[batch[at].id] = number
+    }
+
+    Fs.failing_changes = []
+    if step.fault is :power_cut(_, seed) {
+      running = none
+      Disk.restart(seed)
+    }
+
+    match step.aftermath {
+      :goes_on => {}
+      :forgets_cache => Fs.drop_cache()
+      :killed => running = none
+      :rebooted(seed) => {
+        running = none
+        Disk.restart(seed)
+      }
+    }
+  }
+
+  running = none
+  Disk.restart(0)
+  told
+}
+
+type DiskKind = plain | garbles | loses_cuts
+
+test "through any run of faults, a sale keeps the number that it was confirmed under" (
+  steps: Steps,
+  disk: DiskKind,
+) {
+  Fs.garbles_torn_writes = disk is :garbles
+  Fs.shows_freed_blocks = disk is not :plain
+  Fs.truncate_always_writes = disk is not :loses_cuts
+
+  told = take_steps(steps)
+  _ = Ledger.open("market")
+  ids = io.read_text("market/ledger").lines()[2..].map(line => Text(line.split('\t').list()[3]))
+  expect Set.of(ids).size == ids.size
+  for id, number in told { expect ids.get(number - 1) == id }
+}
+
+// This disk loses a cut that it has flushed, which no read can show, and then garbles the mark. The
+// unfinished write comes back with no mark to tell it from damage, so it mustn't be trimmed.
+test "a disk that loses a cut and also garbles the mark stops the daemon, and nothing is trimmed" {
+  Fs.garbles_torn_writes = true
+  Fs.truncate_always_writes = false
+  _ = take_steps([
+    Step { ids: [0], fault: :power_cut(1, 46), aftermath: :killed },
+    Step { ids: [], fault: :failed_change(3), aftermath: :killed },
+    Step { ids: [], fault: :power_cut(5, 15), aftermath: :killed },
+  ])
+
+  found = io.read("market/ledger")
+  expect layout.read_mark(found) is none and found.size > layout.header_size
+  expect Ledger.open("market") fails recovery.Damage { flaw: :bad_record, .. }
+  expect io.read("market/ledger") == found
+}
