@@ -48,3 +48,19 @@ test "an entry that was found outlasts a power cut, even if its client was kille
   Disk.restart(each(0..10))
   expect Desk.open("desk").leftovers().waiting == [saved_at(1)]
 }
+
+test "an entry that can't be read just now isn't taken for a damaged one" {
+  desk = Desk.open("desk")
+  desk.save(saved_at(1))
+  Fs.denied = ["desk/0000000001.waiting"]
+  expect desk.leftovers() fails io.Error { reason: :denied, .. }
+}
+
+test "an entry that's set aside stays there after a power cut" {
+  desk = Desk.open("desk")
+  desk.save(saved_at(1))
+  _ = desk.set_aside(1)
+  _ = take desk
+  Disk.restart(each(0..10))
+  expect Desk.open("desk").leftovers() == Leftovers { last_place: 1 }
+}

@@ -134,6 +134,47 @@ test "a request that's cut off isn't a sale at a lower price" {
   })
 }
 
+test "the longest entry is accepted" {
+  with_daemon(() => {
+    name = "n".repeat(200)
+    fields = ["i".repeat(64), name, name, "9223372036854775.807", name, "92233720368547758.07"]
+    expect ask("sale\t{fields.join("\t")}\n") == "confirmed\t1"
+  })
+}
+
+// Sends these bytes over and over without reading, and returns how long the daemon put up with it.
+fn time_until_cut_off(flood: Str) -> Duration {
+  main_host().run_function(() => {
+    (connection, began) = (net.connect_at("market/socket"), Clock.monotonic())
+    _ = tasks.limit_waits(10m, () => {
+      if flood.is_empty() {
+        _ = connection.next() catch _ { none }
+      }
+
+      while not flood.is_empty() {
+        connection.add(flood) catch _ { break }
+      }
+    })
+
+    Clock.monotonic() - began
+  })
+}
+
+test "a client that stops reading, or says nothing, is cut off and holds up no other" {
+  with_daemon(() => {
+    (flood, limit) = each(("nonsense\n".repeat(1000), 5s), (Text(""), 60s))
+    (lasted, _) = tasks.all(
+      () => time_until_cut_off(flood),
+      () => {
+        wait(1s)
+        began = Clock.monotonic()
+        expect sell("a") == "confirmed\t1" and Clock.monotonic() - began < 100ms
+      },
+    )
+    expect limit <= lasted <= limit + 2s
+  })
+}
+
 test "a failing disk confirms nothing, and the daemon carries on once it works" {
   with_daemon(() => {
     expect sell("a") == "confirmed\t1"
@@ -283,6 +324,17 @@ test "the listing leaves out an unfinished write, and stops at damage" {
   })
 }
 
+test "the listing shows every sale if the mark is torn" {
+  with_daemon(() => {
+    _ = sell("a") + sell("b")
+    main_host().kill()
+    listing = run_command("list market")
+    whole = read_file("market/ledger") else panic("there's a ledger")
+    write_file("market/ledger", whole.replace("confirmed to", "confirmed ??"))
+    expect run_command("list market") == listing and listing.stdout.lines().size == 3
+  })
+}
+
 const typed_cod = "Marie, cod, 41.5, Olsen, 180\n"
 const shown_cod = "41.500 kg of cod from Marie to Olsen at 180.00"
 
@@ -334,12 +386,43 @@ test "a clerk that was killed before the answer came learns that the sale was re
   })
 }
 
+test "a clerk's new sales are saved beside the waiting ones, and recorded after them" {
+  scenarios.run(main, autostart: false, () => {
+    for boats in [["Ada", "Bo"], ["Cy", "Di"]] {
+      typed = boats.map(boat => "{boat}, cod, 1, Olsen, 2\n").join("")
+      client = start_command("clerk market desk", piped_input: typed.bytes)
+      wait(1s)
+      expect lines_starting(client.stdout(), "saved").size == 2
+      client.signal(:kill)
+    }
+
+    main_host().start_service("serve market")
+    expect run_command("clerk market desk").exit_code == 0
+    expect column(4) == ["Ada", "Bo", "Cy", "Di"]
+  })
+}
+
+test "a clerk exits with 1 for a damaged entry alone, or a refused one alone" {
+  with_daemon(() => {
+    _ = sell("a")
+    write_file(
+      "desk/0000000001.waiting",
+      each(Text("rubbish"), checked_line.write("a\tFreja\teel\t1\tBerg\t2")),
+    )
+    expect run_command("clerk market desk").exit_code == 1
+    expect run_command("clerk market desk") == CommandResult {}
+  })
+}
+
 test "a clerk keeps trying while the ledger can't be written" {
   with_daemon(() => {
     main_host().edit_disk(disk => { disk.denied = ["market/ledger"] })
     client = start_command("clerk market desk", piped_input: typed_cod.bytes)
     wait(5s)
     expect client.stdout().contains("not confirmed yet: the ledger can't be written")
+
+    // It tries once a second.
+    expect 5 <= scenarios.server_log(0).count(line => line.contains("confirmed nothing")) <= 6
     main_host().edit_disk(disk => { disk.denied = [] })
     wait(2s)
     expect lines_starting(client.stdout(), "confirmed") == ["confirmed #1: {shown_cod}"]
