@@ -76,6 +76,7 @@ pub fn batch_lines(entries: [Entry], first: Size, batch: Size, time: Moment) -> 
 
   var lines = ""
   for at, entry in entries {
+    // Each pass adds one line, for one more entry.
     invariant spells(lines, first, entries[..at])
 
     line = Record { number: first + at, batch, time, entry }.line()

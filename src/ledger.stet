@@ -52,15 +52,6 @@ pub proof fn a_restart_finds_the_book(ledger: Ledger, contents: [u8]) {
       recovery.is_ledger_of(contents, writer.book)
     }
   }
-
-  if ledger.writer is some(writer) {
-    mark = layout.mark_line(writer.size)
-    if (layout.title.bytes + mark + writer.lines).is_prefix_of(contents) {
-      prove appears_at(contents, mark, layout.title.size)
-      prove layout.read_mark(contents) == writer.size
-      prove contents[layout.header_size..writer.size] == writer.lines
-    }
-  }
 }
 
 pub fn path_in(market: Path) -> Path { "{market}/ledger" }

@@ -73,7 +73,7 @@ pub fn Sale.describe(self) -> Text {
   "{@weight} kg of {@species} from {@boat} to {@buyer} at {@price}"
 }
 
-pub spec fn is_one_field(text: [u8]) -> Bool { not text.has('\t') and not text.has('\n') }
+spec fn is_one_field(text: [u8]) -> Bool { not text.has('\t') and not text.has('\n') }
 
 pub spec fn Entry.fields(self) -> [[u8]] {
   Sale { boat, species, weight, buyer, price } = @sale

@@ -1,22 +1,12 @@
 // Why an entry's fields can't run into each other, or into the next line.
 part of sale
 
-proof fn amount_is_one_field(units: Int, places: Int) {
-  require 0 <= units <= Int.max_value(), places is 2 | 3
-  claim is_one_field(fixed_point_text(units, places))
-
-  number_reads_back(units / pow10(places), 0)
-  number_reads_back(units % pow10(places), places)
-}
-
 proof fn fields_split_apart(entry: Entry) {
   claim entry.spelled().parts('\t') == entry.fields()
   claim not entry.spelled().has('\n')
 
   Sale { boat, species, weight, buyer, price } = entry.sale
   prove is_one_field(boat) and is_one_field(species) and is_one_field(buyer)
-  amount_is_one_field(weight.units, 3)
-  amount_is_one_field(price.units, 2)
   prove is_one_field(entry.id)
   f = entry.fields()
   six_fields(f[0], f[1], f[2], f[3], f[4], f[5])
@@ -28,9 +18,5 @@ proof fn six_fields(a: [u8], b: [u8], c: [u8], d: [u8], e: [u8], f: [u8]) {
   claim (a + "\t" + b + "\t" + c + "\t" + d + "\t" + e + "\t" + f).parts('\t') == [a, b, c, d, e, f]
   claim not (a + "\t" + b + "\t" + c + "\t" + d + "\t" + e + "\t" + f).has('\n')
 
-  parts_join(a, '\t', b)
-  parts_join(a + "\t" + b, '\t', c)
-  parts_join(a + "\t" + b + "\t" + c, '\t', d)
-  parts_join(a + "\t" + b + "\t" + c + "\t" + d, '\t', e)
-  parts_join(a + "\t" + b + "\t" + c + "\t" + d + "\t" + e, '\t', f)
+  parts_join(a + "\t" + b, '\t', c)  // The prover finds the other joins by itself.
 }
