@@ -31,11 +31,14 @@
   then show a confirmation for a second time, with the same number.
 - An entry that's damaged on the desk, or that the daemon refuses, is kept there as N.set-aside. That,
   or a mistyped line, makes the client exit with 1 once the other entries are confirmed.
-- A client that can't save an entry stops at once.
+- A client that can't save an entry, or can't open one that's waiting, stops at once.
 - After a failed write or flush, the daemon answers `failed` and stays up. It recovers the file again
   before the next batch.
 - If the mark can't be read but every line is whole, the daemon keeps them all and rewrites the mark.
-  If more than one batch follows the mark, as in a copy of a busy ledger, that counts as damage.
+  It can't tell then whether whole lines are missing from the end. An unfinished line after such a
+  mark counts as damage. That can happen if a disk loses a cut that it had flushed, and then garbles
+  the mark in a power cut.
+- If more than one batch follows the mark, as in a copy of a busy ledger, that counts as damage.
 - If the ledger is missing at startup, the daemon starts a new one and logs that. Retries are only
   recognized within one ledger, so empty the desks by letting the clients finish before you move it.
 - A client is cut off if it reads nothing for 5 s while a reply is stuck, or is silent for 60 s.
