@@ -36,6 +36,13 @@ test "a second daemon is kept out" {
   expect Ledger.open("market") fails InUse {}
 }
 
+test "a second daemon is kept out of a ledger that it reaches by a hard link" {
+  _first = Ledger.open("market")
+  io.make_folders("other")
+  file_details.make_hard_link("market/ledger", "other/ledger")
+  expect Ledger.open("other") fails InUse {}
+}
+
 test "an unfinished write is trimmed" {
   _ = run_once("a")
   whole = io.read("market/ledger")
