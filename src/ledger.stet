@@ -63,6 +63,13 @@ pub fn Ledger.open(market: Path) -> Ledger {
   claim before io.lock(_, _, shared) { not shared }
   claim before Writer.recover(_, _) { io.lock returned _ }
 
+  // The file itself is locked too, since it may have a name in another folder.
+  claim before Writer.recover(recovered, _) {
+    any io.open_to_write(opened, _, _) returned file {
+      opened == recovered and io.File.lock(file, _, false) returned _
+    }
+  }
+
   // The ledger's name is on the disk before any sale is confirmed into it.
   claim if succeeds { io.sync_parent(path_in(market)) returned _ }
 

@@ -43,6 +43,40 @@ test "a second daemon is kept out of a ledger that it reaches by a hard link" {
   expect Ledger.open("other") fails InUse {}
 }
 
+type Route = same_folder | linked_folder | moved_folder | linked_file | moved_file
+
+// Returns a market's folder in which the ledger of "market" is found.
+fn reach_by(route: Route) -> Path {
+  if route is :linked_file | :moved_file { io.make_folders("other") }
+  match route {
+    :same_folder => return "market"
+    :linked_folder => file_details.make_symlink("market", "other")
+    :moved_folder => io.rename("market", "other")
+    :linked_file => file_details.make_hard_link("market/ledger", "other/ledger")
+    :moved_file => io.rename("market/ledger", "other/ledger")
+  }
+
+  "other"
+}
+
+test "however a ledger is reached, it has one daemon at a time, even after a failed batch" {
+  var first = Ledger.open("market")
+  _ = first.record(lots("a"))
+  if each(false, true) {
+    Fs.failing_changes = [1]
+    expect first.record(lots("b")) fails io.Error { .. }
+  }
+
+  market = reach_by(each(Route.all))
+  found = io.read(path_in(market))
+  expect Ledger.open(market) fails InUse {}
+  expect io.read(path_in(market)) == found
+
+  _ = take first
+  var second = Ledger.open(market)
+  expect second.record(lots("a b")) == [:repeated(1), :recorded(2)]
+}
+
 test "an unfinished write is trimmed" {
   _ = run_once("a")
   whole = io.read("market/ledger")
