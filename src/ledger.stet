@@ -15,7 +15,8 @@ pub data Disturbed {}
 
 pub type Ledger {
   path: Path,
-  lock: io.Lock,
+  folder_lock: io.Lock,
+  locked_file: io.File,  // This stays open when a failure closes the writer's handle.
   identity: unix.Metadata,
   confirmed_size: Size,
   // This is none after a failure. What's in memory may then be ahead of the disk, so the next batch
@@ -78,6 +79,8 @@ pub fn Ledger.open(market: Path) -> Ledger {
     files.read,
     io.make_folders,
     io.lock,
+    io.open_to_write,
+    io.File.lock,
     io.save_new,
     io.sync_parent,
     Writer.recover,
@@ -85,8 +88,8 @@ pub fn Ledger.open(market: Path) -> Ledger {
 
   io.make_folders(market)
 
-  // The system releases the lock however this process ends, so it's never left stale.
-  lock = io.lock("{market}/", 0s) catch io.Error { reason: :busy, .. } { fail InUse {} }
+  // The system releases both locks however this process ends, so neither is ever left stale.
+  folder_lock = io.lock("{market}/", 0s) catch io.Error { reason: :busy, .. } { fail InUse {} }
 
   // A new ledger appears whole, so a file that lacks its header is always damage.
   path = path_in(market)
@@ -97,9 +100,12 @@ pub fn Ledger.open(market: Path) -> Ledger {
 
   io.sync_parent(path)  // An earlier run may have been killed before its new name was durable.
 
+  locked_file = io.open_to_write(path, create: false)
+  locked_file.lock(0s) catch io.Error { reason: :busy, .. } { fail InUse {} }
+  identity = file_details.metadata_of(locked_file)
+
   writer = Writer.recover(path, layout.header_size)
-  identity = file_details.metadata_of(writer.file)
-  Ledger { path, lock, identity, confirmed_size: writer.size, writer }
+  Ledger { path, folder_lock, locked_file, identity, confirmed_size: writer.size, writer }
 }
 
 // Makes the batch's new sales durable together, and only then returns what to tell each clerk.

@@ -37,6 +37,9 @@ trap 'kill -KILL $daemon 2> /dev/null || true' EXIT
 
 start_daemon
 expect_exit 3 "$PROGRAM" serve market
+mkdir linked
+ln market/ledger linked/ledger
+expect_exit 3 timeout 10 "$PROGRAM" serve linked
 
 # A kill leaves neither the lock nor the socket in the way.
 kill -KILL $daemon
