@@ -82,6 +82,11 @@ test "two batches after the mark are more than a last write" {
   }
 }
 
+test "a second ledger that's joined to the end isn't an unfinished write" {
+  second = ledger_of([line_of(1, 1, "x"), line_of(2, 2, "y")])
+  expect recover(three_sales() + second) fails Damage { line: 6, intact_after: 2, .. }
+}
+
 test "the explanation says where the damage is, and what's at stake" {
   first = line_of(1, 1, "a")
   contents = ledger_of([first, line_of(2, 2, "b").replace("cod", "eel"), line_of(3, 3, "c")])
