@@ -112,6 +112,20 @@ test "a failed write or flush confirms nothing, and the retry is durable" {
   expect run_once("a b h") == [:repeated(1), :repeated(2), :repeated(8)]
 }
 
+test "a failed write is trimmed, even if it shows old lines from a block that was freed" {
+  Fs.shows_freed_blocks = true
+  var ledger = Ledger.open("market")
+  crowd = lots("a b c d e f g h i j k l m n")
+  Fs.failing_changes = [1]
+  expect ledger.record(crowd) fails io.Error { .. }
+  expect ledger.record(lots("z")) == [:recorded(1)]
+
+  Fs.failing_changes = [1]
+  expect ledger.record(crowd) fails io.Error { .. }
+  Fs.drop_cache()
+  expect ledger.record(lots("z a")) == [:repeated(1), :recorded(2)]
+}
+
 test "wherever the power fails, the ledger opens again with all that was confirmed" {
   Fs.garbles_torn_writes = each(false, true)
   changes = each(0..=36)

@@ -87,6 +87,45 @@ test "a second ledger that's joined to the end isn't an unfinished write" {
   expect recover(three_sales() + second) fails Damage { line: 6, intact_after: 2, .. }
 }
 
+// For each sale of a ledger, whether the next one is in a new batch.
+type Breaks = List<Bool> where it.size <= 8
+
+fn lines_with(breaks: [Bool], id_prefix: Str) -> List<Text> {
+  List.filled_by(breaks.size, at => {
+    id = sale.Id.of("{id_prefix}{at}") else panic("that's an id")
+    line_of(at + 1, 1 + breaks[..at].count(is_break => is_break), id)
+  })
+}
+
+test "another ledger is never trimmed, even after an unfinished write" (
+  ours: Breaks,
+  theirs: Breaks,
+  unfinished: List<u8>,
+) {
+  joined =
+    concat([ledger_of(lines_with(ours, "a")), unfinished, ledger_of(lines_with(theirs, "x"))])
+  expect recover(joined) fails Damage { .. }
+}
+
+test "whole lines at the end are only trimmed if they could be the next batch" (
+  ours: Breaks,
+  theirs: Breaks,
+  skipped: u8,
+) {
+  ledger = ledger_of(lines_with(ours, "a"))
+  added = copy lines_with(theirs, "x")[Int(skipped) % (theirs.size + 1)..]
+  next_batch = recover(ledger).last_batch + 1
+  is_next_batch = added == List.filled_by(added.size, at => {
+    line_of(ours.size + 1 + at, next_batch, sale.Id("x{ours.size + at}"))
+  })
+
+  if is_next_batch {
+    expect recover(ledger + added.join("").bytes).size == ledger.size
+  } else {
+    expect recover(ledger + added.join("").bytes) fails Damage { .. }
+  }
+}
+
 test "the explanation says where the damage is, and what's at stake" {
   first = line_of(1, 1, "a")
   contents = ledger_of([first, line_of(2, 2, "b").replace("cod", "eel"), line_of(3, 3, "c")])
