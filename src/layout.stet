@@ -43,6 +43,11 @@ pub fn read_mark(contents: [u8]) -> Size? {
   if size >= header_size { size } else { none }
 }
 
+// `line` includes its newline.
+pub fn is_mark(line: [u8]) -> Bool {
+  checked_line.read(line) is some(text) and text.starts_with(mark_label)
+}
+
 // Whether a line is read as this sale, under this number.
 pub spec fn reads_as(line: [u8], number: Int, entry: Entry) -> Bool {
   line.size <= 1 << 48

@@ -15,6 +15,7 @@ pub table Flaw | text: Str {
   out_of_order | "the sale's number isn't the next one, so lines were moved or removed"
   repeated_id  | "the sale has the id of an earlier one"
   stale_mark   | "more than one batch follows the mark on line 2, so it's out of date"
+  foreign_tail | "what follows the confirmed sales isn't their next batch, so it was added later"
 }
 
 pub data Damage { flaw: Flaw, offset: Size, line: Int, intact_before: Int, intact_after: Int }
@@ -110,7 +111,7 @@ pub fn recover(contents: [u8]) -> Confirmed fails Damage {
       if succeeds {
         result.book.entries == written.entries
       } else {
-        fails Damage { flaw: :stale_mark, .. }
+        fails Damage { flaw: :stale_mark | :foreign_tail, .. }
           and layout.read_mark(contents) is some(size)
           and contents[size..].has('\n')
       }
@@ -126,7 +127,20 @@ pub fn recover(contents: [u8]) -> Confirmed fails Damage {
     fail damage_at(contents, confirmed.size, :stale_mark)
   }
 
+  if is_foreign(rest, confirmed) { fail damage_at(contents, confirmed.size, :foreign_tail) }
+
   confirmed
+}
+
+// Whether what follows the mark has a mark of its own, or begins with a sale that isn't the next.
+// A sale further on shows nothing, since a failed write may expose a block that a cut had freed.
+fn is_foreign(rest: [u8], confirmed: Confirmed) -> Bool {
+  claim if result { rest.has('\n') }
+
+  first = first_line(rest) else return false
+  if count_whole(rest, layout.is_mark) > 0 { return true }
+  record = Record.read(first) else return false
+  record.number != confirmed.book.entries.size + 1 or record.batch != confirmed.last_batch + 1
 }
 
 fn damage_at(contents: [u8], offset: Size, flaw: Flaw) -> Damage {
@@ -143,9 +157,16 @@ fn damage_at(contents: [u8], offset: Size, flaw: Flaw) -> Damage {
 fn count_intact(bytes: [u8], matches: fn(Record) -> Bool) -> Int {
   claim result == 0 or bytes.has('\n')
 
+  count_whole(bytes, line => Record.read(line) is some(record) and matches(record))
+}
+
+// Counts the lines that match, each with its newline.
+fn count_whole(bytes: [u8], matches: fn([u8]) -> Bool) -> Int {
+  claim result == 0 or bytes.has('\n')
+
   var count = 0, rest = bytes
   while first_line(rest) is some(line) {
-    if Record.read(line) is some(record) and matches(record) { count += 1 }
+    if matches(line) { count += 1 }
     rest = rest[line.size..]
   }
 

@@ -84,7 +84,13 @@ test "two batches after the mark are more than a last write" {
 
 test "a second ledger that's joined to the end isn't an unfinished write" {
   second = ledger_of([line_of(1, 1, "x"), line_of(2, 2, "y")])
-  expect recover(three_sales() + second) fails Damage { line: 6, intact_after: 2, .. }
+  between = each("", "4\t3\t19", layout.title)
+  expect recover(concat([three_sales(), between, second])) fails Damage {
+    flaw: :foreign_tail,
+    line: 6,
+    intact_after: 2,
+    ..,
+  }
 }
 
 // For each sale of a ledger, whether the next one is in a new batch.
