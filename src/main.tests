@@ -324,6 +324,20 @@ test "the listing leaves out an unfinished write, and stops at damage" {
   })
 }
 
+test "the listing reports a mark that's out of date, as the daemon does" {
+  with_daemon(() => {
+    _ = sell("a")
+    old_mark = (read_file("market/ledger") else panic("there's a ledger")).lines()[1]
+    _ = sell("b") + sell("c")
+    main_host().kill()
+    whole = read_file("market/ledger") else panic("there's a ledger")
+    write_file("market/ledger", whole.replace(whole.lines()[1], old_mark))
+    result = run_command("list market")
+    expect result.exit_code == 4 and result.stdout.lines().size == 2
+    expect result.stderr == run_command("serve market").stderr
+  })
+}
+
 test "the listing shows every sale if the mark is torn" {
   with_daemon(() => {
     _ = sell("a") + sell("b")
