@@ -338,6 +338,22 @@ test "the listing reports a mark that's out of date, as the daemon does" {
   })
 }
 
+test "batches that are recorded during a listing aren't taken for damage" {
+  with_daemon(() => {
+    _ = sell("a")
+    operation = each(1..=12)
+    (listing, replies) = sim.pause_at_file_operation(
+      operation,
+      1m,
+      () => run_command("list market"),
+      _ => sell("b") + sell("c"),
+    )
+
+    if operation == 12 { expect replies is none }  // So no operation was left out.
+    expect listing.exit_code == 0 and listing.stdout.lines().size is 2 | 4
+  })
+}
+
 test "the listing shows every sale if the mark is torn" {
   with_daemon(() => {
     _ = sell("a") + sell("b")
