@@ -1,7 +1,6 @@
 // Reads the ledger without its lock, so that it works while the daemon runs.
 import csv
 import io
-import system
 import time
 import ./layout { Record }
 import ./ledger
@@ -13,11 +12,16 @@ pub fn each_record(market: Path, visit: fn(Record)) {
 
   // The mark is read first. The daemon never changes the sales that it covers.
   file = io.open(ledger.path_in(market))
-  var contents = file.reader(max_bytes: layout.header_size).read_all()
-  end = layout.read_mark(contents) else system.no_limit
-  contents.append(file.reader(at: contents.size, max_bytes: end - contents.size).read_all())
-  _ = recovery.read_confirmed(contents, visit)
+  header = read_header(file)
+  contents = header + file.reader(at: header.size).read_all()
+  has_mark_moved = read_header(file) != header
+  confirmed = recovery.read_confirmed(contents, visit)
+
+  // If a daemon moved the mark meanwhile, several of its batches may follow the old mark.
+  if not has_mark_moved { recovery.check_tail(contents, confirmed) }
 }
+
+fn read_header(file: io.File) -> List<u8> { file.reader(max_bytes: layout.header_size).read_all() }
 
 // Prints the confirmed sales as CSV. If there's damage, it prints those before it and then fails.
 pub fn print(market: Path) {

@@ -119,6 +119,16 @@ pub fn recover(contents: [u8]) -> Confirmed fails Damage {
   }
 
   confirmed = read_confirmed(contents, _ => {})
+  check_tail(contents, confirmed)
+  confirmed
+}
+
+// Fails if what follows the mark is more than an unfinished write.
+pub fn check_tail(contents: [u8], confirmed: Confirmed) fails Damage {
+  require confirmed.size <= contents.size
+  claim if fails {
+    fails Damage { flaw: :stale_mark | :foreign_tail, .. } and contents[confirmed.size..].has('\n')
+  }
 
   // No crash leaves two unconfirmed batches, but a copy that was made of a busy ledger may have
   // them, and then the sales of the first were confirmed.
@@ -128,8 +138,6 @@ pub fn recover(contents: [u8]) -> Confirmed fails Damage {
   }
 
   if is_foreign(rest, confirmed) { fail damage_at(contents, confirmed.size, :foreign_tail) }
-
-  confirmed
 }
 
 // Whether what follows the mark has a mark of its own, or begins with a sale that isn't the next.
