@@ -1,0 +1,50 @@
+#!/usr/bin/env python3
+# Has one client take every connection that the built daemon has room for, and then runs a clerk.
+import contextlib
+import os
+import socket
+import subprocess
+import time
+
+PROGRAM = os.environ["PROGRAM"]
+MAX_FILES = 128
+REQUEST = b"sale\ta\tMarie\tcod\t41.5\tOlsen\t180\n"
+
+
+@contextlib.contextmanager
+def daemon_at(market):
+    command = ["sh", "-c", f'ulimit -n {MAX_FILES} && exec "$@"', "sh", PROGRAM, "serve", market]
+    with subprocess.Popen(command, stderr=subprocess.PIPE, text=True) as daemon:
+        try:
+            assert any("ready" in line for line in daemon.stderr), "the daemon didn't start"
+            yield
+        finally:
+            daemon.kill()
+
+
+def connect_and_send(market, sent):
+    connection = socket.socket(socket.AF_UNIX)
+    connection.connect(f"{market}/socket")
+    with contextlib.suppress(ConnectionError):  # A full daemon hangs up.
+        connection.sendall(sent)
+    time.sleep(0.005)  # The daemon reads this before the next one comes.
+    return connection
+
+
+def check_clerk_gets_in(market, sent):
+    with daemon_at(market), contextlib.ExitStack() as held:
+        for _ in range(MAX_FILES):
+            held.enter_context(connect_and_send(market, sent))
+
+        # The time limit is well short of the 60 s after which any silent client is cut off.
+        clerk = subprocess.run(
+            [PROGRAM, "clerk", market, f"{market}-desk"],
+            input="Freja, hake, 7, Berg, 30\n",
+            capture_output=True,
+            text=True,
+            timeout=30,
+        )
+        assert clerk.returncode == 0 and "confirmed #" in clerk.stdout, clerk
+
+
+check_clerk_gets_in("unread-reply", REQUEST)
