@@ -5,10 +5,21 @@ import os
 import socket
 import subprocess
 import time
+from concurrent.futures import ThreadPoolExecutor
 
 PROGRAM = os.environ["PROGRAM"]
 MAX_FILES = 128
 REQUEST = b"sale\ta\tMarie\tcod\t41.5\tOlsen\t180\n"
+
+# Each point of the protocol at which a client can stop, and what it has sent by then.
+STOPS = {
+    "silent": b"",
+    "first-request": REQUEST[:10],
+    "unread-reply": REQUEST,
+    "unread-refusal": b"nonsense\n",
+    "later-request": REQUEST + REQUEST[:10],
+    "endless-line": b"x" * 5000,
+}
 
 
 @contextlib.contextmanager
@@ -47,4 +58,8 @@ def check_clerk_gets_in(market, sent):
         assert clerk.returncode == 0 and "confirmed #" in clerk.stdout, clerk
 
 
-check_clerk_gets_in("unread-reply", REQUEST)
+with ThreadPoolExecutor(len(STOPS)) as pool:
+    checks = {stop: pool.submit(check_clerk_gets_in, stop, sent) for stop, sent in STOPS.items()}
+
+failures = {stop: check.exception() for stop, check in checks.items() if check.exception()}
+assert not failures, failures
