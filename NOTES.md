@@ -42,5 +42,6 @@
 - If the ledger is missing at startup, the daemon starts a new one and logs that. Retries are only
   recognized within one ledger, so empty the desks by letting the clients finish before you move it.
 - A client is cut off if it reads nothing for 5 s while a reply is stuck, or is silent for 60 s.
+  When the daemon has no room for a new connection, it cuts off one that has been silent for 5 s.
 - Anyone who may write to the socket can enter sales. Its mode follows the daemon's umask.
 - In `list`, a name that a spreadsheet would run as a formula gets a `'` in front.

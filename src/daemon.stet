@@ -16,6 +16,7 @@ const gather_time = 2ms
 const options = listener.Options {
   files_per_connection: 0,
   write_timeout: 5s,  // A client that's cut off loses nothing, since it sends its entry again.
+  evict_when_full: :any_idle,  // Connections that were left open make room for a clerk.
 }
 
 pub data CannotListen {}
