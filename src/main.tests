@@ -570,3 +570,16 @@ test "a reply that's cut off or garbled confirms nothing, and the same entry is 
     expect lines_starting(client.stdout(), "confirmed") == ["confirmed #123: {shown_cod}"]
   })
 }
+
+test "a saved entry is sent after a restart, even beside a file with a huge number for a name" {
+  scenarios.run(main, autostart: false, files: [("desk/4294967295.txt", "a note")], () => {
+    client = start_command("clerk market desk", piped_input: typed_cod.bytes)
+    wait(1s)
+    expect client.stdout().starts_with("saved: {shown_cod}\n")
+    client.signal(:kill)
+
+    main_host().start_service("serve market")
+    expect run_command("clerk market desk")
+      == CommandResult { stdout: "waiting: {shown_cod}\nconfirmed #1: {shown_cod}\n" }
+  })
+}
