@@ -64,3 +64,15 @@ test "an entry that's set aside stays there after a power cut" {
   Disk.restart(each(0..10))
   expect Desk.open("desk").leftovers() == Leftovers { last_place: 1 }
 }
+
+test "whatever else is on a desk, the entries that are saved next are found again, in order" {
+  // These are the last numbers that fit an integer type, or the ten digits of a file's name.
+  number = each(0, 0x7fff_ffff, 0xffff_ffff, 9_999_999_999, 1 << 62) - each(0, 1)
+  desk = Desk.open("desk")
+  io.save("desk/{number}{each("", ".txt", ".waiting", ".set-aside", ".waiting.bak")}", "a note")
+
+  last_place = desk.leftovers().last_place
+  entries: List<Saved> = [saved_at(last_place + 1), saved_at(last_place + 2)]
+  for saved in entries { desk.save(saved) }
+  expect desk.leftovers().waiting == entries
+}
