@@ -29,9 +29,7 @@ pub fn Desk.open(folder: Path) -> Desk {
 pub fn Desk.leftovers(self) -> Leftovers {
   var found = Leftovers {}
   for name in io.list_names(@folder) {
-    digits = name.cut('.').0
-    number = digits.parse_digits(10) else continue
-    place = Int(u32.of(number) else continue)
+    place = place_of(name) else continue
     found.last_place = max(found.last_place, place)
     if name != file_name(place, "waiting") { continue }
     match read_entry(io.read(@waiting_file(place))) {
@@ -40,6 +38,7 @@ pub fn Desk.leftovers(self) -> Leftovers {
     }
   }
 
+  found.waiting.sort_by(saved => saved.place)
   found
 }
 
@@ -66,6 +65,13 @@ pub fn Desk.set_aside(self, place: Int) -> Path {
 fn Desk.waiting_file(self, place: Int) -> Path { "{@folder}/{file_name(place, "waiting")}" }
 
 fn file_name(place: Int, kind: Str) -> Text { "{place.zero_pad(10)}.{kind}" }
+
+// Returns none for a file that isn't one of the desk's own.
+fn place_of(name: Str) -> Int? {
+  (digits, some(kind)) = name.cut('.') else return none
+  place = try digits.parse_digits(10)
+  if kind is "waiting" | "set-aside" and name == file_name(place, kind) { place } else { none }
+}
 
 fn read_entry(contents: [u8]) -> Entry? {
   claim never panics

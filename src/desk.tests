@@ -25,7 +25,7 @@ test "a damaged entry is reported, and one that's set aside keeps its place" {
   desk = Desk.open("desk")
   desk.save(saved_at(1))
   io.update("desk/0000000001.waiting", contents => (contents else []).replace("180", "130"))
-  io.save("desk/notes.txt", "not an entry")
+  for name in ["notes", "9223372036854775807"] { io.save("desk/{name}.txt", "not an entry") }
   expect desk.leftovers() == Leftovers { damaged: [1], last_place: 1 }
   expect io.exists(desk.set_aside(1))
   expect desk.leftovers() == Leftovers { last_place: 1 }
