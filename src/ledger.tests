@@ -162,10 +162,30 @@ test "an older copy that's put back after a failure isn't taken for the ledger" 
   _ = ledger.record(lots("a"))
   Fs.failing_changes = [0]
   expect ledger.record(lots("b")) fails io.Error { .. }
+  overwrite_ledger(layout.empty_ledger())
+  expect ledger.record(lots("b")) fails Disturbed {}
+}
+
+// Changes the bytes and keeps the file, as cp does.
+fn overwrite_ledger(contents: [u8]) {
   file = io.open_to_write("market/ledger")
   file.resize(0)
-  file.add(layout.empty_ledger())
-  expect ledger.record(lots("b")) fails Disturbed {}
+  file.add(contents)
+}
+
+fn other_ledger_with(entries: [Entry]) -> List<u8> {
+  var other = Ledger.open("other")
+  _ = other.record(entries)
+  io.read("other/ledger")
+}
+
+test "a longer ledger that's copied in after a failure isn't taken for this one" {
+  var ledger = Ledger.open("market")
+  _ = ledger.record(lots("a"))
+  Fs.failing_changes = [0]
+  expect ledger.record(lots("b")) fails io.Error { .. }
+  overwrite_ledger(other_ledger_with(lots("x y z")))
+  expect ledger.record(lots("a")) fails Disturbed {}
 }
 
 test "a torn mark is rewritten, and no sale is lost" {
