@@ -188,6 +188,28 @@ test "a longer ledger that's copied in after a failure isn't taken for this one"
   expect ledger.record(lots("a")) fails Disturbed {}
 }
 
+test "after any failure, a ledger is taken up again just if it has every confirmed sale" {
+  var ledger = Ledger.open("market")
+  _ = ledger.record(lots("a b"))
+  for _ in 0..each(1, 2) {
+    Fs.failing_changes = [each(0..4)]
+    expect ledger.record(lots("c")) fails io.Error { .. }
+  }
+
+  repriced = Entry { id: "b", sale: Sale { ..lot("b").sale, price: 130 } }
+  first =
+    each(lots("a b"), lots("b a"), lots("x b"), lots("a x"), lots("a") + [repriced], lots("a"))
+  contents = other_ledger_with(first + lots(each("", "c", "y c")))
+  overwrite_ledger(contents)
+  if first == lots("a b") {
+    expect ledger.record(lots("a b")) == [:repeated(1), :repeated(2)]
+  } else {
+    expect ledger.record(lots("a b")) fails Disturbed {}
+  }
+
+  expect io.read("market/ledger") == contents
+}
+
 test "a torn mark is rewritten, and no sale is lost" {
   _ = run_once("a b")
   whole = io.read("market/ledger")
