@@ -16,14 +16,18 @@ pub data Disturbed {}
 pub type Ledger {
   path: Path,
   folder_lock: io.Lock,
-  locked_file: io.File,  // This stays open when a failure closes the writer's handle.
+  locked_file: io.File,  // This stays open when a recovery replaces the writer's handle.
   identity: unix.Metadata,
-  confirmed_size: Size,
-  // This is none after a failure. What's in memory may then be ahead of the disk, so the next batch
-  // begins with the same recovery as a restart would.
-  writer: Writer?,
+  writer: Writer,
+  confirmed_count: Size,  // how many of the writer's sales a clerk may have been told of
+  // After a failure, the writer may be ahead of the disk, so the next batch begins with the same
+  // recovery as a restart would.
+  needs_recovery: Bool = false,
 }
-  claim if @writer is some(writer) { writer.is_in_step() and writer.size == @confirmed_size }
+  claim @confirmed_count <= @writer.book.entries.size
+  claim if not @needs_recovery {
+    @writer.is_in_step() and @confirmed_count == @writer.book.entries.size
+  }
 
 // An open file whose first `size` bytes are durable, and hold just the sales in `book`.
 type Writer {
@@ -39,16 +43,19 @@ spec fn Writer.is_in_step(self) -> Bool {
   @size == layout.header_size + @lines.size and layout.spells(@lines, 1, @book.entries)
 }
 
+fn Ledger.confirmed(self) -> [Entry] { @writer.book.entries[..@confirmed_count] }
+
 // Whether the ledger's flushed lines have this entry under this number.
 pub spec fn Ledger.holds(self, number: Int, entry: Entry) -> Bool {
-  @writer is some(writer) and writer.book.entries.get(number - 1) == entry
+  not @needs_recovery and @writer.book.entries.get(number - 1) == entry
 }
 
 // A restart finds the writer's very book in a file that has its mark and its lines, whatever an
 // unfinished write left after them. `recovery.recover` claims the rest.
 pub proof fn a_restart_finds_the_book(ledger: Ledger, contents: [u8]) {
   require contents.size <= 1 << 48  // No list can hold more.
-  claim if ledger.writer is some(writer) {
+  claim if not ledger.needs_recovery {
+    writer = ledger.writer
     if (layout.title.bytes + layout.mark_line(writer.size) + writer.lines).is_prefix_of(contents) {
       recovery.is_ledger_of(contents, writer.book)
     }
@@ -104,8 +111,15 @@ pub fn Ledger.open(market: Path) -> Ledger {
   locked_file.lock(0s) catch io.Error { reason: :busy, .. } { fail InUse {} }
   identity = file_details.metadata_of(locked_file)
 
-  writer = Writer.recover(path, layout.header_size)
-  Ledger { path, folder_lock, locked_file, identity, confirmed_size: writer.size, writer }
+  writer = Writer.recover(path, [])
+  Ledger {
+    path,
+    folder_lock,
+    locked_file,
+    identity,
+    confirmed_count: writer.book.entries.size,
+    writer,
+  }
 }
 
 // Makes the batch's new sales durable together, and only then returns what to tell each clerk.
@@ -114,16 +128,13 @@ pub fn Ledger.record(edit self, batch: [Entry]) -> List<Verdict> {
     result.size == batch.size and Writer.record(_, batch) returned result
   }
 
-  // Each verdict is borne out by the book that the file's lines spell, which never gets shorter.
-  claim @confirmed_size >= old @confirmed_size
+  // Each verdict is borne out by the book that the file's lines spell.
   claim if succeeds {
-    @writer is some(writer)
-      and every at, entry in batch { writer.book.bears_out(entry, result[at]) }
+    not @needs_recovery and every at, entry in batch { @writer.book.bears_out(entry, result[at]) }
   }
 
-  claim if succeeds and old @writer is some(earlier) and @writer is some(writer) {
-    earlier.book.entries.is_prefix_of(writer.book.entries)
-  }
+  // A confirmed sale keeps its number, whether or not this batch or an earlier one failed.
+  claim (old self).confirmed().is_prefix_of(@confirmed())
 
   claim if succeeds { io.File.write_at never failed and io.File.sync never failed }
   claim if succeeds {
@@ -139,9 +150,11 @@ pub fn Ledger.record(edit self, batch: [Entry]) -> List<Verdict> {
   claim never uses files except [files.read, Writer.recover, Writer.record]
 
   @check_undisturbed()
-  var writer = @writer.take() else Writer.recover(@path, @confirmed_size)
-  verdicts = writer.record(batch)
-  (@confirmed_size, @writer) = (writer.size, writer)
+  if @needs_recovery { @writer = Writer.recover(@path, @confirmed()) }
+
+  @needs_recovery = true  // This stays set if the batch fails.
+  verdicts = @writer.record(batch)
+  (@confirmed_count, @needs_recovery) = (@writer.book.entries.size, false)
   @check_undisturbed()
   verdicts
 }
@@ -151,20 +164,22 @@ fn Ledger.check_undisturbed(self) {
     any file_details.metadata(path, _) returned some(now) {
       path == @path
         and now.is_same_file(@identity)
-        and if @writer is some(writer) { now.size == writer.size }
+        and (@needs_recovery or now.size == @writer.size)
     }
   }
 
   now = file_details.metadata(@path, true) else fail Disturbed {}
   if not now.is_same_file(@identity) { fail Disturbed {} }
-  if @writer is some(writer) and now.size != writer.size { fail Disturbed {} }
+  if not @needs_recovery and now.size != @writer.size { fail Disturbed {} }
 }
 
-// `known_size` is how much of the file is already known to have been confirmed.
-fn Writer.recover(path: Path, known_size: Size) -> Writer {
+// `known` has the sales that are already known to have been confirmed.
+fn Writer.recover(path: Path, known: [Entry]) -> Writer {
   // The file is only changed if it's undamaged, and then it's cut at the end of what's confirmed.
   claim before io.File.resize(_, size) {
-    size >= known_size and any recovery.recover(_) returned kept { size == kept.size }
+    any recovery.recover(_) returned kept {
+      size == kept.size and known.is_prefix_of(kept.book.entries)
+    }
   }
 
   claim before io.File.write_at(_, _, _) { recovery.recover returned _ }
@@ -188,7 +203,10 @@ fn Writer.recover(path: Path, known_size: Size) -> Writer {
   claim if succeeds { move_mark(_, result.size) returned _ }
 
   // The writer starts from the lines that were really read, and the book that they spell.
-  claim if succeeds { result.is_in_step() and result.size >= known_size }
+  claim if succeeds {
+    result.is_in_step() and known.is_prefix_of(result.book.entries)
+  }
+
   claim if succeeds {
     any io.File.read_all(_, _) returned found {
       result.size <= found.size and result.lines == found[layout.header_size..result.size]
@@ -198,7 +216,7 @@ fn Writer.recover(path: Path, known_size: Size) -> Writer {
   file = io.open_to_write(path, create: false)
   contents = file.read_all()
   recovery.Confirmed { book, last_batch, size } = recovery.recover(contents)
-  if size < known_size { fail Disturbed {} }
+  if book.entries.first_items(known.size) != known { fail Disturbed {} }
 
   // These steps are needed even if the file looks right. After a kill or a failed flush, a cut or a
   // mark may read back from memory and not be on the disk, and a retry is about to rely on them.
@@ -223,10 +241,8 @@ fn Writer.record(edit self, batch: [Entry]) -> List<Verdict> {
   }
 
   // The file gains the book's new sales, in one write at its end, and nothing else.
-  claim if succeeds {
-    @is_in_step() and (old @book.entries).is_prefix_of(@book.entries)
-  }
-
+  claim if succeeds { @is_in_step() }
+  claim (old @book.entries).is_prefix_of(@book.entries)
   claim every entry in @book.entries[old @book.entries.size..] { batch.has(entry) }
   claim append.calls.size <= 1
   claim never uses files except [append]
