@@ -118,6 +118,8 @@ fn send_entries(market: Path, desk: Desk) -> Bool {
     after queue.pop<Saved>(_) returned :ok(saved) { deliver(_, _, saved) returned _ }
   }
 
+  claim never uses files except [deliver]
+
   var all_confirmed = true
   while queue.pop(unsent) is :ok(saved) {
     if not deliver(market, desk, saved) { all_confirmed = false }
@@ -183,6 +185,11 @@ fn wait_to_retry(trouble: Str, pause: Duration, edit has_warned: Bool) {
 fn ask(market: Path, entry: Entry) -> Reply {
   claim before net.Conn.add(_, sent) { sent == protocol.request_line(entry).bytes }
   claim if succeeds { net.Conn.add returned _ and Reply.read returned some(result) }
+
+  // A reply is only read once a whole line has arrived.
+  claim before Reply.read(_) {
+    last net.Conn.next_line(allow_unfinished_line: false) returned true
+  }
 
   tasks.limit_waits(answer_timeout, () => {
     connection = net.connect_at(protocol.socket_in(market))

@@ -50,13 +50,24 @@ pub fn Desk.save(self, saved: Saved) {
     }
   }
 
+  claim never uses files except [io.save_new]
+
   io.save_new(@waiting_file(saved.place), checked_line.write(saved.entry.to_fields()))
 }
 
-pub fn Desk.forget(self, place: Int) { io.remove(@waiting_file(place)) }
+pub fn Desk.forget(self, place: Int) {
+  // No other entry goes with it.
+  claim before io.remove(path, _) { path == @waiting_file(place) }
+  claim never uses files except [io.remove]
+
+  io.remove(@waiting_file(place))
+}
 
 // Keeps an entry that can't be recorded for a person to look at, and returns where it is.
 pub fn Desk.set_aside(self, place: Int) -> Path {
+  claim before io.rename(from, _, _) { from == @waiting_file(place) }
+  claim never uses files except [io.rename]
+
   kept: Path = "{@folder}/{file_name(place, "set-aside")}"
   io.rename(@waiting_file(place), kept)
   kept
