@@ -7,6 +7,20 @@
   or removed.
 - **What should the operator do about damage?** The daemon only explains it. There's no command that
   repairs a ledger, or that starts without the damaged sales.
+- **Should recovery keep a copy of what it trims?** It doesn't. If someone restores a mark that's one
+  batch old, the file looks just as it does after a crash, and that confirmed batch is trimmed. So
+  may be sales that are pasted after a blank or unfinished line. A copy would save them, but would
+  need room on a disk that may be full.
+- **Should a missing ledger or an unreadable mark stop the daemon?** Neither does, so that it starts
+  unattended on the first day and after a power cut. But a lost ledger then restarts at #1, and
+  lines that were lost from the end along with the mark go unnoticed. It could wait for the operator.
+- **Should a running daemon look for damage?** It only does so at a recovery. Until then it answers
+  `already` for a sale whose line was changed in place, and the clerk's good copy is deleted. It
+  could read the line back first.
+- **Should a clerk's last line count if it has no newline?** It does, as files often end that way.
+  So if a program that feeds a client dies after `18` of `180`, the sale is recorded at 18.00.
+- **Who may enter sales?** Anyone who may write to the socket, whose mode follows the daemon's umask.
+  Such a user could also keep every connection busy on purpose. The daemon could check for a group.
 
 ## Rules that must always hold
 1. A sale that a clerk saw confirmed is always in the ledger, under the number that the clerk saw.
@@ -20,7 +34,7 @@
 
 ## Other rules that a user would notice
 - A weight is in kilograms, above 0, with up to 3 decimal places. A price is 0 or more, with up to 2.
-  More places are refused, and never rounded.
+  A number that needs more is refused, and never rounded. An exponent is read, so `1e3` is 1000.
 - A name is 1 to 200 bytes of printable text. A clerk puts quotes around one that has a comma.
 - An id is 1 to 64 letters, digits and dashes. A request over 1,024 bytes is refused.
 - A sale's time is when the daemon wrote it, in UTC, and not when the clerk typed it.
@@ -31,17 +45,19 @@
   then show a confirmation for a second time, with the same number.
 - An entry that's damaged on the desk, or that the daemon refuses, is kept there as N.set-aside. That,
   or a mistyped line, makes the client exit with 1 once the other entries are confirmed.
-- A client that can't save an entry, or can't open one that's waiting, stops at once.
+- A client that can't save an entry, or can't open one that's waiting, stops at once. It ignores
+  files on the desk that aren't its own.
 - After a failed write or flush, the daemon answers `failed` and stays up. It recovers the file again
-  before the next batch.
+  before the next batch, and exits with 4 if a sale that it confirmed is no longer there.
 - If the mark can't be read but every line is whole, the daemon keeps them all and rewrites the mark.
   It can't tell then whether whole lines are missing from the end. An unfinished line after such a
   mark counts as damage. That can happen if a disk loses a cut that it had flushed, and then garbles
   the mark in a power cut.
-- If more than one batch follows the mark, as in a copy of a busy ledger, that counts as damage.
+- If more than one batch follows the mark, as in a copy of a busy ledger, that counts as damage. So
+  does a second mark, or a whole sale right after the mark that isn't the next one. `list` reports
+  the same damage as the daemon, after printing the sales before it.
 - If the ledger is missing at startup, the daemon starts a new one and logs that. Retries are only
   recognized within one ledger, so empty the desks by letting the clients finish before you move it.
 - A client is cut off if it reads nothing for 5 s while a reply is stuck, or is silent for 60 s.
   When the daemon has no room for a new connection, it cuts off one that has been silent for 5 s.
-- Anyone who may write to the socket can enter sales. Its mode follows the daemon's umask.
 - In `list`, a name that a spreadsheet would run as a formula gets a `'` in front.
