@@ -14,6 +14,9 @@
 - **Should a missing ledger or an unreadable mark stop the daemon?** Neither does, so that it starts
   unattended on the first day and after a power cut. But a lost ledger then restarts at #1, and
   lines that were lost from the end along with the mark go unnoticed. It could wait for the operator.
+- **Can the disk garble a whole sector in a power cut?** The layout assumes not. The mark shares its
+  sector with the first sales, so on such a disk they could be lost, and the daemon would then stop
+  at the damage. A new format could give the mark a block of its own.
 - **Should a running daemon look for damage?** It only does so at a recovery. Until then it answers
   `already` for a sale whose line was changed in place, and the clerk's good copy is deleted. It
   could read the line back first.
