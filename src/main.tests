@@ -5,6 +5,8 @@ import sim
 import streams
 import tasks
 import ./checked_line
+import ./layout
+import ./protocol
 import server/scenarios {
   CommandResult, becomes_true, main_host, power_loss, read_file, run_command, set_disk_fault,
   start_command, wait, write_file,
@@ -581,5 +583,92 @@ test "a saved entry is sent after a restart, even beside a file with a huge numb
     main_host().start_service("serve market")
     expect run_command("clerk market desk")
       == CommandResult { stdout: "waiting: {shown_cod}\nconfirmed #1: {shown_cod}\n" }
+  })
+}
+
+const ling_b = "sale\tb\tHavbris\tling\t12\tBerg\t95\n"
+const hake_c = "sale\tc\tMarie\thake\t3\tDahl\t50\n"
+const hake_d = "sale\td\tMarie\thake\t3\tDahl\t50\n"
+
+fn ledger_text() -> Text { read_file("market/ledger") else panic("there's a ledger") }
+
+// Unlike a service, this daemon isn't started again when it ends.
+fn start_daemon() -> scenarios.HostProcess {
+  process = start_command("serve market")
+  expect becomes_true(5s, () => process.stderr().contains("ready"))
+  process
+}
+
+fn stop(process: scenarios.HostProcess) {
+  process.signal(:term)
+  expect process.wait_for_exit(5s) == 0
+}
+
+// Records "a" and then each request, stops the daemon, and puts back the mark as it was after "a".
+fn restore_first_mark_after(requests: [Str]) {
+  process = start_daemon()
+  expect sell("a") == "confirmed\t1"
+  old_mark = ledger_text().lines()[1]
+  for at, line in requests { expect ask(line) == "confirmed\t{at + 2}" }
+  stop(process)
+  write_file("market/ledger", ledger_text().replace(ledger_text().lines()[1], old_mark))
+}
+
+test "a confirmed sale is kept when the mark from before it is put back" {
+  scenarios.run(main, autostart: false, () => {
+    restore_first_mark_after([ling_b])
+    time_of_b = column(2)[1]
+    wait(1m)
+
+    log = start_daemon().stderr()
+    expect ask(hake_c) == "confirmed\t3" and ask(ling_b) == "already\t2"
+    expect log.contains("kept 1 sale ") and not log.contains("trimmed")
+    listing = run_command("list market").stdout
+    expect listing.lines().size == 4
+    expect listing.lines()[2] == "2,{time_of_b},Havbris,ling,12.000,Berg,95.00"
+  })
+}
+
+test "a batch after the mark is kept as far as it's intact" {
+  scenarios.run(main, autostart: false, () => {
+    restore_first_mark_after([])
+    entries = [ling_b, hake_c, hake_d].map(line => protocol.read_request(line.trim_suffix("\n")))
+    batch = layout.batch_lines(entries, 2, 2, Clock.now())
+    tail = each(
+      batch.replace("c\tMarie\thake\t3.000\tDahl", "c\tMarie\thake\t3.000\tDahm"),
+      batch.lines()[..2].join("\n"),
+    )
+    write_file("market/ledger", ledger_text() + tail)
+
+    log = start_daemon().stderr()
+    expect recorded_ids() == ["a", "b"] and log.contains("kept 1 sale ")
+    expect log.contains("unfinished write of {tail.size - batch.lines()[0].size - 1} bytes")
+    expect ask(hake_d + hake_c + ling_b, 3) == "confirmed\t3\nconfirmed\t4\nalready\t2"
+  })
+}
+
+test "a mark from two batches ago stops the daemon" {
+  scenarios.run(main, autostart: false, () => {
+    restore_first_mark_after([ling_b, hake_c])
+    found = ledger_text()
+    expect run_command("serve market").exit_code == 4 and ledger_text() == found
+  })
+}
+
+test "a sale whose flush failed is really on the disk once a restart has kept it" {
+  scenarios.run(main, autostart: false, () => {
+    first = start_daemon()
+    expect sell("a") == "confirmed\t1"
+    main_host().edit_disk(disk => { disk.failing_syncs = 1 })
+    expect ask(ling_b) == "failed\tthe ledger can't be written"
+    if each(false, true) { main_host().edit_disk(disk => disk.lose_added_bytes()) }
+    expect recorded_ids() == ["a", "b"] and main_host().edit_disk(disk => disk.has_lost_writes())
+    first.signal(:kill)
+
+    _ = start_daemon()
+    expect ask(ling_b) == "already\t2"
+    restart_after_power_loss()
+    _ = start_daemon()
+    expect ask(ling_b) == "already\t2"
   })
 }
