@@ -343,3 +343,128 @@ test "a disk that loses a cut and also garbles the mark stops the daemon, and no
   expect Ledger.open("market") fails recovery.Damage { flaw: :bad_record, .. }
   expect io.read("market/ledger") == found
 }
+
+// What may have become of a line in the batch after the mark.
+type LineFate =
+  | intact
+  | flipped(at: u16)
+  | cut(at: u16)
+  | skipped_number
+  | repeated_number
+  | repeated_id(of: u8)
+  | earlier_batch
+
+type Fates = List<LineFate> where it.size <= 4
+
+// The line of a sale in batch 2, in a ledger where each sale has its number for an id.
+fn line_after(fate: LineFate, number: Size) -> List<u8> {
+  var record = layout.Record { number, batch: 2, time: Moment.epoch(), entry: lots("{number}")[0] }
+  match fate {
+    :skipped_number => record.number += 1
+    :repeated_number => record.number -= 1
+    :repeated_id(of) => record.entry = lots("{1 + Int(of) % (number - 1)}")[0]
+    :earlier_batch => record.batch = 1
+    :intact | :flipped(_) | :cut(_) => {}
+  }
+
+  var line = record.line().into_bytes()
+  if fate is :flipped(at) { line[Int(at) % line.size] ^= 1 }
+  if fate is :cut(at) { line.truncate(1 + Int(at) % (line.size - 1)) }
+  line
+}
+
+test "a restart keeps just the sales that directly continue the ledger" (later: Fates) {
+  _ = run_once("1")
+  fates = [LineFate.intact] + later
+  lines = List.filled_by(fates.size, at => line_after(fates[at], at + 2))
+  kept = fates.find_where(fate => fate is not :intact) else fates.size
+  records = io.read("market/ledger")[layout.header_size..] + lines[..kept].join([])
+  io.open_to_write("market/ledger").add(lines.join([]))
+
+  _ = Ledger.open("market")
+  Disk.restart(0)
+  expect io.read("market/ledger")
+    == concat([layout.title, layout.mark_line(layout.header_size + records.size), records])
+  expect run_once("{kept + 1} {kept + 2}") == [:repeated(kept + 1), :recorded(kept + 2)]
+}
+
+// Starts a daemon, which meets a fault and is killed. Returns whether it had opened the ledger.
+fn start_with(fault: StartFault, after: Int) -> Bool {
+  match fault {
+    :failed_change | :failed_and_forgotten => Fs.failing_changes = [after]
+    :power_cut(_) => Disk.power_loss_after = after
+  }
+
+  has_opened = (run_once("a") catch io.Error(_) { [] }).size > 0
+  Fs.failing_changes = []
+  Fs.lose_added_bytes()
+  if fault is :failed_and_forgotten { Fs.drop_cache() }
+  if fault is :power_cut(seed) { Disk.restart(seed) }
+  has_opened
+}
+
+type StartFault = failed_change | failed_and_forgotten | power_cut(seed: u8)
+
+const changes_in_a_start = 20
+type StartChange = u8 where it <= changes_in_a_start
+type BadStarts = List<(StartFault, StartChange)> where it.size <= 4
+
+// Confirms two batches, and puts back the first one's mark. Returns the ledger as it should be.
+fn restore_older_mark() -> List<u8> {
+  _ = run_once("a")
+  header = copy io.read("market/ledger")[..layout.header_size]
+  _ = run_once("b c d e f g h")
+  whole = io.read("market/ledger")
+  io.save("market/ledger", header + whole[layout.header_size..])
+  whole
+}
+
+fn expect_restart_to_give(whole: [u8]) {
+  expect run_once("b h") == [:repeated(2), :repeated(8)]
+  Disk.restart(0)
+  expect io.read("market/ledger") == whole and io.list_names("market") == ["ledger"]
+}
+
+test "wherever a restart is stopped, the next one still has the sales after the mark" {
+  whole = restore_older_mark()
+  Fs.garbles_torn_writes = true
+  fault = each<StartFault>(:failed_change, :failed_and_forgotten, :power_cut(0), :power_cut(7))
+  changes = each(0..=changes_in_a_start)
+  has_opened = start_with(fault, changes)
+  if changes == changes_in_a_start { expect has_opened }  // So no change was left out.
+
+  expect_restart_to_give(whole)
+}
+
+test "through any run of failed starts, the sales after the mark are kept" (starts: BadStarts) {
+  whole = restore_older_mark()
+  Fs.garbles_torn_writes = true
+  Fs.shows_freed_blocks = true
+  for (fault, changes) in starts { _ = start_with(fault, changes) }
+  expect_restart_to_give(whole)
+}
+
+// Writing these lines again where they are wouldn't save them, since they begin a new block.
+test "sales that a restart keeps outlast a power cut, though their own flush had failed" {
+  var ledger = Ledger.open("market")
+  _ = ledger.record(lots("a"))
+  Fs.failing_syncs = 1
+  expect ledger.record(lots("b c d e f g h")) fails io.Error { .. }
+  _ = take ledger
+
+  found = io.read("market/ledger")
+  _ = start_with(:failed_change, each(0..=changes_in_a_start))
+  expect_restart_to_give(concat([
+    layout.title,
+    layout.mark_line(found.size),
+    found[layout.header_size..],
+  ]))
+}
+
+test "a ledger whose sales were kept is still one file, with one daemon" {
+  whole = restore_older_mark()
+  other = reach_by(:linked_file)
+  _first = Ledger.open("market")
+  expect Ledger.open(other) fails InUse {}
+  expect io.read(path_in(other)) == whole
+}
