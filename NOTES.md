@@ -34,6 +34,9 @@
    explanation, and leaves the file as it is.
 6. An entry that a clerk saw saved is sent again until the daemon answers it.
 7. Only one daemon writes a ledger, and no client can hold up the others.
+8. A restart never throws away an intact sale that directly continues the ledger, and its retry is
+   still recorded once.
+9. Nobody is given a sale's number until that sale is really on the disk.
 
 ## Other rules that a user would notice
 - A weight is in kilograms, above 0, with up to 3 decimal places. A price is 0 or more, with up to 2.
@@ -50,8 +53,12 @@
   or a mistyped line, makes the client exit with 1 once the other entries are confirmed.
 - A client that can't save an entry, or can't open one that's waiting, stops at once. It ignores
   files on the desk that aren't its own.
-- After a failed write or flush, the daemon answers `failed` and stays up. It recovers the file again
-  before the next batch, and exits with 4 if a sale that it confirmed is no longer there.
+- After a failed write or flush, the daemon answers `failed` and stays up. Before the next batch it
+  trims the failed one, or exits with 4 if a sale that it confirmed is no longer there.
+- A start that can't save or rewrite the sales that it has to keep, as on a full disk, says why and
+  exits with 1. They're still there for the next start.
+- The sales that a start keeps end at a line from an earlier batch, even if it has the next number.
+  A ledger.keeping that doesn't continue the ledger beside it is removed.
 - If the mark can't be read but every line is whole, the daemon keeps them all and rewrites the mark.
   It can't tell then whether whole lines are missing from the end. An unfinished line after such a
   mark counts as damage. That can happen if a disk loses a cut that it had flushed, and then garbles

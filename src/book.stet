@@ -17,6 +17,12 @@ pub spec fn Book.has_id(self, id: Str) -> Bool {
   any entry in @entries { entry.id == id }
 }
 
+pub fn Book.has(self, id: Id) -> Bool {
+  claim result == @has_id(id)
+
+  @places.has(id)
+}
+
 // Whether the book bears out what a clerk is told about an entry.
 pub spec fn Book.bears_out(self, entry: Entry, verdict: Verdict) -> Bool {
   match verdict {
@@ -55,6 +61,17 @@ pub fn Book.admit_all(edit self, batch: [Entry]) -> List<Verdict> {
   var verdicts = List<Verdict>()
   for entry in batch { verdicts.push(@admit(entry)) }
   verdicts
+}
+
+pub fn Book.join(edit self, later: Book) {
+  proved require every entry in later.entries { not @has_id(entry.id) }
+  claim @entries == old @entries + later.entries
+
+  for at, entry in later.entries {
+    invariant @entries == old @entries + later.entries[..at]
+
+    _ = @admit(entry)
+  }
 }
 
 pub proof fn no_entry_is_recorded_twice(book: Book, first: Size, second: Size) {

@@ -1,10 +1,11 @@
 // The ledger file: its lock, its recovery, and the flushes that make a batch durable.
 import file_details
 import io
+import system
 import unix
 import ./book { Book, Verdict }
 import ./layout
-import ./recovery
+import ./recovery { Confirmed, Continuation }
 import ./sale { Entry }
 
 // Another daemon holds the lock.
@@ -20,8 +21,7 @@ pub type Ledger {
   identity: unix.Metadata,
   writer: Writer,
   confirmed_count: Size,  // how many of the writer's sales a clerk may have been told of
-  // After a failure, the writer may be ahead of the disk, so the next batch begins with the same
-  // recovery as a restart would.
+  // After a failure, the writer may be ahead of the disk, so the next batch begins with a recovery.
   needs_recovery: Bool = false,
 }
   claim @confirmed_count <= @writer.book.entries.size
@@ -64,17 +64,20 @@ pub proof fn a_restart_finds_the_book(ledger: Ledger, contents: [u8]) {
 
 pub fn path_in(market: Path) -> Path { "{market}/ledger" }
 
+// Where a starting daemon has a spare copy of the sales that it keeps, until the mark covers them.
+fn spare_in(market: Path) -> Path { "{market}/ledger.keeping" }
+
 // Locks and recovers the ledger in the market's folder, and creates it if there's none.
 pub fn Ledger.open(market: Path) -> Ledger {
   // Nothing is created or recovered without the lock.
   claim before io.save_new(_, _, _) { io.lock returned _ }
   claim before io.lock(_, _, shared) { not shared }
-  claim before Writer.recover(_, _) { io.lock returned _ }
+  claim before Writer.start(_) { io.lock returned _ }
 
   // The file itself is locked too, since it may have a name in another folder.
-  claim before Writer.recover(recovered, _) {
+  claim before Writer.start(started) {
     any io.open_to_write(opened, _, _) returned file {
-      opened == recovered and io.File.lock(file, _, false) returned _
+      opened == path_in(started) and io.File.lock(file, _, false) returned _
     }
   }
 
@@ -90,7 +93,7 @@ pub fn Ledger.open(market: Path) -> Ledger {
     io.File.lock,
     io.save_new,
     io.sync_parent,
-    Writer.recover,
+    Writer.start,
   ]
 
   io.make_folders(market)
@@ -111,7 +114,7 @@ pub fn Ledger.open(market: Path) -> Ledger {
   locked_file.lock(0s) catch io.Error { reason: :busy, .. } { fail InUse {} }
   identity = file_details.metadata_of(locked_file)
 
-  writer = Writer.recover(path, [])
+  writer = Writer.start(market)
   Ledger {
     path,
     folder_lock,
@@ -173,25 +176,112 @@ fn Ledger.check_undisturbed(self) {
   if not @needs_recovery and now.size != @writer.size { fail Disturbed {} }
 }
 
-// `known` has the sales that are already known to have been confirmed.
-fn Writer.recover(path: Path, known: [Entry]) -> Writer {
-  // The file is only changed if it's undamaged, and then it's cut at the end of what's confirmed.
-  claim before io.File.resize(_, size) {
-    any recovery.recover(_) returned kept {
-      size == kept.size and known.is_prefix_of(kept.book.entries)
-    }
+// Recovers the ledger at startup. It keeps the sales that continue it after the mark, since they
+// were confirmed if someone has put an older mark back.
+//
+// Their flush may also have failed. Then they read back without being on the disk, and only get
+// there if they're cut off and written anew. The spare holds them meanwhile.
+fn Writer.start(market: Path) -> Writer {
+  // The file is only cut if it's undamaged, and once the sales to keep are safe in the spare.
+  claim before Writer.trim(_, contents, confirmed) {
+    io.File.read_all returned contents
+      and recovery.recover(contents) returned confirmed
+      and any sales_to_keep(of, tail, _) returned kept {
+        of == confirmed
+          and tail == contents[confirmed.size..]
+          and (kept.lines.is_empty() or io.save_private(spare_in(market), kept.lines) returned _)
+      }
   }
 
-  claim before io.File.write_at(_, _, _) { recovery.recover returned _ }
-  claim before recovery.recover(contents) { io.File.read_all returned contents }
-  claim before move_mark(_, size) { last io.File.resize(_, size) returned _ }
+  // They're back in the ledger before the spare goes, and before anyone is answered.
+  claim before io.remove(path, _) { path == spare_in(market) and are_sales_kept() }
+  claim if succeeds { result.is_in_step() and are_sales_kept() }
+
   claim never uses files except [
     files.read,
     io.open_to_write,
-    io.File.resize,
-    io.File.sync,
-    move_mark,
+    io.save_private,
+    io.remove,
+    Writer.trim,
+    Writer.keep,
   ]
+
+  file = io.open_to_write(path_in(market), create: false)
+  contents = file.read_all()
+  confirmed = recovery.recover(contents)
+  tail = contents[confirmed.size..]
+  spare = spare_in(market)
+  spare_lines = io.read(spare) catch io.Error { reason: :missing, .. } { [] }
+  kept = sales_to_keep(confirmed, tail, spare_lines)
+  if not kept.lines.is_empty() { io.save_private(spare, kept.lines) }
+
+  var writer = Writer.trim(file, contents, confirmed)
+  if not kept.lines.is_empty() { writer.keep(kept) }
+  log_trimmed(contents.size - writer.size)
+  if io.exists(spare) { io.remove(spare) }
+  writer
+}
+
+// The spare has more than the ledger's tail if a start was stopped after its cut.
+fn sales_to_keep(confirmed: Confirmed, tail: [u8], spare: [u8]) -> Continuation {
+  claim result.follows(confirmed.book)
+
+  // Whatever the spare holds, no sale that continues the ledger is given up for it.
+  claim confirmed.continuation(tail).lines.is_prefix_of(result.lines)
+
+  (in_tail, in_spare) = (confirmed.continuation(tail), confirmed.continuation(spare))
+  if in_spare.lines.starts_with(in_tail.lines) { in_spare } else { in_tail }
+}
+
+spec fn are_sales_kept() -> Bool {
+  any sales_to_keep(_, _, _) returned kept {
+    kept.lines.is_empty() or Writer.keep(_, kept) returned _
+  }
+}
+
+// Recovers the ledger after this daemon's own failed batch, and trims what that left after the
+// mark. `known` has the sales that are known to have been confirmed.
+fn Writer.recover(path: Path, known: [Entry]) -> Writer {
+  // The file is only changed if it's undamaged, and has every one of those sales.
+  claim before Writer.trim(_, contents, confirmed) {
+    io.File.read_all returned contents
+      and recovery.recover(contents) returned confirmed
+      and known.is_prefix_of(confirmed.book.entries)
+  }
+
+  claim never uses files except [files.read, io.open_to_write, Writer.trim]
+  claim if succeeds {
+    Writer.trim returned _ and result.is_in_step() and known.is_prefix_of(result.book.entries)
+  }
+
+  file = io.open_to_write(path, create: false)
+  contents = file.read_all()
+  confirmed = recovery.recover(contents)
+  if confirmed.book.entries.first_items(known.size) != known { fail Disturbed {} }
+
+  writer = Writer.trim(file, contents, confirmed)
+  log_trimmed(contents.size - writer.size)
+  writer
+}
+
+fn log_trimmed(size: Int) {
+  if size > 0 {
+    Log.line("trimmed an unfinished write of {size} bytes, which was never confirmed")
+  }
+}
+
+// Cuts a file that has these contents at its mark.
+fn Writer.trim(take file: io.File, contents: [u8], take confirmed: Confirmed) -> Writer {
+  proved require layout.header_size <= confirmed.size <= contents.size
+  proved require layout.spells(
+    contents[layout.header_size..confirmed.size],
+    1,
+    confirmed.book.entries,
+  )
+
+  claim before io.File.resize(_, size) { size == (old confirmed).size }
+  claim before move_mark(_, size) { last io.File.resize(_, size) returned _ }
+  claim never uses files except [io.File.resize, io.File.sync, move_mark]
 
   // The cut is on the disk before the mark is touched. If a power cut then tears the mark, there's
   // no unfinished line left that could be taken for damage.
@@ -204,19 +294,14 @@ fn Writer.recover(path: Path, known: [Entry]) -> Writer {
 
   // The writer starts from the lines that were really read, and the book that they spell.
   claim if succeeds {
-    result.is_in_step() and known.is_prefix_of(result.book.entries)
+    result.is_in_step() and result.book.entries == (old confirmed).book.entries
   }
 
   claim if succeeds {
-    any io.File.read_all(_, _) returned found {
-      result.size <= found.size and result.lines == found[layout.header_size..result.size]
-    }
+    result.size <= contents.size and result.lines == contents[layout.header_size..result.size]
   }
 
-  file = io.open_to_write(path, create: false)
-  contents = file.read_all()
-  recovery.Confirmed { book, last_batch, size } = recovery.recover(contents)
-  if book.entries.first_items(known.size) != known { fail Disturbed {} }
+  Confirmed { book, last_batch, size } = take confirmed
 
   // These steps are needed even if the file looks right. After a kill or a failed flush, a cut or a
   // mark may read back from memory and not be on the disk, and a retry is about to rely on them.
@@ -224,14 +309,29 @@ fn Writer.recover(path: Path, known: [Entry]) -> Writer {
   file.sync()
   move_mark(file, size)
 
-  if contents.size > size {
-    Log.line(
-      "trimmed an unfinished write of {contents.size - size} bytes, which was never confirmed"
-    )
-  }
-
   if layout.read_mark(contents) is none { Log.line("rewrote the mark, which couldn't be read") }
   Writer { file, book, last_batch, size, lines: proof_only(contents[layout.header_size..size]) }
+}
+
+// Appends the very lines that were found, so that their sales keep their numbers and times.
+fn Writer.keep(edit self, kept: Continuation) {
+  proved require @is_in_step() and kept.follows(@book)
+  claim if succeeds { append(_, old @size, kept.lines) returned _ }
+  claim if succeeds {
+    @is_in_step() and @book.entries == old @book.entries + kept.sales.entries
+  }
+
+  claim append.calls.size <= 1
+  claim never uses files except [append]
+
+  append(@file, @size, kept.lines)
+  proof layout.lines_join(@lines, kept.lines, 1, @book.entries, kept.sales.entries)
+  @book.join(kept.sales)
+  @last_batch += 1
+  @size += kept.lines.size
+  @lines = proof_only(@lines + kept.lines)
+  count = kept.sales.entries.size.with_noun("sale")
+  Log.line("kept {system.unquoted_line(count)} from after the mark")
 }
 
 fn Writer.record(edit self, batch: [Entry]) -> List<Verdict> {

@@ -62,7 +62,8 @@ fn reach_by(route: Route) -> Path {
 test "however a ledger is reached, it has one daemon at a time, even after a failed batch" {
   var first = Ledger.open("market")
   _ = first.record(lots("a"))
-  if each(false, true) {
+  has_failed = each(false, true)
+  if has_failed {
     Fs.failing_changes = [1]
     expect first.record(lots("b")) fails io.Error { .. }
   }
@@ -74,7 +75,8 @@ test "however a ledger is reached, it has one daemon at a time, even after a fai
 
   _ = take first
   var second = Ledger.open(market)
-  expect second.record(lots("a b")) == [:repeated(1), :recorded(2)]
+  expect second.record(lots("a b"))
+    == [:repeated(1), if has_failed { :repeated(2) } else { :recorded(2) }]
 }
 
 test "an unfinished write is trimmed" {

@@ -1,12 +1,15 @@
 // Reads a ledger's bytes, and tells an unfinished last write from damage.
 //
 // The two can look just the same, so the mark decides, and not their looks. All that's before it
-// has to be perfect, and nothing after it was ever confirmed.
+// has to be perfect. What's after it may be trimmed, but for the sales that continue the ledger.
 import ./book { Book }
 import ./layout { Record, header_size }
 
 // What the first `size` bytes of a ledger hold.
 pub data Confirmed { book: Book, last_batch: Size, size: Size }
+
+// Sales that directly continue a ledger, and their lines.
+pub data Continuation { sales: Book, lines: List<u8> }
 
 pub table Flaw | text: Str {
   no_title     | "it doesn't begin as a ledger of format 1 does"
@@ -92,7 +95,7 @@ pub fn read_confirmed(contents: [u8], visit: fn(Record)) -> Confirmed fails Dama
   Confirmed { book, last_batch, size }
 }
 
-// Returns what a daemon keeps of the ledger. It may trim the rest.
+// Returns the sales up to the mark, unless there's damage before it or after it.
 pub fn recover(contents: [u8]) -> Confirmed fails Damage {
   claim if succeeds {
     result.size == (layout.read_mark(contents) else contents.size)
@@ -149,6 +152,44 @@ fn is_foreign(rest: [u8], confirmed: Confirmed) -> Bool {
   if count_whole(rest, layout.is_mark) > 0 { return true }
   record = Record.read(first) else return false
   record.number != confirmed.book.entries.size + 1 or record.batch != confirmed.last_batch + 1
+}
+
+// Returns the next batch's sales that `tail` begins with.
+pub fn Confirmed.continuation(self, tail: [u8]) -> Continuation {
+  claim result.lines.is_prefix_of(tail) and result.follows(@book)
+
+  // It only stops at a line that isn't whole and intact, or can't be the next sale.
+  claim if first_line(tail[result.lines.size..]) is some(line) and Record.read(line) is some(next) {
+    next.batch != @last_batch + 1
+      or next.number != @book.entries.size + result.sales.entries.size + 1
+      or @book.has_id(next.entry.id)
+      or result.sales.has_id(next.entry.id)
+  }
+
+  first = @book.entries.size + 1
+  var sales = Book.new(), at: Size = 0
+  loop {
+    invariant at <= tail.size and layout.spells(tail[..at], first, sales.entries)
+    invariant every entry in sales.entries { not @book.has_id(entry.id) }
+
+    line = first_line(tail[at..]) else break
+    record = Record.read(line) else break
+    if record.batch != @last_batch + 1 or record.number != first + sales.entries.size { break }
+    if @book.has(record.entry.id) or sales.has(record.entry.id) { break }
+    proof layout.one_line_spells(line, record.number, record.entry)
+    proof layout.lines_join(tail[..at], line, first, sales.entries, [record.entry])
+    prove tail[..at + line.size] == tail[..at] + line
+    _ = sales.admit(record.entry)
+    at += line.size
+  }
+
+  Continuation { sales, lines: tail[..at] }
+}
+
+// Whether the lines are just these sales, with the book's next numbers and with ids that it lacks.
+pub spec fn Continuation.follows(self, book: Book) -> Bool {
+  layout.spells(@lines, book.entries.size + 1, @sales.entries)
+    and every entry in @sales.entries { not book.has_id(entry.id) }
 }
 
 fn damage_at(contents: [u8], offset: Size, flaw: Flaw) -> Damage {

@@ -25,7 +25,7 @@ test "a whole ledger is kept" {
   expect recover(three_sales()).last_batch == 2
 }
 
-test "an unfinished write is trimmed, wherever it stopped and whatever hole it has" {
+test "an unfinished write isn't damage, wherever it stopped and whatever hole it has" {
   unfinished = line_of(4, 3, "d") + line_of(5, 3, "e")
   for at in 0..=unfinished.size {
     for tail in [copy unfinished.bytes[..at], List.filled(at, u8(0)) + unfinished.bytes[at..]] {
@@ -35,7 +35,7 @@ test "an unfinished write is trimmed, wherever it stopped and whatever hole it h
   }
 }
 
-test "any bytes after the mark are trimmed" (tail: List<u8>) {
+test "stray bytes after the mark aren't damage" (tail: List<u8>) {
   expect recover(three_sales() + tail).size == three_sales().size
 }
 
@@ -113,7 +113,7 @@ test "another ledger is never trimmed, even after an unfinished write" (
   expect recover(joined) fails Damage { .. }
 }
 
-test "whole lines at the end are only trimmed if they could be the next batch" (
+test "whole lines at the end are damage unless they could be the next batch" (
   ours: Breaks,
   theirs: Breaks,
   skipped: u8,

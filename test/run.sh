@@ -58,12 +58,23 @@ expect_text shown 'confirmed #2: 41.500 kg of cod from Marie to Olsen at 180.00'
 expect_exit 0 "$PROGRAM" list market
 test "$(grep -c ',Marie,cod,41.500,Olsen,180.00$' out)" = 2
 
+# With the mark from before it put back, a sale is kept just as it was.
+head -n 2 market/ledger > old_header
+echo 'Havbris, ling, 12, Berg, 95' | expect_exit 0 timeout 60 "$PROGRAM" clerk market desk
+kill -KILL $daemon
+wait $daemon || true
+cp market/ledger whole
+cat old_header 1<> market/ledger
+start_daemon
+expect_text log 'kept 1 sale from after the mark'
+cmp whole market/ledger
+
 kill -TERM $daemon
 wait $daemon
 
 # Even in the last sale, damage isn't taken for an unfinished write.
-sed -i '$s/180.00/130.00/' market/ledger
+sed -i '$s/95.00/45.00/' market/ledger
 cp market/ledger damaged
-expect_exit 4 "$PROGRAM" serve market
-expect_text err 'damaged at line 4'
+expect_exit 4 timeout 10 "$PROGRAM" serve market
+expect_text err 'damaged at line 5'
 cmp damaged market/ledger
