@@ -672,3 +672,22 @@ test "a sale whose flush failed is really on the disk once a restart has kept it
     expect ask(ling_b) == "already\t2"
   })
 }
+
+const cut_off_warning = "not saved: the last line has no newline, so it may be cut off"
+
+test "a clerk's last line that's cut off isn't a sale at a lower price" {
+  with_daemon(() => {
+    result = run_command("clerk market desk", input: typed_cod + "Marie, cod, 41.5, Olsen, 18")
+    expect result.exit_code == 1
+    expect result.stdout.lines().sorted()
+      == ["confirmed #1: {shown_cod}", cut_off_warning, "saved: {shown_cod}"]
+    expect run_command("clerk market desk") == CommandResult {} and recorded_ids().size == 1
+  })
+}
+
+test "a blank last line needs no newline" {
+  with_daemon(() => {
+    expect run_command("clerk market desk", input: typed_cod + "  ")
+      == CommandResult { stdout: "saved: {shown_cod}\nconfirmed #1: {shown_cod}\n" }
+  })
+}
