@@ -691,3 +691,32 @@ test "a blank last line needs no newline" {
       == CommandResult { stdout: "saved: {shown_cod}\nconfirmed #1: {shown_cod}\n" }
   })
 }
+
+test "wherever a clerk's feed dies, just its whole lines become sales" {
+  with_daemon(() => {
+    byte_order_mark = "\u{feff}"
+    first = "{byte_order_mark}Å,b,1,c,25\r\n"
+    feed = "{first} \nD,e,1,f,\"30\"\n"
+    size = each(0..=feed.size)
+    result = run_command("clerk market desk", input: feed.bytes[..size])
+    expect run_command("clerk market desk") == CommandResult {}
+
+    count = [first.size, feed.size].count(end => end <= size)
+    prices: List<Text> = ["25.00", "30.00"]
+    expect column(8) == prices[..count]
+    is_cut_off = not [0, byte_order_mark.size, feed.size].has(size)
+      and not (first.size <= size <= first.size + 2)
+    expect lines_starting(result.stdout, "not saved").join("\n")
+      == if is_cut_off { cut_off_warning } else { "" }
+    expect result.exit_code == if is_cut_off { 1 } else { 0 }
+  })
+}
+
+test "wherever a request is cut off, it isn't a sale" {
+  with_daemon(() => {
+    line = request("a").replace("\n", "\r\n")
+    for size in 0..line.size { _ = ask(line[..size], 0) }
+    wait(1s)
+    expect recorded_ids() == [] and ask(line) == "confirmed\t1"
+  })
+}
