@@ -20,8 +20,6 @@
 - **Should a running daemon look for damage?** It only does so at a recovery. Until then it answers
   `already` for a sale whose line was changed in place, and the clerk's good copy is deleted. It
   could read the line back first.
-- **Should a clerk's last line count if it has no newline?** It does, as files often end that way.
-  So if a program that feeds a client dies after `18` of `180`, the sale is recorded at 18.00.
 - **Who may enter sales?** Anyone who may write to the socket, whose mode follows the daemon's umask.
   Such a user could also keep every connection busy on purpose. The daemon could check for a group.
 
@@ -37,6 +35,7 @@
 8. A restart never throws away an intact sale that directly continues the ledger, and its retry is
    still recorded once.
 9. Nobody is given a sale's number until that sale is really on the disk.
+10. A line that was cut off never becomes a sale.
 
 ## Other rules that a user would notice
 - A weight is in kilograms, above 0, with up to 3 decimal places. A price is 0 or more, with up to 2.

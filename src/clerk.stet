@@ -12,6 +12,7 @@ import ./desk { Desk, Saved }
 import ./protocol { Reply }
 import ./sale { Entry, Id, Sale }
 
+const byte_order_mark = "\u{feff}"
 const answer_timeout = 10s
 
 // Finding that the daemon is away costs it nothing, but each try on a failing disk is a recovery.
@@ -73,6 +74,9 @@ fn take_entries(desk: Desk, last_place: Int) -> Bool {
       and new_id.calls.size == Desk.save.calls.size + 1
   }
 
+  // A line that was cut off never becomes a sale.
+  claim before read_sale(line) { line.ends_with("\n") and last next_line returned some(line) }
+
   // A sale is only shown as saved once it is, and each one that's saved is queued.
   claim before show_saved(shown) {
     last Desk.save(_, saved) returned _ and saved.entry.sale == shown
@@ -82,9 +86,16 @@ fn take_entries(desk: Desk, last_place: Int) -> Bool {
     after Desk.save(_, saved) returned _ { enqueue(saved) returned _ }
   }
 
-  var input = io.stdin(), place = last_place, all_saved = true
-  while input.read_line() is some(line) {
+  var input = io.stdin(), lines = streams.LineReader.new(system.no_limit)
+  var place = last_place, all_saved = true
+  while next_line(edit input, edit lines) is some(line) {
     if line.trim().is_empty() { continue }
+    if not line.ends_with("\n") {
+      say("not saved: the last line has no newline, so it may be cut off")
+      all_saved = false
+      break
+    }
+
     sale = read_sale(line) catch problem {
       say("not saved: {problem.message}")
       all_saved = false
@@ -102,7 +113,21 @@ fn take_entries(desk: Desk, last_place: Int) -> Bool {
   all_saved
 }
 
-fn read_sale(line: [u8]) -> Sale { Sale.from_typed(line.utf8() else fail sale.Problem.bad_name) }
+// Returns the line with its ending, which `Reader.read_line` would hide.
+fn next_line(edit input: io.Reader, edit lines: streams.LineReader) -> List<u8>? {
+  has_line = lines.next(() => input.next()) catch streams.LineTooLong(_) {
+    panic("lines have no limit")
+  }
+
+  if not has_line { return none }
+  line = lines.line_with_ending()
+  if lines.number == 1 { line.strip_prefix(byte_order_mark) else line } else { line }
+}
+
+fn read_sale(line: [u8]) -> Sale {
+  text = line.utf8() else fail sale.Problem.bad_name
+  Sale.from_typed(text.trim_suffix("\n").trim_suffix("\r"))
+}
 
 fn new_id() -> Id {
   Id.of("{uuid.v4(Random.bytes(16))}") else panic("a UUID is an id")
