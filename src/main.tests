@@ -7,6 +7,7 @@ import tasks
 import ./checked_line
 import ./layout
 import ./protocol
+import ./sale
 import server/scenarios {
   CommandResult, becomes_true, main_host, power_loss, read_file, run_command, set_disk_fault,
   start_command, wait, write_file,
@@ -718,5 +719,33 @@ test "wherever a request is cut off, it isn't a sale" {
     for size in 0..line.size { _ = ask(line[..size], 0) }
     wait(1s)
     expect recorded_ids() == [] and ask(line) == "confirmed\t1"
+  })
+}
+
+test "a weight or a price with an exponent is refused, typed or sent" {
+  with_daemon(() => {
+    for (weight, price) in [("1e3", "180"), ("4E1", "180"), ("15e-1", "180"), ("41.5", "1e4")] {
+      problem = if price == "180" { sale.Problem.bad_weight } else { :bad_price }
+      expect run_command("clerk market desk", input: "Marie, cod, {weight}, Olsen, {price}\n")
+        == CommandResult { exit_code: 1, stdout: "not saved: {problem.message}\n" }
+      expect ask("sale\ta\tMarie\tcod\t{weight}\tOlsen\t{price}\n") == "refused\t{problem.message}"
+    }
+
+    expect recorded_ids() == []
+  })
+}
+
+test "other spellings of a weight are recorded, typed or sent" {
+  with_daemon(() => {
+    (weight, recorded) = each(
+      ("+5", "5.000"),
+      (".5", "0.500"),
+      ("5.", "5.000"),
+      ("007", "7.000"),
+      ("41.5000", "41.500"),
+    )
+    _ = run_command("clerk market desk", input: typed_cod.replace("41.5", weight))
+    _ = ask(request("a").replace("41.5", weight))
+    expect column(6).join(" ") == "{recorded} {recorded}"
   })
 }
