@@ -46,3 +46,48 @@ test "an entry reads back from one line" (entry: Entry) {
   expect not line.has('\n') and not line.has('\r')
   expect Entry.from_fields(line.split('\t').list()) == entry
 }
+
+// A plain model of a number: a sign, and digits with one point among them, where the sign and the
+// point are optional. Returns it in units of the last place, or none if it would need rounding.
+fn plain_units(text: Str, places: Size) -> Int? {
+  (sign, unsigned) = if text.strip_prefix("-") is some(rest) {
+    (-1, rest)
+  } else {
+    (1, text.trim_prefix("+"))
+  }
+
+  (whole, after_point) = unsigned.cut('.')
+  fraction = after_point else ""
+  scaled = (try "{whole}{fraction}".parse_digits(10)) * Int(10).pow(places)
+  divisor = Int(10).pow(fraction.size)
+  if scaled % divisor == 0 { sign * scaled / divisor } else { none }
+}
+
+// Every text of at most `size` of these keys.
+fn texts_of(keys: Str, size: Size) -> List<Text> {
+  var texts: List<Text> = [""]
+  if size == 0 { return texts }
+  for rest in texts_of(keys, size - 1) {
+    for key in keys.chars { texts.push("{key}{rest}") }
+  }
+
+  texts
+}
+
+test "a weight or a price is worth just what its digits say, and anything else is refused" {
+  for text in texts_of("017.+-eE_x", 5) {
+    weighed = ["a", "Marie", "cod", text[..], "Olsen", "2"]
+    if plain_units(text, 3) is some(units) and units > 0 {
+      expect Entry.from_fields(weighed).sale.weight.units == units
+    } else {
+      expect Entry.from_fields(weighed) fails :bad_weight
+    }
+
+    priced = ["a", "Marie", "cod", "1", "Olsen", text[..]]
+    if plain_units(text, 2) is some(units) and units >= 0 {
+      expect Entry.from_fields(priced).sale.price.units == units
+    } else {
+      expect Entry.from_fields(priced) fails :bad_price
+    }
+  }
+}
