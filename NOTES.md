@@ -39,7 +39,8 @@
 
 ## Other rules that a user would notice
 - A weight is in kilograms, above 0, with up to 3 decimal places. A price is 0 or more, with up to 2.
-  A number that needs more is refused, and never rounded. An exponent is read, so `1e3` is 1000.
+  A number that needs more is refused, and never rounded. So is one with an exponent, such as `1e3`,
+  whether it's typed or sent to the socket. `+5`, `.5`, `5.`, `007` and `41.5000` are accepted.
 - A name is 1 to 200 bytes of printable text. A clerk puts quotes around one that has a comma.
 - An id is 1 to 64 letters, digits and dashes. A request over 1,024 bytes is refused.
 - A sale's time is when the daemon wrote it, in UTC, and not when the clerk typed it.

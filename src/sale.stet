@@ -45,9 +45,16 @@ fn is_id(text: Str) -> Bool {
 
 fn read_name(text: Str) -> Name { Name.of(text) else fail Problem.bad_name }
 
-fn read_weight(text: Str) -> Weight? { Weight.of(try Kilograms.read(text)) }
+fn read_weight(text: Str) -> Weight? {
+  if has_exponent(text) { none } else { Weight.of(try Kilograms.read(text)) }
+}
 
-fn read_price(text: Str) -> Price? { Price.of(try Money.read(text)) }
+fn read_price(text: Str) -> Price? {
+  if has_exponent(text) { none } else { Price.of(try Money.read(text)) }
+}
+
+// A Decimal would read 1e3 as 1000, but from a clerk it's a slip of the finger.
+fn has_exponent(number: Str) -> Bool { number.has('e') or number.has('E') }
 
 fn Sale.from_fields(fields: [Str]) -> Sale {
   [boat, species, weight, buyer, price] = fields else fail Problem.bad_shape
