@@ -749,3 +749,17 @@ test "other spellings of a weight are recorded, typed or sent" {
     expect column(6).join(" ") == "{recorded} {recorded}"
   })
 }
+
+test "the daemon listens again when its socket is deleted" {
+  scenarios.run(main, autostart: false, () => {
+    process = start_daemon()
+    expect sell("a") == "confirmed\t1"
+    main_host().run_function(() => io.remove("market/socket"))
+
+    client = start_command("clerk market desk", piped_input: typed_cod.bytes)
+    expect becomes_true(6s, () => client.stdout().contains("confirmed #2: {shown_cod}"))
+    expect process.stderr().contains("listening again")
+    expect run_command("serve market").exit_code == 3
+    stop(process)
+  })
+}
