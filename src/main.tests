@@ -754,12 +754,76 @@ test "the daemon listens again when its socket is deleted" {
   scenarios.run(main, autostart: false, () => {
     process = start_daemon()
     expect sell("a") == "confirmed\t1"
-    main_host().run_function(() => io.remove("market/socket"))
+    lose_socket(:deleted)
 
     client = start_command("clerk market desk", piped_input: typed_cod.bytes)
     expect becomes_true(6s, () => client.stdout().contains("confirmed #2: {shown_cod}"))
     expect process.stderr().contains("listening again")
     expect run_command("serve market").exit_code == 3
     stop(process)
+  })
+}
+
+type SocketLoss = deleted | moved | replaced_by_dead_one
+
+fn lose_socket(loss: SocketLoss) {
+  main_host().run_function(() => match loss {
+    :deleted => io.remove("market/socket", durable: false)
+    :moved => io.rename("market/socket", "market/moved", durable: false)
+    :replaced_by_dead_one => {
+      _ = net.listen_at("market/dead")
+      io.rename("market/dead", "market/socket", durable: false)
+    }
+  })
+}
+
+test "however often and whenever its socket is lost, the daemon is back within 5 s" {
+  scenarios.run(main, autostart: false, () => {
+    process = start_daemon()
+    loss = each(SocketLoss.all)
+    for at, delay in [0ms, 700ms, 1m] {
+      wait(delay)
+      lose_socket(loss)
+      expect becomes_true(5s, () => sell("{at}") == "confirmed\t{at + 1}")
+      expect process.stderr().count("listening again") == at + 1
+    }
+
+    lose_socket(loss)
+    wait(each(0ms, 1s))
+    stop(process)
+  })
+}
+
+test "sales that are being flushed when the socket is lost are confirmed, and recorded once" {
+  scenarios.run(main, autostart: false, () => {
+    process = start_daemon()
+    set_disk_fault(:slow(2s))
+    clients =
+      ["ann", "bo"].map(name => start_command("clerk market {name}", piped_input: typed_cod.bytes))
+    expect becomes_true(1m, () => recorded_ids().size > 0)
+    lose_socket(:deleted)
+    expect becomes_true(5s, () => process.stderr().contains("listening again"))
+
+    for client in clients { client.close_input() }
+    for client in clients { expect client.wait_for_exit(1m) == 0 }
+    shown = clients.flat_map(client => lines_starting(client.stdout(), "confirmed"))
+    expect shown.map(line => number_shown(line)).sorted() == [1, 2] and recorded_ids().size == 2
+  })
+}
+
+type Obstacle = file | folder | no_market
+
+test "a daemon that can't listen again says why, and exits with 1" {
+  scenarios.run(main, autostart: false, () => {
+    process = start_daemon()
+    lose_socket(:deleted)
+    match each(Obstacle.all) {
+      :file => write_file("market/socket", "a note")
+      :folder => write_file("market/socket/note", "a note")
+      :no_market => main_host().run_function(() => io.rename("market", "moved"))
+    }
+
+    expect process.wait_for_exit(5s) == 1
+    expect process.stderr().contains("can't listen on the socket")
   })
 }

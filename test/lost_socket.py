@@ -1,0 +1,56 @@
+#!/usr/bin/env python3
+# Deletes the built daemon's socket, while clients that have stalled are connected to it.
+import contextlib
+import os
+import socket
+import subprocess
+import time
+
+PROGRAM = os.environ["PROGRAM"]
+SOCKET = "market/socket"
+
+
+def read_log():
+    with open("log", encoding="utf-8") as log:
+        return log.read()
+
+
+def wait_for_log(text, count):
+    deadline = time.monotonic() + 5
+    while read_log().count(text) < count:
+        assert time.monotonic() < deadline, read_log()
+        time.sleep(0.01)
+
+
+def connect_and_send(sent):
+    connection = socket.socket(socket.AF_UNIX)
+    connection.connect(SOCKET)
+    connection.settimeout(0.2)
+    with contextlib.suppress(TimeoutError):  # The buffers are full both ways.
+        connection.sendall(sent)
+    connection.settimeout(60)
+    return connection
+
+
+with open("log", "w") as log:
+    daemon = subprocess.Popen([PROGRAM, "serve", "market"], stderr=log)
+
+try:
+    wait_for_log("ready", 1)
+    for number, sent in enumerate([b"", b"sale\ta\tMarie\tcod\t41.5\tOlsen\t18", b"x\n" * 500_000], 1):
+        with connect_and_send(sent):
+            os.remove(SOCKET)
+            wait_for_log("listening again", number)
+
+        with connect_and_send(f"sale\t{number}\tMarie\tcod\t1\tOlsen\t2\n".encode()) as client:
+            assert client.makefile().readline() == f"confirmed\t{number}\n"
+
+    # It doesn't take the name from another program that's listening there.
+    with socket.socket(socket.AF_UNIX) as other:
+        other.bind("market/other")
+        other.listen()
+        os.rename("market/other", SOCKET)
+        assert daemon.wait(5) == 1 and "in use" in read_log(), read_log()
+finally:
+    daemon.kill()
+    daemon.wait()
