@@ -70,4 +70,6 @@
   recognized within one ledger, so empty the desks by letting the clients finish before you move it.
 - A client is cut off if it reads nothing for 5 s while a reply is stuck, or is silent for 60 s.
   When the daemon has no room for a new connection, it cuts off one that has been silent for 5 s.
+- A daemon that has lost its socket closes its open connections as it listens again, and their clients
+  send again. It replaces a dead socket at that name, but not a live one or any other file.
 - In `list`, a name that a spreadsheet would run as a formula gets a `'` in front.

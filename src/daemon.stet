@@ -1,8 +1,10 @@
 // The daemon. Each client has a task, which hands its entries to the one task that owns the ledger.
 // That task never touches a socket, so a client that stops reading can't hold it up.
+import file_details
 import io
 import net
 import tasks
+import unix
 import server/listener
 import server/mailbox
 import ./book { Verdict }
@@ -12,6 +14,9 @@ import ./sale { Entry }
 
 // How long the first entry of a batch waits for others. It's far too short for a clerk to notice.
 const gather_time = 2ms
+
+const socket_check_interval = 1s
+const socket_lost = tasks.Notify.new()
 
 const options = listener.Options {
   files_per_connection: 0,
@@ -25,7 +30,7 @@ type Call = (mailbox.Ticket, Entry)
 
 shared port Waiting = mailbox.Mailbox<Entry, Reply>
 
-// Runs until SIGTERM, or until the ledger can't be trusted any more.
+// Runs until SIGTERM, or until it can't listen or can't trust the ledger any more.
 pub fn serve(market: Path) {
   claim never uses files except [files.read, Ledger.open, Ledger.record]
 
@@ -125,19 +130,47 @@ fn reply_for(verdict: Verdict) -> Reply {
   }
 }
 
+// Returns false if it couldn't listen, at first or after the socket was lost.
 fn listen(market: Path) -> Bool {
   socket = protocol.socket_in(market)
-  has_listened = listener.serve(
-    net.socket_at(socket),
-    0,
-    options,
-    _ => Log.line("ready"),
-    connection => answer_client(edit connection),
-    (_, _) => {},  // A client needs no goodbye. Whatever it wasn't answered, it sends again.
-  )
+  var has_listened = listen_until_lost(socket, "ready")
+  while has_listened and not listener.is_stopping() and not tasks.is_canceled() {
+    Log.line("the socket was removed or replaced")
+    has_listened = listen_until_lost(socket, "listening again")
+  }
 
   Waiting.close()  // This ends `write_batches`, once it has finished the batch in hand.
   has_listened
+}
+
+fn listen_until_lost(socket: Path, announcement: LogLine) -> Bool {
+  tasks.cancel_on_wake(
+    socket_lost,
+    () => listener.serve(
+      net.socket_at(socket),
+      0,
+      options,
+      _ => Log.line(announcement),
+      connection => answer_client(edit connection),
+      (_, _) => {},  // A client needs no goodbye. Whatever it wasn't answered, it sends again.
+      background: () => watch_socket(socket),
+    ),
+  )
+}
+
+// Wakes `socket_lost` once the name no longer leads to the socket that was just made.
+fn watch_socket(socket: Path) {
+  // The first look only learns which file that is, so a socket that never lasts can't cause a spin.
+  var ours: unix.Metadata? = file_details.metadata(socket, true) catch _ { none }
+  while tasks.sleep(socket_check_interval) is :woke and not listener.is_stopping() {
+    // A look that fails shows nothing, and the daemon has to outlast a failing disk.
+    found = file_details.metadata(socket, true) catch _ { continue }
+    if found is some(now) and now.kind is :socket and now.is_same_file(ours else now) {
+      ours = now
+    } else {
+      socket_lost.wake_all()
+    }
+  }
 }
 
 spec fn is_last_line_answered() -> Bool {

@@ -811,18 +811,11 @@ test "sales that are being flushed when the socket is lost are confirmed, and re
   })
 }
 
-type Obstacle = file | folder | no_market
-
 test "a daemon that can't listen again says why, and exits with 1" {
   scenarios.run(main, autostart: false, () => {
     process = start_daemon()
     lose_socket(:deleted)
-    match each(Obstacle.all) {
-      :file => write_file("market/socket", "a note")
-      :folder => write_file("market/socket/note", "a note")
-      :no_market => main_host().run_function(() => io.rename("market", "moved"))
-    }
-
+    write_file(each("market/socket", "market/socket/note"), "a note")
     expect process.wait_for_exit(5s) == 1
     expect process.stderr().contains("can't listen on the socket")
   })

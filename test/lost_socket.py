@@ -1,5 +1,5 @@
 #!/usr/bin/env python3
-# Deletes the built daemon's socket, while clients that have stalled are connected to it.
+# Takes the built daemon's socket away, with stalled clients connected, or so that it can't return.
 import contextlib
 import os
 import socket
@@ -32,12 +32,19 @@ def connect_and_send(sent):
     return connection
 
 
-with open("log", "w") as log:
-    daemon = subprocess.Popen([PROGRAM, "serve", "market"], stderr=log)
+@contextlib.contextmanager
+def running_daemon():
+    with open("log", "w") as log, subprocess.Popen([PROGRAM, "serve", "market"], stderr=log) as daemon:
+        try:
+            wait_for_log("ready", 1)
+            yield daemon
+        finally:
+            daemon.kill()
 
-try:
-    wait_for_log("ready", 1)
-    for number, sent in enumerate([b"", b"sale\ta\tMarie\tcod\t41.5\tOlsen\t18", b"x\n" * 500_000], 1):
+
+with running_daemon() as daemon:
+    stalls = [b"", b"sale\ta\tMarie\tcod\t41.5\tOlsen\t18", b"x\n" * 500_000]
+    for number, sent in enumerate(stalls, 1):
         with connect_and_send(sent):
             os.remove(SOCKET)
             wait_for_log("listening again", number)
@@ -45,12 +52,19 @@ try:
         with connect_and_send(f"sale\t{number}\tMarie\tcod\t1\tOlsen\t2\n".encode()) as client:
             assert client.makefile().readline() == f"confirmed\t{number}\n"
 
-    # It doesn't take the name from another program that's listening there.
-    with socket.socket(socket.AF_UNIX) as other:
-        other.bind("market/other")
-        other.listen()
-        os.rename("market/other", SOCKET)
-        assert daemon.wait(5) == 1 and "in use" in read_log(), read_log()
-finally:
-    daemon.kill()
-    daemon.wait()
+    daemon.terminate()
+    assert daemon.wait(10) == 0
+
+# It doesn't take the name from another program that's listening there.
+with running_daemon() as daemon, socket.socket(socket.AF_UNIX) as other:
+    with connect_and_send(b"hello\n") as client:
+        assert client.makefile().readline().startswith("refused")
+
+    other.bind("market/other")
+    other.listen()
+    os.rename("market/other", SOCKET)
+    assert daemon.wait(5) == 1 and "in use" in read_log(), read_log()
+
+with running_daemon() as daemon:
+    os.rename("market", "moved")
+    assert daemon.wait(5) == 1 and "folder doesn't exist" in read_log(), read_log()
