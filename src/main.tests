@@ -820,3 +820,15 @@ test "a daemon that can't listen again says why, and exits with 1" {
     expect process.stderr().contains("can't listen on the socket")
   })
 }
+
+test "an entry that's set aside doesn't replace an earlier one" {
+  scenarios.run(main, autostart: false, () => {
+    write_file("desk/0000000001.set-aside", "first")
+    write_file("desk/0000000001.waiting", "second")
+    result = run_command("clerk market desk")
+    expect result.exit_code == 1 and run_command("clerk market desk") == CommandResult {}
+
+    named = result.stdout.trim().cut_text("is kept in ").1 else panic("the clerk is told where")
+    expect read_file("desk/0000000001.set-aside") == "first" and read_file(named) == "second"
+  })
+}
