@@ -76,3 +76,22 @@ test "whatever else is on a desk, the entries that are saved next are found agai
   for saved in entries { desk.save(saved) }
   expect desk.leftovers().waiting == entries
 }
+
+// With only three places, most of them are used again.
+type Place = u8 where it < 3
+
+test "each entry that's set aside stays where the clerk was told, whatever comes later" (
+  places: List<Place>,
+) {
+  desk = Desk.open("desk")
+  var named = List<Path>()
+  for at, place in places {
+    io.save(desk.waiting_file(place), "entry {at}")
+    named.push(desk.set_aside(place))
+  }
+
+  _ = take desk
+  Disk.restart(0)
+  for at, path in named { expect io.read_text(path) == "entry {at}" }
+  expect Desk.open("desk").leftovers().damaged == []
+}
