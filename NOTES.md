@@ -49,8 +49,9 @@
   answer. At the end of its input, it waits until every entry is answered.
 - A client that's stopped keeps its entries, and shows them as `waiting` at its next start. It may
   then show a confirmation for a second time, with the same number.
-- An entry that's damaged on the desk, or that the daemon refuses, is kept there as N.set-aside. That,
-  or a mistyped line, makes the client exit with 1 once the other entries are confirmed.
+- An entry that's damaged on the desk, or that the daemon refuses, is kept there as N.set-aside, or
+  if that's taken as N.2.set-aside and so on, and the clerk is told where. That, or a mistyped line,
+  makes the client exit with 1 once the other entries are confirmed.
 - A client that can't save an entry, or can't open one that's waiting, stops at once. It ignores
   files on the desk that aren't its own.
 - After a failed write or flush, the daemon answers `failed` and stays up. Before the next batch it

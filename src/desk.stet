@@ -65,12 +65,23 @@ pub fn Desk.forget(self, place: Int) {
 
 // Keeps an entry that can't be recorded for a person to look at, and returns where it is.
 pub fn Desk.set_aside(self, place: Int) -> Path {
-  claim before io.rename(from, _, _) { from == @waiting_file(place) }
-  claim never uses files except [io.rename]
+  claim before io.rename_new(from, _, _) { from == @waiting_file(place) }
+  claim if succeeds { io.rename_new(_, result, _) returned _ }
 
-  kept: Path = "{@folder}/{file_name(place, "set-aside")}"
-  io.rename(@waiting_file(place), kept)
-  kept
+  // No file is ever replaced or removed for it.
+  claim never uses files except [io.rename_new]
+
+  var attempt = 1
+  loop {
+    kind = if attempt == 1 { "set-aside" } else { "{attempt}.set-aside" }
+    kept: Path = "{@folder}/{file_name(place, kind)}"
+    io.rename_new(@waiting_file(place), kept) catch io.Error { reason: :exists, .. } {
+      attempt += 1
+      continue
+    }
+
+    return kept
+  }
 }
 
 fn Desk.waiting_file(self, place: Int) -> Path { "{@folder}/{file_name(place, "waiting")}" }
