@@ -1,27 +1,7 @@
 # Notes
 
 ## Open questions about the spec
-- **Is the price for a kilogram or for the whole lot, and in what currency?** The ledger keeps the
-  number that the clerk typed, and does no arithmetic with it, so either will do.
-- **How is a mistyped sale corrected?** The spec has no way to, so a recorded sale can't be changed
-  or removed.
-- **What should the operator do about damage?** The daemon only explains it. There's no command that
-  repairs a ledger, or that starts without the damaged sales.
-- **Should recovery keep a copy of what it trims?** It doesn't. If someone restores a mark that's one
-  batch old, the file looks just as it does after a crash, and that confirmed batch is trimmed. So
-  may be sales that are pasted after a blank or unfinished line. A copy would save them, but would
-  need room on a disk that may be full.
-- **Should a missing ledger or an unreadable mark stop the daemon?** Neither does, so that it starts
-  unattended on the first day and after a power cut. But a lost ledger then restarts at #1, and
-  lines that were lost from the end along with the mark go unnoticed. It could wait for the operator.
-- **Can the disk garble a whole sector in a power cut?** The layout assumes not. The mark shares its
-  sector with the first sales, so on such a disk they could be lost, and the daemon would then stop
-  at the damage. A new format could give the mark a block of its own.
-- **Should a running daemon look for damage?** It only does so at a recovery. Until then it answers
-  `already` for a sale whose line was changed in place, and the clerk's good copy is deleted. It
-  could read the line back first.
-- **Who may enter sales?** Anyone who may write to the socket, whose mode follows the daemon's umask.
-  Such a user could also keep every connection busy on purpose. The daemon could check for a group.
+None.
 
 ## Rules that must always hold
 1. A sale that a clerk saw confirmed is always in the ledger, under the number that the clerk saw.
