@@ -67,11 +67,7 @@ pub fn Book.join(edit self, later: Book) {
   proved require every entry in later.entries { not @has_id(entry.id) }
   claim @entries == old @entries + later.entries
 
-  for at, entry in later.entries {
-    invariant @entries == old @entries + later.entries[..at]
-
-    _ = @admit(entry)
-  }
+  for entry in later.entries { _ = @admit(entry) }
 }
 
 pub proof fn no_entry_is_recorded_twice(book: Book, first: Size, second: Size) {

@@ -169,8 +169,8 @@ pub fn Confirmed.continuation(self, tail: [u8]) -> Continuation {
   first = @book.entries.size + 1
   var sales = Book.new(), at: Size = 0
   loop {
+    // Each pass takes one line, for one more sale.
     invariant at <= tail.size and layout.spells(tail[..at], first, sales.entries)
-    invariant every entry in sales.entries { not @book.has_id(entry.id) }
 
     line = first_line(tail[at..]) else break
     record = Record.read(line) else break
@@ -178,7 +178,6 @@ pub fn Confirmed.continuation(self, tail: [u8]) -> Continuation {
     if @book.has(record.entry.id) or sales.has(record.entry.id) { break }
     proof layout.one_line_spells(line, record.number, record.entry)
     proof layout.lines_join(tail[..at], line, first, sales.entries, [record.entry])
-    prove tail[..at + line.size] == tail[..at] + line
     _ = sales.admit(record.entry)
     at += line.size
   }
