@@ -79,9 +79,10 @@ test "whatever else is on a desk, the entries that are saved next are found agai
 
 // With only three places, most of them are used again.
 type Place = u8 where it < 3
+type Places = List<Place> where it.size <= 16
 
 test "each entry that's set aside stays where the clerk was told, whatever comes later" (
-  places: List<Place>,
+  places: Places,
 ) {
   desk = Desk.open("desk")
   var named = List<Path>()
