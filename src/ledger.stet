@@ -195,7 +195,16 @@ fn Writer.start(market: Path) -> Writer {
 
   // They're back in the ledger before the spare goes, and before anyone is answered.
   claim before io.remove(path, _) { path == spare_in(market) and are_sales_kept() }
-  claim if succeeds { result.is_in_step() and are_sales_kept() }
+  claim if succeeds { are_sales_kept() }
+  claim if succeeds { move_mark(_, result.size) returned _ }
+
+  // The daemon begins with the sales before the mark, then the kept ones, and no others.
+  claim if succeeds {
+    result.is_in_step() and any sales_to_keep(confirmed, _, _) returned kept {
+      recovery.recover returned confirmed
+        and result.book.entries == confirmed.book.entries + kept.sales.entries
+    }
+  }
 
   claim never uses files except [
     files.read,
@@ -251,7 +260,14 @@ fn Writer.recover(path: Path, known: [Entry]) -> Writer {
 
   claim never uses files except [files.read, io.open_to_write, Writer.trim]
   claim if succeeds {
-    Writer.trim returned _ and result.is_in_step() and known.is_prefix_of(result.book.entries)
+    result.is_in_step() and known.is_prefix_of(result.book.entries)
+  }
+
+  // The writer has the lines that were really read, and a flushed mark covers them.
+  claim if succeeds {
+    move_mark(_, result.size) returned _ and any io.File.read_all(_, _) returned found {
+      result.size <= found.size and result.lines == found[layout.header_size..result.size]
+    }
   }
 
   file = io.open_to_write(path, create: false)
@@ -317,6 +333,7 @@ fn Writer.trim(take file: io.File, contents: [u8], take confirmed: Confirmed) ->
 fn Writer.keep(edit self, kept: Continuation) {
   proved require @is_in_step() and kept.follows(@book)
   claim if succeeds { append(_, old @size, kept.lines) returned _ }
+  claim if succeeds { move_mark(_, @size) returned _ }
   claim if succeeds {
     @is_in_step() and @book.entries == old @book.entries + kept.sales.entries
   }
