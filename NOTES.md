@@ -4,6 +4,9 @@
 None.
 
 ## Rules that must always hold
+A change, which is a void or a correction, is an entry as a sale is. All that this page says of a sale's
+entry holds for a change too, except that a change has to keep rules 11 and 12 to be recorded.
+
 1. A sale that a clerk saw confirmed is always in the ledger, under the number that the clerk saw.
 2. A failed flush confirms nothing.
 3. A retry is recorded once, even after a crash.
@@ -16,6 +19,12 @@ None.
    still recorded once.
 9. Nobody is given a sale's number until that sale is really on the disk.
 10. A line that was cut off never becomes a sale.
+11. A change replaces an earlier entry, which is its sale's latest. No entry is replaced twice,
+    whatever is retried, raced or cut short by a crash.
+12. A void is never voided.
+13. A sale counts at most once, as its latest recorded entry has it.
+14. A change never rewrites or removes an earlier entry.
+15. Totals are exact, and the buyers' totals and the boats' totals add up to the same sums.
 
 ## Other rules that a user would notice
 - A weight is in kilograms, above 0, with up to 3 decimal places. A price is 0 or more, with up to 2.
@@ -23,6 +32,11 @@ None.
   whether it's typed or sent to the socket. `+5`, `.5`, `5.`, `007` and `41.5000` are accepted.
 - A name is 1 to 200 bytes of printable text. A clerk puts quotes around one that has a comma.
 - An id is 1 to 64 letters, digits and dashes. A request over 1,024 bytes is refused.
+- A change's N may have zeros in front. One that's 0, or above 9,223,372,036,854,775,807, is malformed.
+  At the socket it has no `#`. A typed change may have spaces or tabs before its word, and after it.
+- An id that's taken is refused first, then an N that's missing or replaced, and then a second void.
+  A refusal isn't remembered, so a refused change that's sent again is judged anew.
+- A correction that alters no detail is recorded like any other.
 - A sale's time is when the daemon wrote it, in UTC, and not when the clerk typed it.
 - One clerk's sales are recorded in the order they were typed, one at a time.
 - A client tries again 50 ms after finding no daemon, and 1 s after `failed`. It waits 10 s for an
@@ -53,4 +67,7 @@ None.
   When the daemon has no room for a new connection, it cuts off one that has been silent for 5 s.
 - A daemon that has lost its socket closes its open connections as it listens again, and their clients
   send again. It replaces a dead socket at that name, but not a live one or any other file.
-- In `list`, a name that a spreadsheet would run as a formula gets a `'` in front.
+- An explanation of damage counts changes among its intact sales.
+- In `list`, `history` and `totals`, a name that a spreadsheet would run as a formula gets a `'` in
+  front. `totals` matches and sorts names without it.
+- `--from` and `--to` take digits, from 1. If `--from` is above `--to`, no sale is in the range.
