@@ -204,7 +204,7 @@ fn Drill.note_exit(edit self, role: Role, status: exec.ExitStatus) {
 
 fn Drill.report(self) -> Bool {
   var records = List<Record>()
-  listing.each_record(@folder, record => records.push(record))
+  _ = listing.read_book(@folder, record => records.push(record))
   notebooks = @clerks.map(clerk => clerk.notebook)
   findings = auction.audit(notebooks, records.map(record => record.entry.sale))
 

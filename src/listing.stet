@@ -2,12 +2,14 @@
 import csv
 import io
 import time
+import ./book { Book }
 import ./layout { Record }
 import ./ledger
-import ./recovery
+import ./recovery { Damage, Reading }
+import ./sale { Sale }
 
-// Passes each confirmed sale to `visit`, and fails if it comes to damage.
-pub fn each_record(market: Path, visit: fn(Record)) {
+// Reads the confirmed entries that come before any damage, and passes each one to `visit`.
+pub fn read_ledger(market: Path, visit: fn(Record)) -> Reading {
   claim never uses files except [files.read]
 
   // The mark is read first. The daemon never changes the sales that it covers.
@@ -15,35 +17,46 @@ pub fn each_record(market: Path, visit: fn(Record)) {
   header = read_header(file)
   contents = header + file.reader(at: header.size).read_all()
   has_mark_moved = read_header(file) != header
-  confirmed = recovery.read_confirmed(contents, visit)
+  var reading = recovery.read_confirmed(contents, visit)
 
   // If a daemon moved the mark meanwhile, several of its batches may follow the old mark.
-  if not has_mark_moved { recovery.check_tail(contents, confirmed) }
+  if reading.damage is none and not has_mark_moved {
+    recovery.check_tail(contents, reading.intact) catch damage { reading.damage = damage }
+  }
+
+  reading
+}
+
+// Passes each confirmed entry to `visit`, and returns their book. It fails if it comes to damage.
+pub fn read_book(market: Path, visit: fn(Record)) -> Book {
+  Reading { intact, damage } = take read_ledger(market, visit)
+  if damage is some(found) { fail found }
+  take intact.book
 }
 
 fn read_header(file: io.File) -> List<u8> { file.reader(max_bytes: layout.header_size).read_all() }
 
-// Prints the confirmed sales as CSV. If there's damage, it prints those before it and then fails.
-pub fn print(market: Path) {
-  var writer = csv.Writer.for_people(',', line_ending: :lf)
-  writer.write_row(["number", "time", "boat", "species", "weight", "buyer", "price"])
-  each_record(market, record => writer.write_row(cells_of(record))) catch recovery.Damage(damage) {
-    io.write_stdout(writer.take_text())
-    fail damage
+// Prints the confirmed sales as CSV. If there's damage, it prints them as they stood before it, and
+// then fails.
+pub fn print_sales(market: Path) {
+  var times = List<Moment>(), writer = new_writer(["number", "time"] + detail_columns)
+  reading = read_ledger(market, record => times.push(record.time))
+  for place, entry in reading.intact.book.entries {
+    writer.write_row(["{place + 1}", time.format(times[place])] + cells_of(entry.sale))
   }
 
   io.write_stdout(writer.take_text())
+  if reading.damage is some(damage) { fail damage }
 }
 
-fn cells_of(record: Record) -> List<Text> {
-  sale = record.entry.sale
-  [
-    "{record.number}",
-    time.format(record.time),
-    sale.boat,
-    sale.species,
-    "{sale.weight}",
-    sale.buyer,
-    "{sale.price}",
-  ]
+const detail_columns: List<Text> = ["boat", "species", "weight", "buyer", "price"]
+
+fn new_writer(columns: [Text]) -> csv.Writer {
+  var writer = csv.Writer.for_people(',', line_ending: :lf)
+  writer.write_row(columns)
+  writer
+}
+
+fn cells_of(sale: Sale) -> List<Text> {
+  [sale.boat, sale.species, "{sale.weight}", sale.buyer, "{sale.price}"]
 }

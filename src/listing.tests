@@ -14,7 +14,11 @@ type Outcome = sales(Int) | damaged(recovery.Damage)
 
 fn listed() -> Outcome {
   var count = 0
-  each_record("market", _ => { count += 1 }) catch recovery.Damage(found) { return :damaged(found) }
+  book = read_book("market", _ => { count += 1 }) catch recovery.Damage(found) {
+    return :damaged(found)
+  }
+
+  expect book.entries.size == count
   :sales(count)
 }
 

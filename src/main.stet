@@ -73,7 +73,7 @@ fn enter_sales(market: Path, folder: Path) -> u8 {
 }
 
 fn list(market: Path) -> u8 {
-  listing.print(market) catch failure {
+  listing.print_sales(market) catch failure {
     return match failure {
       recovery.Damage(damage) => report(exit_damaged, damage.explain())
       io.Error(e) => report(1, "{e}")

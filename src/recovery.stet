@@ -8,6 +8,9 @@ import ./layout { Record, header_size }
 // What the first `size` bytes of a ledger hold.
 pub data Confirmed { book: Book, last_batch: Size, size: Size }
 
+// A ledger as far as it can be read, which is up to the mark unless there's damage before that.
+pub data Reading { intact: Confirmed, damage: Damage? }
+
 // Sales that directly continue a ledger, and their lines.
 pub data Continuation { sales: Book, lines: List<u8> }
 
@@ -38,33 +41,35 @@ pub spec fn is_ledger_of(contents: [u8], book: Book) -> Bool {
     and layout.spells(contents[header_size..size], 1, book.entries)
 }
 
-// Reads the sales up to the mark, and passes each one to `visit`.
+// Reads the sales up to the mark, or up to the first damage, and passes each one to `visit`.
 //
 // A power cut can tear the mark itself. That's only written when every line is whole and on the
 // disk, so without a mark the whole file has to be perfect, and all of it is kept.
-pub fn read_confirmed(contents: [u8], visit: fn(Record)) -> Confirmed fails Damage {
-  claim if succeeds {
-    result.size == (layout.read_mark(contents) else contents.size)
+pub fn read_confirmed(contents: [u8], visit: fn(Record)) -> Reading {
+  claim if result.damage is none {
+    result.intact.size == (layout.read_mark(contents) else contents.size)
   }
 
-  claim if succeeds { header_size <= result.size <= contents.size }
+  claim if result.damage is none { header_size <= result.intact.size <= contents.size }
 
   // Every line that's kept is a sale in the book, so none is skipped.
-  claim if succeeds {
-    result.book.entries.size == count_lines(contents[header_size..result.size])
+  claim if result.damage is none {
+    result.intact.book.entries.size == count_lines(contents[header_size..result.intact.size])
   }
 
   // The book is what the lines say, and an undamaged ledger is never refused.
-  claim if succeeds { is_ledger_of(contents, result.book) }
+  claim if result.damage is none { is_ledger_of(contents, result.intact.book) }
   claim every written: Book {
-    if is_ledger_of(contents, written) { succeeds and result.book.entries == written.entries }
+    if is_ledger_of(contents, written) {
+      result.damage is none and result.intact.book.entries == written.entries
+    }
   }
 
-  if not contents.starts_with(layout.title) { fail damage_at(contents, 0, :no_title) }
-  if contents.size < header_size { fail damage_at(contents, contents.size, :cut_short) }
+  if not contents.starts_with(layout.title) { return unreadable(contents, 0, :no_title) }
+  if contents.size < header_size { return unreadable(contents, contents.size, :cut_short) }
   size = layout.read_mark(contents) else contents.size
 
-  var book = Book.new(), last_batch: Size = 0, at: Size = header_size
+  var book = Book.new(), last_batch: Size = 0, at: Size = header_size, flaw: Flaw? = none
   while at < size {
     invariant header_size <= at <= size and at <= contents.size
     invariant book.entries.size == count_lines(contents[header_size..at])
@@ -78,21 +83,44 @@ pub fn read_confirmed(contents: [u8], visit: fn(Record)) -> Confirmed fails Dama
       }
     }
 
-    line = first_line(contents[at..min(size, contents.size)])
-      else fail damage_at(contents, at, if size > contents.size { :cut_short } else { :bad_record })
+    line = first_line(contents[at..min(size, contents.size)]) else {
+      flaw = if size > contents.size { :cut_short } else { :bad_record }
+      break
+    }
 
-    record = Record.read(line) else fail damage_at(contents, at, :bad_record)
-    if record.number != book.entries.size + 1 { fail damage_at(contents, at, :out_of_order) }
+    record = Record.read(line) else {
+      flaw = :bad_record
+      break
+    }
+
+    spec earlier = book.entries
     proof layout.one_line_spells(line, record.number, record.entry)
-    proof layout.lines_join(contents[header_size..at], line, 1, book.entries, [record.entry])
+    flaw = admit_next(edit book, record)
+    if flaw is not none { break }
+    proof layout.lines_join(contents[header_size..at], line, 1, earlier, [record.entry])
     prove contents[header_size..at + line.size] == contents[header_size..at] + line
-    if book.admit(record.entry) is not :recorded(_) { fail damage_at(contents, at, :repeated_id) }
     visit(record)
     last_batch = record.batch
     at += line.size
   }
 
-  Confirmed { book, last_batch, size }
+  Reading {
+    intact: Confirmed { book, last_batch, size: at },
+    damage: flaw.map(found => damage_at(contents, at, found)),
+  }
+}
+
+fn unreadable(contents: [u8], offset: Size, flaw: Flaw) -> Reading {
+  Reading {
+    intact: Confirmed { book: Book.new(), last_batch: 0, size: 0 },
+    damage: damage_at(contents, offset, flaw),
+  }
+}
+
+// Adds the record to the book, or returns why it can't be the next one.
+fn admit_next(edit book: Book, record: Record) -> Flaw? {
+  if record.number != book.entries.size + 1 { return :out_of_order }
+  if book.admit(record.entry) is :recorded(_) { none } else { :repeated_id }
 }
 
 // Returns the sales up to the mark, unless there's damage before it or after it.
@@ -121,9 +149,10 @@ pub fn recover(contents: [u8]) -> Confirmed fails Damage {
     }
   }
 
-  confirmed = read_confirmed(contents, _ => {})
-  check_tail(contents, confirmed)
-  confirmed
+  Reading { intact, damage } = take read_confirmed(contents, _ => {})
+  if damage is some(found) { fail found }
+  check_tail(contents, intact)
+  intact
 }
 
 // Fails if what follows the mark is more than an unfinished write.
