@@ -13,14 +13,15 @@ pub type Verdict =
 
 pub fn Book.new() -> Book { Book {} }
 
-pub spec fn Book.has_id(self, id: Str) -> Bool {
-  any entry in @entries { entry.id == id }
+pub spec fn has_id(entries: [Entry], id: Str) -> Bool {
+  any entry in entries { entry.id == id }
 }
 
-pub fn Book.has(self, id: Id) -> Bool {
-  claim result == @has_id(id)
+// Whether an entry may be recorded right after these ones.
+pub spec fn can_follow(entries: [Entry], entry: Entry) -> Bool { not has_id(entries, entry.id) }
 
-  @places.has(id)
+pub spec fn can_all_follow(entries: [Entry], later: [Entry]) -> Bool {
+  every at, entry in later { can_follow(entries + later[..at], entry) }
 }
 
 // Whether the book bears out what a clerk is told about an entry.
@@ -37,7 +38,7 @@ pub fn Book.admit(edit self, entry: Entry) -> Verdict {
   claim @bears_out(entry, result)
 
   // An entry with a new id counts, whatever its details, and nothing else changes the book.
-  claim (result is :recorded(_)) == not (old self).has_id(entry.id)
+  claim (result is :recorded(_)) == can_follow(old @entries, entry)
   claim @entries == if result is :recorded(_) { old @entries + [entry] } else { old @entries }
 
   if @places.get(entry.id) is some(place) {
@@ -63,11 +64,29 @@ pub fn Book.admit_all(edit self, batch: [Entry]) -> List<Verdict> {
   verdicts
 }
 
-pub fn Book.join(edit self, later: Book) {
-  proved require every entry in later.entries { not @has_id(entry.id) }
-  claim @entries == old @entries + later.entries
+pub fn Book.join(edit self, later: [Entry]) {
+  proved require can_all_follow(@entries, later)
+  claim @entries == old @entries + later
 
-  for entry in later.entries { _ = @admit(entry) }
+  for entry in later { _ = @admit(entry) }
+}
+
+// Entries that could be joined to a book. Trying them on a copy of it would double its memory.
+pub type Sequel { pub readonly entries: List<Entry> = [], ids: Set<Id> = Set() }
+  claim every entry in @entries { @ids.has(entry.id) }
+  claim every id in @ids { has_id(@entries, id) }
+
+pub fn Sequel.new() -> Sequel { Sequel {} }
+
+// Adds the entry if the book would record it after the ones that are here, and says whether it did.
+pub fn Sequel.add(edit self, book: Book, entry: Entry) -> Bool {
+  claim result == can_follow(book.entries + old @entries, entry)
+  claim @entries == if result { old @entries + [entry] } else { old @entries }
+
+  if book.places.has(entry.id) or @ids.has(entry.id) { return false }
+  @ids.add(entry.id)
+  @entries.push(entry)
+  true
 }
 
 pub proof fn no_entry_is_recorded_twice(book: Book, first: Size, second: Size) {

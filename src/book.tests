@@ -17,3 +17,10 @@ test "an id can't be used for another sale" {
   expect book.admit_all([lot("a", "Marie"), lot("a", "Freja")]) == [:recorded(1), :conflict]
   expect book.entries == [lot("a", "Marie")]
 }
+
+test "a sequel takes an id that's new both to the book and to itself" {
+  var book = Book.new(), sequel = Sequel.new()
+  _ = book.admit(lot("a", "Marie"))
+  expect not sequel.add(book, lot("a", "Marie")) and sequel.add(book, lot("b", "Marie"))
+  expect not sequel.add(book, lot("b", "Freja")) and sequel.entries == [lot("b", "Marie")]
+}

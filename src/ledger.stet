@@ -202,7 +202,7 @@ fn Writer.start(market: Path) -> Writer {
   claim if succeeds {
     result.is_in_step() and any sales_to_keep(confirmed, _, _) returned kept {
       recovery.recover returned confirmed
-        and result.book.entries == confirmed.book.entries + kept.sales.entries
+        and result.book.entries == confirmed.book.entries + kept.entries
     }
   }
 
@@ -335,19 +335,19 @@ fn Writer.keep(edit self, kept: Continuation) {
   claim if succeeds { append(_, old @size, kept.lines) returned _ }
   claim if succeeds { move_mark(_, @size) returned _ }
   claim if succeeds {
-    @is_in_step() and @book.entries == old @book.entries + kept.sales.entries
+    @is_in_step() and @book.entries == old @book.entries + kept.entries
   }
 
   claim append.calls.size <= 1
   claim never uses files except [append]
 
   append(@file, @size, kept.lines)
-  proof layout.lines_join(@lines, kept.lines, 1, @book.entries, kept.sales.entries)
-  @book.join(kept.sales)
+  proof layout.lines_join(@lines, kept.lines, 1, @book.entries, kept.entries)
+  @book.join(kept.entries)
   @last_batch += 1
   @size += kept.lines.size
   @lines = proof_only(@lines + kept.lines)
-  count = kept.sales.entries.size.with_noun("sale")
+  count = kept.entries.size.with_noun("sale")
   Log.line("kept {system.unquoted_line(count)} from after the mark")
 }
 
