@@ -1,6 +1,6 @@
 // A made-up auction for the drill, and the check of its books.
 import random
-import ./sale { Kilograms, Money, Name, Price, Sale, Weight }
+import ./sale { Action, Kilograms, Money, Name, Price, Sale, Weight }
 
 const boats: List<Name> = [
   "Marie", "Freja", "Northern Star", "Søstjernen", "Girl Rona", "Guillemot",
@@ -10,18 +10,18 @@ const catches: List<Name> = ["cod", "haddock", "hake", "monkfish", "plaice", "tu
 const buyers: List<Name> = ["Olsen", "Harbour Grill", "MacLeod", "Duarte", "The Smokehouse"]
 
 // What one clerk typed, and the number that it saw each sale confirmed under, in the same order.
-pub type Notebook { pub entered: List<Sale> = [], pub confirmed: List<Int> = [] }
+pub type Notebook { pub entered: List<Action> = [], pub confirmed: List<Int> = [] }
 
 // Makes up the clerk's next lot, and returns the line to type. One in five is just like the last,
 // as when a buyer takes several boxes.
 pub fn Notebook.enter_lot(edit self, edit rng: random.Rng) -> Text {
-  lot = if @entered.last() is some(last) and rng.below(5) == 0 {
+  lot = if @entered.last() is some(:sale(last)) and rng.below(5) == 0 {
     copy last
   } else {
     new_lot(edit rng)
   }
 
-  @entered.push(lot)
+  @entered.push(:sale(lot))
   "{lot.boat}, {lot.species}, {lot.weight}, {lot.buyer}, {lot.price}\n"
 }
 
@@ -47,7 +47,7 @@ pub fn Notebook.count_twins(self) -> Int {
 
 // Compares the ledger's sales, in order, with what the clerks typed and saw, and returns each
 // discrepancy. It pays no heed to ids, so it doesn't share the daemon's idea of a retry.
-pub fn audit(notebooks: [Notebook], ledger: [Sale]) -> List<Text> {
+pub fn audit(notebooks: [Notebook], ledger: [Action]) -> List<Text> {
   var findings = List<Text>(), times_confirmed = List.filled(ledger.size, 0)
   for clerk, notebook in notebooks {
     (entered, confirmed) = (notebook.entered.size, notebook.confirmed.size)

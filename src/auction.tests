@@ -1,5 +1,6 @@
-const cod = Sale { boat: "Marie", species: "cod", weight: 41.5, buyer: "Olsen", price: 180 }
-const hake = Sale { ..cod, species: "hake" }
+const cod_sale = Sale { boat: "Marie", species: "cod", weight: 41.5, buyer: "Olsen", price: 180 }
+const cod = Action.sale(cod_sale)
+const hake = Action.sale(Sale { ..cod_sale, species: "hake" })
 
 // The first clerk sold two identical lots of cod, and the second some hake.
 fn notebooks(first: List<Int>, second: List<Int>) -> List<Notebook> {
@@ -39,7 +40,7 @@ test "the audit finds a sale that was never confirmed" {
 test "made-up lots can be typed, and some are twins" {
   var rng = random.new(1), notebook = Notebook {}
   for at in 0..100 {
-    expect Sale.from_typed(notebook.enter_lot(edit rng)) == notebook.entered[at]
+    expect Action.from_typed(notebook.enter_lot(edit rng)) == notebook.entered[at]
   }
 
   expect 10 <= notebook.count_twins() <= 30

@@ -30,7 +30,7 @@ pub spec fn Book.bears_out(self, entry: Entry, verdict: Verdict) -> Bool {
     :recorded(number) | :repeated(number) => {
       1 <= number <= @entries.size and @entries[number - 1] == entry
     }
-    :conflict => any other in @entries { other.id == entry.id and other.sale != entry.sale }
+    :conflict => any other in @entries { other.id == entry.id and other.action != entry.action }
   }
 }
 
@@ -42,7 +42,7 @@ pub fn Book.admit(edit self, entry: Entry) -> Verdict {
   claim @entries == if result is :recorded(_) { old @entries + [entry] } else { old @entries }
 
   if @places.get(entry.id) is some(place) {
-    return if @entries[place].sale == entry.sale { :repeated(place + 1) } else { :conflict }
+    return if @entries[place].action == entry.action { :repeated(place + 1) } else { :conflict }
   }
 
   @places[entry.id] = @entries.size

@@ -1,8 +1,10 @@
 import ./sale { Sale }
 
-fn lot(id: Id, boat: sale.Name) -> Entry {
-  Entry { id, sale: Sale { boat, species: "cod", weight: 40, buyer: "Olsen", price: 180 } }
+fn cod_from(boat: sale.Name) -> Sale {
+  Sale { boat, species: "cod", weight: 40, buyer: "Olsen", price: 180 }
 }
+
+fn lot(id: Id, boat: sale.Name) -> Entry { Entry { id, action: :sale(cod_from(boat)) } }
 
 test "a retry is recorded once, and two sales with the same details both count" {
   var book = Book.new()

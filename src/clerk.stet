@@ -10,7 +10,7 @@ import tasks
 import uuid
 import ./desk { Desk, Saved }
 import ./protocol { Reply }
-import ./sale { Entry, Id, Sale }
+import ./sale { Action, Entry, Id }
 
 const byte_order_mark = "\u{feff}"
 const answer_timeout = 10s
@@ -52,7 +52,7 @@ pub fn run(market: Path, folder: Path) -> Bool {
     for at, saved in leftovers.waiting {
       invariant every earlier in leftovers.waiting[..at] { enqueue(earlier) returned _ }
 
-      say("waiting: {saved.entry.sale.describe()}")
+      say("waiting: {saved.entry.action.describe()}")
       enqueue(saved)
     }
 
@@ -62,24 +62,24 @@ pub fn run(market: Path, folder: Path) -> Bool {
   }
 }
 
-// Returns whether every line was a sale.
+// Returns whether every line was an entry.
 fn take_entries(desk: Desk, last_place: Int) -> Bool {
   // Nothing is sent before it's saved with its id, or a restart could send it under another.
   claim before enqueue(sent) { Desk.save(_, sent) returned _ }
 
-  // What's saved is the sale that was just typed, under an id that was drawn for it alone.
+  // What's saved is what was just typed, under an id that was drawn for it alone.
   claim before Desk.save(_, saved) {
-    last read_sale returned saved.entry.sale
+    last read_action returned saved.entry.action
       and last new_id returned saved.entry.id
       and new_id.calls.size == Desk.save.calls.size + 1
   }
 
-  // A line that was cut off never becomes a sale.
-  claim before read_sale(line) { line.ends_with("\n") and last next_line returned some(line) }
+  // A line that was cut off never becomes an entry.
+  claim before read_action(line) { line.ends_with("\n") and last next_line returned some(line) }
 
-  // A sale is only shown as saved once it is, and each one that's saved is queued.
+  // An entry is only shown as saved once it is, and each one that's saved is queued.
   claim before show_saved(shown) {
-    last Desk.save(_, saved) returned _ and saved.entry.sale == shown
+    last Desk.save(_, saved) returned _ and saved.entry.action == shown
   }
 
   claim if succeeds {
@@ -96,16 +96,16 @@ fn take_entries(desk: Desk, last_place: Int) -> Bool {
       break
     }
 
-    sale = read_sale(line) catch problem {
+    action = read_action(line) catch problem {
       say("not saved: {problem.message}")
       all_saved = false
       continue
     }
 
     place += 1
-    saved = Saved { place, entry: Entry { id: new_id(), sale } }
+    saved = Saved { place, entry: Entry { id: new_id(), action } }
     desk.save(saved) catch cause { fail CannotSave { cause } }
-    show_saved(sale)
+    show_saved(action)
     enqueue(saved)
   }
 
@@ -124,9 +124,9 @@ fn next_line(edit input: io.Reader, edit lines: streams.LineReader) -> List<u8>?
   if lines.number == 1 { line.strip_prefix(byte_order_mark) else line } else { line }
 }
 
-fn read_sale(line: [u8]) -> Sale {
+fn read_action(line: [u8]) -> Action {
   text = line.utf8() else fail sale.Problem.bad_name
-  Sale.from_typed(text.trim_suffix("\n").trim_suffix("\r"))
+  Action.from_typed(text.trim_suffix("\n").trim_suffix("\r"))
 }
 
 fn new_id() -> Id {
@@ -188,7 +188,7 @@ fn deliver(market: Path, desk: Desk, saved: Saved) -> Bool {
       }
       :refused(reason) => {
         kept = desk.set_aside(saved.place)
-        say("refused: {saved.entry.sale.describe()}: {reason}. It's kept in {kept.display()}")
+        say("refused: {saved.entry.action.describe()}: {reason}. It's kept in {kept.display()}")
         return false
       }
       :failed(reason) => wait_to_retry(reason, pause_after_failure, edit has_warned)
@@ -205,7 +205,7 @@ fn wait_to_retry(trouble: Str, pause: Duration, edit has_warned: Bool) {
   if tasks.sleep(pause) is not :woke { fail Stopped {} }
 }
 
-// If this fails, the sale may or may not have been recorded. Each try has its own connection, so a
+// If this fails, the entry may or may not have been recorded. Each try has its own connection, so a
 // late answer can't be taken for another entry's.
 fn ask(market: Path, entry: Entry) -> Reply {
   claim before net.Conn.add(_, sent) { sent == protocol.request_line(entry).bytes }
@@ -225,11 +225,11 @@ fn ask(market: Path, entry: Entry) -> Reply {
   })
 }
 
-fn show_saved(sale: Sale) { say("saved: {sale.describe()}") }
+fn show_saved(action: Action) { say("saved: {action.describe()}") }
 
 fn show_confirmed(entry: Entry, number: Int, was_already_recorded: Bool) {
   note = if was_already_recorded { " (from an earlier try)" } else { "" }
-  say("confirmed #{number}{note}: {entry.sale.describe()}")
+  say("confirmed #{number}{note}: {entry.action.describe()}")
 }
 
 fn say(line: Str) { io.write_stdout("{line}\n") }

@@ -7,7 +7,7 @@ fn saved_at(place: Int) -> Saved {
   cod = Sale { boat: "Marie", species: "cod", weight: 41.5, buyer: "Olsen", price: 180 }
   Saved {
     place,
-    entry: Entry { id: sale.Id.of("id-{place}") else panic("that's an id"), sale: cod },
+    entry: Entry { id: sale.Id.of("id-{place}") else panic("that's an id"), action: :sale(cod) },
   }
 }
 

@@ -206,7 +206,7 @@ fn Drill.report(self) -> Bool {
   var records = List<Record>()
   _ = listing.read_book(@folder, record => records.push(record))
   notebooks = @clerks.map(clerk => clerk.notebook)
-  findings = auction.audit(notebooks, records.map(record => record.entry.sale))
+  findings = auction.audit(notebooks, records.map(record => record.entry.action))
 
   for (label, count) in [
     ("sales entered", @entered),

@@ -18,7 +18,7 @@ test "the layout doesn't change" {
     number: 7,
     batch: 3,
     time: Moment.epoch(),
-    entry: Entry { id: "a1", sale: cod },
+    entry: Entry { id: "a1", action: :sale(cod) },
   }
 
   expect empty_ledger()

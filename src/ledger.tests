@@ -4,10 +4,12 @@ import ./sale { Sale }
 with Fs, Disk, FileInfo, FileControl = FakeDisk.new(), Log = FakeLog.new()
 
 // Its line is long enough for a few sales to cross one of the disk's blocks.
-fn lot(id: sale.Id) -> Entry {
+fn long_sale(price: sale.Price) -> Sale {
   name = sale.Name.of("n".repeat(200)) else panic("that's a name")
-  Entry { id, sale: Sale { boat: name, species: name, weight: 40, buyer: name, price: 180 } }
+  Sale { boat: name, species: name, weight: 40, buyer: name, price }
 }
+
+fn lot(id: sale.Id) -> Entry { Entry { id, action: :sale(long_sale(180)) } }
 
 fn lots(ids: Str) -> List<Entry> {
   ids.words().map(id => lot(sale.Id.of(id) else panic("that's an id")))
@@ -198,7 +200,7 @@ test "after any failure, a ledger is taken up again just if it has every confirm
     expect ledger.record(lots("c")) fails io.Error { .. }
   }
 
-  repriced = Entry { id: "b", sale: Sale { ..lot("b").sale, price: 130 } }
+  repriced = Entry { id: "b", action: :sale(long_sale(130)) }
   first =
     each(lots("a b"), lots("b a"), lots("x b"), lots("a x"), lots("a") + [repriced], lots("a"))
   contents = other_ledger_with(first + lots(each("", "c", "y c")))

@@ -42,7 +42,7 @@ pub fn print_sales(market: Path) {
   var times = List<Moment>(), writer = new_writer(["number", "time"] + detail_columns)
   reading = read_ledger(market, record => times.push(record.time))
   for place, entry in reading.intact.book.entries {
-    writer.write_row(["{place + 1}", time.format(times[place])] + cells_of(entry.sale))
+    writer.write_row(["{place + 1}", time.format(times[place])] + cells_of(entry.action.details()))
   }
 
   io.write_stdout(writer.take_text())

@@ -7,7 +7,7 @@ with Fs, Disk, FileInfo, FileControl = FakeDisk.new(), Log = FakeLog.new()
 // Records a batch of one sale.
 fn sell(edit running: Ledger, number: Int) {
   cod = Sale { boat: "Marie", species: "cod", weight: 41.5, buyer: "Olsen", price: 180 }
-  _ = running.record([Entry { id: sale.Id("{number}"), sale: cod }])
+  _ = running.record([Entry { id: sale.Id("{number}"), action: :sale(cod) }])
 }
 
 type Outcome = sales(Int) | damaged(recovery.Damage)

@@ -2,7 +2,7 @@ import ./sale { Entry, Sale }
 
 fn line_of(number: Size, batch: Size, id: sale.Id) -> Text {
   cod = Sale { boat: "Marie", species: "cod", weight: 41.5, buyer: "Olsen", price: 180 }
-  Record { number, batch, time: Moment.epoch(), entry: Entry { id, sale: cod } }.line()
+  Record { number, batch, time: Moment.epoch(), entry: Entry { id, action: :sale(cod) } }.line()
 }
 
 // A ledger in which all of these lines are confirmed.

@@ -20,7 +20,10 @@ pub data Sale { boat: Name, species: Name, weight: Weight, buyer: Name, price: P
 // all that tells a retry from a second sale with the same details.
 pub type Id = Text where is_id(it)
 
-pub data Entry { id: Id, sale: Sale }
+// What a clerk enters.
+pub type Action = sale(Sale)
+
+pub data Entry { id: Id, action: Action }
 
 pub table Problem | message: Str {
   bad_shape       | "expected boat, species, weight, buyer, price"
@@ -80,10 +83,25 @@ pub fn Sale.describe(self) -> Text {
   "{@weight} kg of {@species} from {@boat} to {@buyer} at {@price}"
 }
 
+pub fn Action.from_typed(line: Str) -> Action { :sale(Sale.from_typed(line)) }
+
+pub fn Action.describe(self) -> Text {
+  match self {
+    :sale(sale) => sale.describe()
+  }
+}
+
+// What the sale's details are after this.
+pub fn Action.details(self) -> read Sale {
+  match self {
+    :sale(sale) => sale
+  }
+}
+
 spec fn is_one_field(text: [u8]) -> Bool { not text.has('\t') and not text.has('\n') }
 
 pub spec fn Entry.fields(self) -> [[u8]] {
-  Sale { boat, species, weight, buyer, price } = @sale
+  Sale { boat, species, weight, buyer, price } = @action.details()
   [@id, boat, species, fixed_point_text(weight.units, 3), buyer, fixed_point_text(price.units, 2)]
 }
 
@@ -98,7 +116,7 @@ pub fn Entry.from_fields(fields: [Str]) -> Entry {
   }
 
   id = fields.first() else fail Problem.bad_shape
-  Entry { id: Id.of(id) else fail Problem.bad_id, sale: Sale.from_fields(fields[1..]) }
+  Entry { id: Id.of(id) else fail Problem.bad_id, action: :sale(Sale.from_fields(fields[1..])) }
 }
 
 pub fn Entry.to_fields(self) -> Text {
@@ -107,6 +125,6 @@ pub fn Entry.to_fields(self) -> Text {
     fields_split_apart(self)
   }
 
-  Sale { boat, species, weight, buyer, price } = @sale
+  Sale { boat, species, weight, buyer, price } = @action.details()
   "{@id}\t{boat}\t{species}\t{weight}\t{buyer}\t{price}"
 }

@@ -78,14 +78,14 @@ test "a weight or a price is worth just what its digits say, and anything else i
   for text in texts_of("017.+-eE_x", 5) {
     weighed = ["a", "Marie", "cod", text[..], "Olsen", "2"]
     if plain_units(text, 3) is some(units) and units > 0 {
-      expect Entry.from_fields(weighed).sale.weight.units == units
+      expect Entry.from_fields(weighed).action is :sale(sale) and sale.weight.units == units
     } else {
       expect Entry.from_fields(weighed) fails :bad_weight
     }
 
     priced = ["a", "Marie", "cod", "1", "Olsen", text[..]]
     if plain_units(text, 2) is some(units) and units >= 0 {
-      expect Entry.from_fields(priced).sale.price.units == units
+      expect Entry.from_fields(priced).action is :sale(sale) and sale.price.units == units
     } else {
       expect Entry.from_fields(priced) fails :bad_price
     }

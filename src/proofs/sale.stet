@@ -5,7 +5,7 @@ proof fn fields_split_apart(entry: Entry) {
   claim entry.spelled().parts('\t') == entry.fields()
   claim not entry.spelled().has('\n')
 
-  Sale { boat, species, weight, buyer, price } = entry.sale
+  Sale { boat, species, weight, buyer, price } = entry.action.details()
   prove is_one_field(boat) and is_one_field(species) and is_one_field(buyer)
   prove is_one_field(entry.id)
   f = entry.fields()
