@@ -1,15 +1,31 @@
-// The sales that have been recorded, and the rule that tells a retry from a new sale.
-import ./sale { Entry, Id }
+// The entries that have been recorded, the rule that tells a retry from a new one, and the rule for
+// what a change may replace.
+import ./sale { Entry, Id, Number, Sale }
 
-// A sale's number is its place in `entries`, counting from 1.
-pub type Book { pub readonly entries: List<Entry> = [], places: Map<Id, Size> = Map() }
+// An entry's number is its place in `entries`, counting from 1. A sale and its changes share the
+// sale's own number as their *first*.
+pub type Book {
+  pub readonly entries: List<Entry> = [],
+  places: Map<Id, Size> = Map(),
+  firsts: Map<Int, Int> = Map(),   // for each change
+  latests: Map<Int, Int> = Map(),  // for each sale that has been changed, by its first number
+}
   claim every place, entry in @entries { @places.get(entry.id) == place }
   claim every id, place in @places { place < @entries.size and @entries[place].id == id }
 
 pub type Verdict =
-  | recorded(number: Int)  // a new sale
-  | repeated(number: Int)  // a retry of a sale that's in the book
-  | conflict               // the id belongs to a sale with other details
+  | recorded(number: Int)  // a new entry
+  | repeated(number: Int)  // a retry of an entry that's in the book
+  | conflict               // the id belongs to an entry with other details
+  | refused(Refusal)       // a new change, which can't replace the entry that it names
+
+pub type Refusal =
+  | missing(number: Int)
+  | replaced(number: Int, latest: Int)
+  | already_void(number: Int)
+
+// A sale that isn't void, with its first number and its latest details.
+pub data Standing { number: Int, sale: read Sale }
 
 pub fn Book.new() -> Book { Book {} }
 
@@ -17,11 +33,29 @@ pub spec fn has_id(entries: [Entry], id: Str) -> Bool {
   any entry in entries { entry.id == id }
 }
 
+pub spec fn is_replaced(entries: [Entry], number: Int) -> Bool {
+  any entry in entries { entry.action.replaces() == number }
+}
+
 // Whether an entry may be recorded right after these ones.
-pub spec fn can_follow(entries: [Entry], entry: Entry) -> Bool { not has_id(entries, entry.id) }
+pub spec fn can_follow(entries: [Entry], entry: Entry) -> Bool {
+  if has_id(entries, entry.id) { return false }
+  number = entry.action.replaces() else return true
+  number <= entries.size
+    and not is_replaced(entries, number)
+    and not (entry.action is :void(_) and entries[number - 1].action is :void(_))
+}
 
 pub spec fn can_all_follow(entries: [Entry], later: [Entry]) -> Bool {
   every at, entry in later { can_follow(entries + later[..at], entry) }
+}
+
+fn Book.first_of(self, number: Int) -> Int { @firsts.get(number) else number }
+
+// The number of the latest entry for the sale that this entry is about.
+fn Book.latest_of(self, number: Int) -> Int {
+  first = @first_of(number)
+  @latests.get(first) else first
 }
 
 // Whether the book bears out what a clerk is told about an entry.
@@ -31,13 +65,15 @@ pub spec fn Book.bears_out(self, entry: Entry, verdict: Verdict) -> Bool {
       1 <= number <= @entries.size and @entries[number - 1] == entry
     }
     :conflict => any other in @entries { other.id == entry.id and other.action != entry.action }
+    :refused(_) => entry.action is not :sale(_)
   }
 }
 
 pub fn Book.admit(edit self, entry: Entry) -> Verdict {
   claim @bears_out(entry, result)
 
-  // An entry with a new id counts, whatever its details, and nothing else changes the book.
+  // A sale with a new id counts, whatever its details, and so does a change that keeps the rules.
+  // Nothing else changes the book.
   claim (result is :recorded(_)) == can_follow(old @entries, entry)
   claim @entries == if result is :recorded(_) { old @entries + [entry] } else { old @entries }
 
@@ -45,17 +81,34 @@ pub fn Book.admit(edit self, entry: Entry) -> Verdict {
     return if @entries[place].action == entry.action { :repeated(place + 1) } else { :conflict }
   }
 
+  number = @entries.size + 1
+  if entry.action.replaces() is some(replaced) {
+    if @refusal(replaced, entry.action is :void(_)) is some(refusal) { return :refused(refusal) }
+    first = @first_of(replaced)
+    @firsts[number] = first
+    @latests[first] = number
+  }
+
   @places[entry.id] = @entries.size
   @entries.push(entry)
-  :recorded(@entries.size)
+  :recorded(number)
 }
 
-// Admits a batch in order, so that a retry is recognized even beside its first try.
+// Returns why a change can't replace this entry, or none if it can.
+fn Book.refusal(self, number: Number, is_void: Bool) -> Refusal? {
+  entry = @entries.get(number - 1) else return :missing(number)
+  latest = @latest_of(number)
+  if latest != number { return :replaced(number, latest) }
+  if is_void and entry.action is :void(_) { :already_void(number) } else { none }
+}
+
+// Admits a batch in order, so that a retry is recognized even beside its first try, and a change is
+// judged after the entries before it.
 pub fn Book.admit_all(edit self, batch: [Entry]) -> List<Verdict> {
   claim result.size == batch.size
   claim every at, entry in batch { @bears_out(entry, result[at]) }
 
-  // No earlier sale is lost, changed or renumbered, and none is made up.
+  // No earlier entry is lost, changed or renumbered, and none is made up.
   claim @entries.size >= old @entries.size and @entries[..old @entries.size] == old @entries
   claim every entry in @entries[old @entries.size..] { batch.has(entry) }
 
@@ -71,8 +124,24 @@ pub fn Book.join(edit self, later: [Entry]) {
   for entry in later { _ = @admit(entry) }
 }
 
+// The sales that count, in the order that they were first recorded.
+pub fn Book.standing(self) -> List<Standing> {
+  var sales = List<Standing>()
+  for place, entry in @entries {
+    if entry.action is not :sale(_) { continue }
+    latest = @entries[@latest_of(place + 1) - 1]
+    if latest.action.details() is some(sale) { sales.push(Standing { number: place + 1, sale }) }
+  }
+
+  sales
+}
+
 // Entries that could be joined to a book. Trying them on a copy of it would double its memory.
-pub type Sequel { pub readonly entries: List<Entry> = [], ids: Set<Id> = Set() }
+pub type Sequel {
+  pub readonly entries: List<Entry> = [],
+  ids: Set<Id> = Set(),
+  replaced: Set<Int> = Set(),
+}
   claim every entry in @entries { @ids.has(entry.id) }
   claim every id in @ids { has_id(@entries, id) }
 
@@ -84,9 +153,21 @@ pub fn Sequel.add(edit self, book: Book, entry: Entry) -> Bool {
   claim @entries == if result { old @entries + [entry] } else { old @entries }
 
   if book.places.has(entry.id) or @ids.has(entry.id) { return false }
+  if entry.action.replaces() is some(number) {
+    if not @can_replace(book, number, entry.action is :void(_)) { return false }
+    @replaced.add(number)
+  }
+
   @ids.add(entry.id)
   @entries.push(entry)
   true
+}
+
+fn Sequel.can_replace(self, book: Book, number: Number, is_void: Bool) -> Bool {
+  if @replaced.has(number) { return false }
+  if number <= book.entries.size { return book.refusal(number, is_void) is none }
+  entry = @entries.get(number - book.entries.size - 1) else return false
+  not (is_void and entry.action is :void(_))
 }
 
 pub proof fn no_entry_is_recorded_twice(book: Book, first: Size, second: Size) {

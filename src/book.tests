@@ -26,3 +26,39 @@ test "a sequel takes an id that's new both to the book and to itself" {
   expect not sequel.add(book, lot("a", "Marie")) and sequel.add(book, lot("b", "Marie"))
   expect not sequel.add(book, lot("b", "Freja")) and sequel.entries == [lot("b", "Marie")]
 }
+
+fn correct(id: Id, number: Number, boat: sale.Name) -> Entry {
+  Entry { id, action: :correct(number, cod_from(boat)) }
+}
+
+fn void(id: Id, number: Number) -> Entry { Entry { id, action: :void(number) } }
+
+fn Book.boats(self) -> Text {
+  @standing().map(standing => "{standing.number} {standing.sale.boat}").join(", ")
+}
+
+test "a change replaces its sale's latest entry, and a refused one takes no number" {
+  var book = Book.new()
+  _ = book.admit_all([lot("a", "Marie"), lot("b", "Bo"), correct("c", 1, "Freja"), void("d", 2)])
+  expect book.boats() == "1 Freja"
+  expect book.admit_all([
+    void("e", 1),
+    void("f", 4),
+    void("g", 5),
+    correct("h", 4, "Cy"),
+    void("i", 2),
+    void("j", 4),
+  ])
+    == [
+      :refused(:replaced(1, 3)),
+      :refused(:already_void(4)),
+      :refused(:missing(5)),
+      :recorded(5),
+      :refused(:replaced(2, 5)),
+      :refused(:replaced(4, 5)),
+    ]
+
+  expect book.admit_all([void("d", 2), lot("b", "Bo"), void("a", 3)])
+    == [:repeated(4), :repeated(2), :conflict]
+  expect book.boats() == "1 Freja, 2 Cy"
+}

@@ -115,7 +115,7 @@ spec fn tells(reply: Reply, verdict: Verdict) -> Bool {
   match reply {
     :confirmed(number) => verdict == :recorded(number)
     :already(number) => verdict == :repeated(number)
-    :refused(_) => verdict is :conflict
+    :refused(_) => verdict is :conflict | :refused(_)
     :failed(_) => false
   }
 }
@@ -127,6 +127,11 @@ fn reply_for(verdict: Verdict) -> Reply {
     :recorded(number) => :confirmed(number)
     :repeated(number) => :already(number)
     :conflict => :refused("that id belongs to a sale with other details")
+    :refused(:missing(number)) => :refused("there is no #{number}")
+    :refused(:replaced(number, latest)) => {
+      :refused("#{number} was replaced, and the latest is #{latest}")
+    }
+    :refused(:already_void(number)) => :refused("#{number} is already void")
   }
 }
 

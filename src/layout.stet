@@ -3,6 +3,8 @@
 //     fish auction ledger, format 1
 //     confirmed to byte 00000000000000000187  CHECKSUM
 //     NUMBER  BATCH  TIME  ID  BOAT  SPECIES  WEIGHT  BUYER  PRICE  CHECKSUM
+//     NUMBER  BATCH  TIME  ID  correct  N  BOAT  SPECIES  WEIGHT  BUYER  PRICE  CHECKSUM
+//     NUMBER  BATCH  TIME  ID  void  N  CHECKSUM
 //
 // The second line is the mark, which is the only part that's ever overwritten. It moves past a
 // batch once that batch is on the disk, and before any of its sales is confirmed.
@@ -68,11 +70,12 @@ pub fn Record.line(self) -> Text {
   claim Record.read(result) is some(back) and back.batch == @batch
   claim reads_as(result, @number, @entry)
 
+  fields = @entry.to_fields()
   proof number_reads_back(@number, 0)
   proof number_reads_back(@batch, 0)
   proof any_time_reads_back(@time)
-  proof columns_split_apart(decimal(@number), decimal(@batch), time.format(@time), @entry.spelled())
-  checked_line.write("{@number}\t{@batch}\t{time.format(@time)}\t{@entry.to_fields()}")
+  proof columns_split_apart(decimal(@number), decimal(@batch), time.format(@time), fields)
+  checked_line.write("{@number}\t{@batch}\t{time.format(@time)}\t{fields}")
 }
 
 // The lines of a batch, whose first sale has the number `first`.

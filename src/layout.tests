@@ -26,3 +26,14 @@ test "the layout doesn't change" {
   expect record.line()
     == "7\t3\t1970-01-01T00:00:00.000Z\ta1\tMarie\tcod\t41.500\tOlsen\t180.00\tce6032a2\n"
 }
+
+test "the layout of a change doesn't change" {
+  cod = Sale { boat: "Marie", species: "cod", weight: 41.5, buyer: "Olsen", price: 180 }
+  (action, spelled) = each<(sale.Action, Text)>(
+    (:correct(2, cod), "correct\t2\tMarie\tcod\t41.500\tOlsen\t180.00"),
+    (:void(2), "void\t2"),
+  )
+
+  record = Record { number: 7, batch: 3, time: Moment.epoch(), entry: Entry { id: "a1", action } }
+  expect record.line() == checked_line.write("7\t3\t1970-01-01T00:00:00.000Z\ta1\t{spelled}")
+}

@@ -2,7 +2,7 @@
 import csv
 import io
 import time
-import ./book { Book }
+import ./book { Book, Standing }
 import ./layout { Record }
 import ./ledger
 import ./recovery { Damage, Reading }
@@ -36,13 +36,14 @@ pub fn read_book(market: Path, visit: fn(Record)) -> Book {
 
 fn read_header(file: io.File) -> List<u8> { file.reader(max_bytes: layout.header_size).read_all() }
 
-// Prints the confirmed sales as CSV. If there's damage, it prints them as they stood before it, and
-// then fails.
+// Prints the sales that count as CSV. If there's damage, it prints them as they stood before it,
+// and then fails.
 pub fn print_sales(market: Path) {
   var times = List<Moment>(), writer = new_writer(["number", "time"] + detail_columns)
   reading = read_ledger(market, record => times.push(record.time))
-  for place, entry in reading.intact.book.entries {
-    writer.write_row(["{place + 1}", time.format(times[place])] + cells_of(entry.action.details()))
+  for standing in reading.intact.book.standing() {
+    Standing { number, sale } = standing
+    writer.write_row(["{number}", time.format(times[number - 1])] + cells_of(sale))
   }
 
   io.write_stdout(writer.take_text())

@@ -1,5 +1,5 @@
 // What's said on the socket. A client sends one line for each entry, and gets one line back.
-import ./sale { Entry, Problem }
+import ./sale { Action, Entry, Kind, Problem }
 
 // This is more than the longest entry takes.
 pub const max_line_bytes = 1024
@@ -17,12 +17,14 @@ pub fn request_line(entry: Entry) -> Text {
   claim result.bytes.find('\n') == result.size - 1
   claim read_request(result.bytes[..result.size - 1]) == entry
 
-  "sale\t{entry.to_fields()}\n"
+  "{entry.action.kind().name}\t{entry.id}\t{entry.action.to_operands()}\n"
 }
 
 pub fn read_request(line: [u8]) -> Entry {
-  fields = line.utf8()?.strip_prefix("sale\t") else fail Problem.bad_shape
-  Entry.from_fields(fields.split('\t').list())
+  fields = (line.utf8() else fail Problem.bad_shape).split('\t').list()
+  [word, id, ..] = fields else fail Problem.bad_shape
+  kind = Kind.from_name(word) else fail Problem.bad_shape
+  Entry { id: sale.read_id(id), action: Action.from_operands(kind, fields[2..]) }
 }
 
 pub fn Reply.line(self) -> Text {
@@ -54,4 +56,24 @@ test "a request fits the limit, and reads back" (entry: Entry) {
 
 test "a reply reads back" (reply: Reply) {
   expect Reply.read(reply.line().trim_suffix("\n")) == reply
+}
+
+test "a request is only read as what its first word says" {
+  for (request, problem) in [
+    ("sale a void 1", Problem.bad_shape),
+    ("sale a correct 1 Marie cod 1 Olsen 2", :bad_shape),
+    ("sale a 1 Marie cod 1 Olsen 2", :bad_shape),
+    ("VOID a 1", :bad_shape),
+    ("void a", :bad_void),
+    ("void a 1 Marie cod 1 Olsen 2", :bad_void),
+    ("void a! 1", :bad_id),
+    ("void a #1", :bad_number),
+    ("void a +1", :bad_number),
+    ("void a 0", :bad_number),
+    ("void a 9223372036854775808", :bad_number),
+    ("correct a Marie cod 1 Olsen 2", :bad_correction),
+    ("correct a 1 Marie cod 1e3 Olsen 2", :bad_weight),
+  ] {
+    expect read_request(request.replace(" ", "\t")) fails found and found == problem
+  }
 }

@@ -21,6 +21,7 @@ pub table Flaw | text: Str {
   bad_record   | "the line doesn't match its checksum, or isn't a sale"
   out_of_order | "the sale's number isn't the next one, so lines were moved or removed"
   repeated_id  | "the sale has the id of an earlier one"
+  bad_change   | "the change replaces an entry that's missing or was replaced, or it voids a void"
   stale_mark   | "more than one batch follows the mark on line 2, so it's out of date"
   foreign_tail | "what follows the confirmed sales isn't their next batch, so it was added later"
 }
@@ -121,7 +122,11 @@ fn unreadable(contents: [u8], offset: Size, flaw: Flaw) -> Reading {
 // Adds the record to the book, or returns why it can't be the next one.
 fn admit_next(edit book: Book, record: Record) -> Flaw? {
   if record.number != book.entries.size + 1 { return :out_of_order }
-  if book.admit(record.entry) is :recorded(_) { none } else { :repeated_id }
+  match book.admit(record.entry) {
+    :recorded(_) => none
+    :repeated(_) | :conflict => :repeated_id
+    :refused(_) => :bad_change
+  }
 }
 
 // Returns the sales up to the mark, unless there's damage before it or after it.

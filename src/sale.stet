@@ -1,5 +1,11 @@
-// A sale, and the entry that carries one from a clerk to the ledger. The socket, the ledger and a
-// clerk's desk all spell an entry in the same way, as fields with tabs between them.
+// A sale, a change to one, and the entry that carries either from a clerk to the ledger. The ledger
+// and a clerk's desk spell an entry in the same way, as fields with tabs between them:
+//
+//     ID  BOAT  SPECIES  WEIGHT  BUYER  PRICE
+//     ID  correct  N  BOAT  SPECIES  WEIGHT  BUYER  PRICE
+//     ID  void  N
+//
+// A boat may be called void, so it's the number of fields that tells a sale from a change.
 part proofs/sale
 
 import csv
@@ -20,8 +26,12 @@ pub data Sale { boat: Name, species: Name, weight: Weight, buyer: Name, price: P
 // all that tells a retry from a second sale with the same details.
 pub type Id = Text where is_id(it)
 
-// What a clerk enters.
-pub type Action = sale(Sale)
+// An entry's number in the ledger.
+pub type Number = Int where it >= 1
+
+// What a clerk enters. A correction or a void is a change, which replaces an earlier entry.
+pub type Action = sale(Sale) | correct(replaces: Number, Sale) | void(replaces: Number)
+pub type Kind = sale | correct | void
 
 pub data Entry { id: Id, action: Action }
 
@@ -31,6 +41,9 @@ pub table Problem | message: Str {
   bad_name        | "a name is 1 to 200 bytes of printable text"
   bad_weight      | "the weight is a number of kilograms above 0, with at most 3 decimal places"
   bad_price       | "the price is a number from 0 up, with at most 2 decimal places"
+  bad_correction  | "expected correct N, boat, species, weight, buyer, price"
+  bad_void        | "expected void N"
+  bad_number      | "the entry to replace is a whole number from 1"
 }
 
 fn is_name(text: Str) -> Bool {
@@ -46,6 +59,13 @@ fn is_id(text: Str) -> Bool {
     and text.bytes.all(byte => byte.is_letter() or byte.is_digit() or byte == '-')
 }
 
+pub fn read_id(text: Str) -> Id { Id.of(text) else fail Problem.bad_id }
+
+fn read_number(digits: Str) -> Number {
+  number = digits.parse_digits(10) else fail Problem.bad_number
+  Number.of(number) else fail Problem.bad_number
+}
+
 fn read_name(text: Str) -> Name { Name.of(text) else fail Problem.bad_name }
 
 fn read_weight(text: Str) -> Weight? {
@@ -59,7 +79,26 @@ fn read_price(text: Str) -> Price? {
 // A Decimal would read 1e3 as 1000, but from a clerk it's a slip of the finger.
 fn has_exponent(number: Str) -> Bool { number.has('e') or number.has('E') }
 
+spec fn Sale.fields(self) -> [[u8]] {
+  [@boat, @species, fixed_point_text(@weight.units, 3), @buyer, fixed_point_text(@price.units, 2)]
+}
+
+// Whether a text is part of one line, and has just these fields.
+pub spec fn splits_into(text: [u8], fields: [[u8]]) -> Bool {
+  text.parts('\t') == fields and not text.has('\n')
+}
+
+fn Sale.to_fields(self) -> Text {
+  claim splits_into(result, @fields()) by { fields_split_apart(self) }
+
+  "{@boat}\t{@species}\t{@weight}\t{@buyer}\t{@price}"
+}
+
 fn Sale.from_fields(fields: [Str]) -> Sale {
+  claim every sale: Sale {
+    if fields == sale.fields() { succeeds and result == sale }
+  }
+
   [boat, species, weight, buyer, price] = fields else fail Problem.bad_shape
   Sale {
     boat: read_name(boat),
@@ -88,26 +127,77 @@ pub fn Action.from_typed(line: Str) -> Action { :sale(Sale.from_typed(line)) }
 pub fn Action.describe(self) -> Text {
   match self {
     :sale(sale) => sale.describe()
+    :correct(number, sale) => "correct #{number} to {sale.describe()}"
+    :void(number) => "void #{number}"
   }
 }
 
-// What the sale's details are after this.
-pub fn Action.details(self) -> read Sale {
+pub fn Action.kind(self) -> Kind {
   match self {
-    :sale(sale) => sale
+    :sale(_) => :sale
+    :correct(_, _) => :correct
+    :void(_) => :void
   }
 }
 
-spec fn is_one_field(text: [u8]) -> Bool { not text.has('\t') and not text.has('\n') }
+pub fn Action.replaces(self) -> Number? {
+  match self {
+    :sale(_) => none
+    :correct(number, _) | :void(number) => number
+  }
+}
+
+// The sale's details as this has them, or none for a void.
+pub fn Action.details(self) -> read Sale? {
+  match self {
+    :sale(sale) | :correct(_, sale) => sale
+    :void(_) => none
+  }
+}
+
+// The fields that an action has beside its kind.
+pub spec fn Action.operands(self) -> [[u8]] {
+  match self {
+    :sale(sale) => sale.fields()
+    :correct(number, sale) => [decimal(number)] + sale.fields()
+    :void(number) => [decimal(number)]
+  }
+}
+
+pub fn Action.to_operands(self) -> Text {
+  claim splits_into(result, @operands())
+
+  match self {
+    :sale(sale) => sale.to_fields()
+    :correct(number, sale) => "{number}\t{sale.to_fields()}"
+    :void(number) => "{number}"
+  }
+}
+
+pub fn Action.from_operands(kind: Kind, operands: [Str]) -> Action {
+  claim every action: Action {
+    if kind == action.kind() and operands == action.operands() { succeeds and result == action }
+  }
+
+  match kind {
+    :sale => :sale(Sale.from_fields(operands))
+    :correct => {
+      [number, _, _, _, _, _] = operands else fail Problem.bad_correction
+      :correct(read_number(number), Sale.from_fields(operands[1..]))
+    }
+    :void => {
+      [number] = operands else fail Problem.bad_void
+      :void(read_number(number))
+    }
+  }
+}
 
 pub spec fn Entry.fields(self) -> [[u8]] {
-  Sale { boat, species, weight, buyer, price } = @action.details()
-  [@id, boat, species, fixed_point_text(weight.units, 3), buyer, fixed_point_text(price.units, 2)]
-}
-
-pub spec fn Entry.spelled(self) -> [u8] {
-  f = @fields()
-  f[0] + "\t" + f[1] + "\t" + f[2] + "\t" + f[3] + "\t" + f[4] + "\t" + f[5]
+  match @action {
+    :sale(_) => [@id] + @action.operands()
+    :correct(_, _) => [@id, "correct"] + @action.operands()
+    :void(_) => [@id, "void"] + @action.operands()
+  }
 }
 
 pub fn Entry.from_fields(fields: [Str]) -> Entry {
@@ -115,16 +205,19 @@ pub fn Entry.from_fields(fields: [Str]) -> Entry {
     if fields == entry.fields() { succeeds and result == entry }
   }
 
-  id = fields.first() else fail Problem.bad_shape
-  Entry { id: Id.of(id) else fail Problem.bad_id, action: :sale(Sale.from_fields(fields[1..])) }
+  id = read_id(fields.first() else fail Problem.bad_shape)
+  action = match fields {
+    [_, "correct", _, _, _, _, _, _] => Action.from_operands(:correct, fields[2..])
+    [_, "void", _] => Action.from_operands(:void, fields[2..])
+    else => Action.from_operands(:sale, fields[1..])
+  }
+
+  Entry { id, action }
 }
 
 pub fn Entry.to_fields(self) -> Text {
-  claim result == @spelled()
-  claim result.bytes.parts('\t') == @fields() and not result.has('\n') by {
-    fields_split_apart(self)
-  }
+  claim splits_into(result, @fields())
 
-  Sale { boat, species, weight, buyer, price } = @action.details()
-  "{@id}\t{boat}\t{species}\t{weight}\t{buyer}\t{price}"
+  operands = @action.to_operands()
+  if @action is :sale(_) { "{@id}\t{operands}" } else { "{@id}\t{@action.kind().name}\t{operands}" }
 }

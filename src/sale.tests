@@ -91,3 +91,9 @@ test "a weight or a price is worth just what its digits say, and anything else i
     }
   }
 }
+
+test "a sale from a boat that's named as a change is, reads back as a sale" {
+  boat = each<Name>("void", "correct")
+  entry = Entry { id: "a", action: :sale(Sale { ..cod, boat, species: "1" }) }
+  expect Entry.from_fields(entry.to_fields().split('\t').list()) == entry
+}
