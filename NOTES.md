@@ -35,6 +35,7 @@ entry holds for a change too, except that a change has to keep rules 11 and 12 t
 - A change's N may have zeros in front. One that's 0, or above 9,223,372,036,854,775,807, is malformed.
   At the socket it has no `#`. A typed change may have spaces or tabs before its word, and after it.
 - An id that's taken is refused first, then an N that's missing or replaced, and then a second void.
+  The first is worded `that id belongs to a sale with other details`, even if a change has the id.
   A refusal isn't remembered, so a refused change that's sent again is judged anew.
 - A correction that alters no detail is recorded like any other.
 - A sale's time is when the daemon wrote it, in UTC, and not when the clerk typed it.

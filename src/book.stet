@@ -1,6 +1,6 @@
 // The entries that have been recorded, the rule that tells a retry from a new one, and the rule for
 // what a change may replace.
-import ./sale { Entry, Id, Number, Sale }
+import ./sale { Entry, Id, Number, Replaced, Sale }
 
 // An entry's number is its place in `entries`, counting from 1. A sale and its changes share the
 // sale's own number as their *first*.
@@ -122,6 +122,14 @@ pub fn Book.join(edit self, later: [Entry]) {
   claim @entries == old @entries + later
 
   for entry in later { _ = @admit(entry) }
+}
+
+// What the entry with this number took the place of, or none if it's a sale.
+pub fn Book.replaced_by(self, number: Int) -> Replaced? {
+  require 1 <= number <= @entries.size
+
+  replaced = try @entries[number - 1].action.replaces()
+  @entries[replaced - 1].action.as_replaced()
 }
 
 // The sales that count, in the order that they were first recorded.

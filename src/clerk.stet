@@ -10,7 +10,7 @@ import tasks
 import uuid
 import ./desk { Desk, Saved }
 import ./protocol { Reply }
-import ./sale { Action, Entry, Id }
+import ./sale { Action, Entry, Id, Replaced }
 
 const byte_order_mark = "\u{feff}"
 const answer_timeout = 10s
@@ -157,9 +157,9 @@ fn send_entries(market: Path, desk: Desk) -> Bool {
 fn deliver(market: Path, desk: Desk, saved: Saved) -> Bool {
   // An entry is only forgotten, or shown as confirmed, once the daemon has confirmed that entry.
   claim before Desk.forget(_, place) { place == saved.place and show_confirmed returned _ }
-  claim before show_confirmed(entry, number, _) {
+  claim before show_confirmed(entry, number, was, _) {
     entry == saved.entry and any ask(_, asked) returned reply {
-      asked == entry and reply is :confirmed(given) | :already(given) and given == number
+      asked == entry and (reply == :confirmed(number, was) or reply == :already(number, was))
     }
   }
 
@@ -181,8 +181,8 @@ fn deliver(market: Path, desk: Desk, saved: Saved) -> Bool {
     }
 
     match reply {
-      :confirmed(number) | :already(number) => {
-        show_confirmed(saved.entry, number, reply is :already(_))
+      :confirmed(number, was) | :already(number, was) => {
+        show_confirmed(saved.entry, number, was, reply is :already(_, _))
         desk.forget(saved.place)
         return true
       }
@@ -221,15 +221,18 @@ fn ask(market: Path, entry: Entry) -> Reply {
     connection.add(protocol.request_line(entry))
     var lines = streams.LineReader.new(protocol.max_line_bytes)
     if not connection.next_line(edit lines) { fail error.other("it hung up") }
-    Reply.read(lines.line()) else fail error.other("its reply can't be read")
+    reply = Reply.read(lines.line()) else fail error.other("its reply can't be read")
+    if not reply.suits(entry) { fail error.other("its reply can't be read") }
+    reply
   })
 }
 
 fn show_saved(action: Action) { say("saved: {action.describe()}") }
 
-fn show_confirmed(entry: Entry, number: Int, was_already_recorded: Bool) {
+fn show_confirmed(entry: Entry, number: Int, was: Replaced?, was_already_recorded: Bool) {
   note = if was_already_recorded { " (from an earlier try)" } else { "" }
-  say("confirmed #{number}{note}: {entry.action.describe()}")
+  before = if was is some(replaced) { " (was {replaced.describe()})" } else { "" }
+  say("confirmed #{number}{note}: {entry.action.describe()}{before}")
 }
 
 fn say(line: Str) { io.write_stdout("{line}\n") }

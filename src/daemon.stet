@@ -7,7 +7,7 @@ import tasks
 import unix
 import server/listener
 import server/mailbox
-import ./book { Verdict }
+import ./book { Book, Verdict }
 import ./ledger { Ledger }
 import ./protocol { Reply }
 import ./sale { Entry }
@@ -96,10 +96,13 @@ fn settle(edit ledger: Ledger, batch: [Entry]) -> List<Reply> {
     }) or (Ledger.record failed _ and every reply in result { reply is :failed(_) })
   }
 
-  // Nobody is given a number unless the ledger has their very entry under it.
+  // Nobody is given a number unless the ledger has their very entry under it, and a change is
+  // told what it really replaced.
   claim if succeeds {
     every at, reply in result {
-      if reply is :confirmed(number) | :already(number) { ledger.holds(number, batch[at]) }
+      if reply is :confirmed(number, was) | :already(number, was) {
+        ledger.holds(number, batch[at]) and was == ledger.book().replaced_by(number)
+      }
     }
   }
 
@@ -108,24 +111,24 @@ fn settle(edit ledger: Ledger, batch: [Entry]) -> List<Reply> {
     return List.filled(batch.size, Reply.failed("the ledger can't be written"))
   }
 
-  verdicts.map(reply_for)
+  verdicts.map(verdict => reply_for(verdict, ledger.book()))
 }
 
 spec fn tells(reply: Reply, verdict: Verdict) -> Bool {
   match reply {
-    :confirmed(number) => verdict == :recorded(number)
-    :already(number) => verdict == :repeated(number)
+    :confirmed(number, _) => verdict == :recorded(number)
+    :already(number, _) => verdict == :repeated(number)
     :refused(_) => verdict is :conflict | :refused(_)
     :failed(_) => false
   }
 }
 
-fn reply_for(verdict: Verdict) -> Reply {
+fn reply_for(verdict: Verdict, book: Book) -> Reply {
   claim tells(result, verdict)
 
   match verdict {
-    :recorded(number) => :confirmed(number)
-    :repeated(number) => :already(number)
+    :recorded(number) => :confirmed(number, book.replaced_by(number))
+    :repeated(number) => :already(number, book.replaced_by(number))
     :conflict => :refused("that id belongs to a sale with other details")
     :refused(:missing(number)) => :refused("there is no #{number}")
     :refused(:replaced(number, latest)) => {

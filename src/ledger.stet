@@ -43,6 +43,8 @@ spec fn Writer.is_in_step(self) -> Bool {
   @size == layout.header_size + @lines.size and layout.spells(@lines, 1, @book.entries)
 }
 
+pub fn Ledger.book(self) -> read Book { @writer.book }
+
 fn Ledger.confirmed(self) -> [Entry] { @writer.book.entries[..@confirmed_count] }
 
 // Whether the ledger's flushed lines have this entry under this number.

@@ -567,7 +567,9 @@ test "a reply that's cut off or garbled confirms nothing, and the same entry is 
   scenarios.run(main, autostart: false, () => {
     client = start_command("clerk market desk", piped_input: typed_cod.bytes)
     client.close_input()
-    sent = answer_once_with(each("", "confirmed\t12", "confirmed\n", "confirmed\t\n", "sold\t1\n"))
+    sent = answer_once_with(
+      each("", "confirmed\t12", "confirmed\n", "confirmed\t\n", "sold\t1\n", "confirmed\t1\tvoid\n")
+    )
     expect answer_once_with("confirmed\t123\n") == sent
     expect client.wait_for_exit(1s) == 0
     expect lines_starting(client.stdout(), "confirmed") == ["confirmed #123: {shown_cod}"]
@@ -830,5 +832,105 @@ test "an entry that's set aside doesn't replace an earlier one" {
 
     named = result.stdout.trim().cut_text("is kept in ").1 else panic("the clerk is told where")
     expect read_file("desk/0000000001.set-aside") == "first" and read_file(named) == "second"
+  })
+}
+
+const sale_a = "sale a Marie cod 415 Olsen 180"
+const correct_k = "correct k 1 Marie cod 41.5 Olsen 180"
+const void_v = "void v 1"
+
+// Sends a request that has spaces for its tabs, and returns the reply in the same way.
+fn send(words: Str) -> Text { ask("{words.replace(" ", "\t")}\n").replace("\t", " ") }
+
+// Sends requests on connections of their own, so that they come in one batch, in this order.
+fn send_together(requests: [Str]) -> List<Text> {
+  main_host().run_function(() => {
+    connections = requests.map(_ => net.connect_at("market/socket"))
+    _ = tasks.sleep(100ms)  // The daemon is now waiting for each of them.
+    for at, words in requests { connections[at].add("{words.replace(" ", "\t")}\n") }
+    connections.map(connection => {
+      var reader = streams.LineReader.new(1024)
+      expect connection.next_line(edit reader)
+      reader.line().utf8_lossy().replace("\t", " ")
+    })
+  })
+}
+
+// What a command prints after its header. It has to succeed.
+fn rows_of(command: Str) -> List<Text> {
+  result = run_command(command)
+  expect result.exit_code == 0 and result.stderr == ""
+  result.stdout.lines()[1..].map(line => Text(line))
+}
+
+fn time_of(number: Int) -> Text { column(2)[number - 1] }
+
+test "a retry gets its first reply again, even once its entry was replaced" {
+  scenarios.run(main, autostart: false, () => {
+    first = start_daemon()
+    exchanges = [
+      (sale_a, "1"),
+      (correct_k, "2 Marie cod 415.000 Olsen 180.00"),
+      ("void w 2", "3 Marie cod 41.500 Olsen 180.00"),
+    ]
+    for (sent, receipt) in exchanges { expect send(sent) == "confirmed {receipt}" }
+    first.signal(:kill)
+
+    _ = start_daemon()
+    for (sent, receipt) in exchanges { expect send(sent) == "already {receipt}" }
+    expect rows_of("list market") == []
+    for sent in [
+      "correct k 3 Marie cod 41.5 Olsen 180",
+      "correct a 3 Marie cod 415 Olsen 180",
+      "sale k Marie cod 41.5 Olsen 180",
+    ] {
+      expect send(sent) == "refused that id belongs to a sale with other details"
+    }
+
+    expect send("sale b Marie cod 415 Olsen 180") == "confirmed 4"
+    expect send("correct x 3 Marie cod 4 Olsen 180") == "confirmed 5 void"
+  })
+}
+
+test "of two rival changes in one batch, the first is recorded" {
+  with_daemon(() => {
+    expect send(sale_a) == "confirmed 1"
+    expect send_together([void_v, correct_k, "sale b Bo eel 1 Berg 2"]) == [
+      "confirmed 2 Marie cod 415.000 Olsen 180.00",
+      "refused #1 was replaced, and the latest is #2",
+      "confirmed 3",
+    ]
+    expect column(1) == ["1", "2", "2"]
+  })
+}
+
+test "a change whose flush failed has replaced nothing, and has refused no rival" {
+  with_daemon(() => {
+    expect send(sale_a) == "confirmed 1"
+    main_host().edit_disk(disk => { disk.failing_syncs = 1 })
+    failed = "failed the ledger can't be written"
+    expect send_together([void_v, correct_k]) == [failed, failed]
+    expect send(correct_k) == "confirmed 2 Marie cod 415.000 Olsen 180.00"
+    expect send(void_v) == "refused #1 was replaced, and the latest is #2"
+    expect rows_of("list market") == ["1,{time_of(1)},Marie,cod,41.500,Olsen,180.00"]
+  })
+}
+
+test "whatever fails, just one of two rival changes is recorded, and it's the one confirmed" {
+  with_daemon(() => {
+    expect send(sale_a) == "confirmed 1"
+    rivals = [void_v, correct_k]
+    replies = simulate(() => tasks.map(rivals, rival => send(rival)))
+    wait(10s)
+    retries = rivals.map(rival => send(rival))
+    restart_after_power_loss()
+
+    winner = if recorded_ids() == ["a", "v"] { 0 } else { 1 }
+    expect recorded_ids() == ["a", ["v", "k"][winner]]
+    expect retries[winner].ends_with(" 2 Marie cod 415.000 Olsen 180.00")
+    expect retries[1 - winner] == "refused #1 was replaced, and the latest is #2"
+    expect not replies[winner].starts_with("refused")
+    expect not replies[1 - winner].starts_with("confirmed")
+    if replies[winner].starts_with("confirmed") { expect retries[winner].starts_with("already") }
   })
 }

@@ -1,14 +1,15 @@
 // What's said on the socket. A client sends one line for each entry, and gets one line back.
-import ./sale { Action, Entry, Kind, Problem }
+import ./sale { Action, Entry, Kind, Problem, Replaced, Sale }
 
 // This is more than the longest entry takes.
 pub const max_line_bytes = 1024
 
+// Only the reply to a change has `was`.
 pub type Reply =
-  | confirmed(number: Int)  // the sale is durable
-  | already(number: Int)    // the same, thanks to an earlier try
-  | failed(reason: Text)    // nothing is confirmed, so send it again later
-  | refused(reason: Text)   // it will never be recorded as it is
+  | confirmed(number: Int, was: Replaced?)  // the entry is durable
+  | already(number: Int, was: Replaced?)    // the same, thanks to an earlier try
+  | failed(reason: Text)                    // nothing is confirmed, so send it again later
+  | refused(reason: Text)                   // it will never be recorded as it is
 
 pub fn socket_in(market: Path) -> Path { "{market}/socket" }
 
@@ -31,8 +32,8 @@ pub fn Reply.line(self) -> Text {
   claim result.ends_with("\n") and Reply.read(result.bytes[..result.size - 1]) == self
 
   match self {
-    :confirmed(number) => "confirmed\t{number}\n"
-    :already(number) => "already\t{number}\n"
+    :confirmed(number, was) => "confirmed\t{write_receipt(number, was)}\n"
+    :already(number, was) => "already\t{write_receipt(number, was)}\n"
     :failed(reason) => "failed\t{reason}\n"
     :refused(reason) => "refused\t{reason}\n"
   }
@@ -41,12 +42,38 @@ pub fn Reply.line(self) -> Text {
 pub fn Reply.read(line: [u8]) -> Reply? {
   (word, some(rest)) = (try line.utf8()).cut('\t') else return none
   match word {
-    "confirmed" => :confirmed(try rest.to_int())
-    "already" => :already(try rest.to_int())
+    "confirmed" | "already" => {
+      (number, was) = try read_receipt(rest)
+      if word == "confirmed" { :confirmed(number, was) } else { :already(number, was) }
+    }
     "failed" => :failed(rest)
     "refused" => :refused(rest)
     else => none
   }
+}
+
+// Whether the reply has the form that this kind of entry gets.
+pub fn Reply.suits(self, entry: Entry) -> Bool {
+  :confirmed(_, was) | :already(_, was) = self else return true
+  (was is none) == (entry.action is :sale(_))
+}
+
+fn write_receipt(number: Int, was: Replaced?) -> Text {
+  claim read_receipt(result) == (number, was)
+
+  match was {
+    none => "{number}"
+    some(:void) => "{number}\tvoid"
+    some(:details(sale)) => "{number}\t{sale.to_fields()}"
+  }
+}
+
+fn read_receipt(text: Str) -> (Int, Replaced?)? {
+  (digits, rest) = text.cut('\t')
+  number = try digits.to_int()
+  fields = rest else return (number, none)
+  if fields == "void" { return (number, :void) }
+  (number, :details(Sale.from_fields(fields.split('\t').list()) catch _ { return none }))
 }
 
 test "a request fits the limit, and reads back" (entry: Entry) {
@@ -55,6 +82,7 @@ test "a request fits the limit, and reads back" (entry: Entry) {
 }
 
 test "a reply reads back" (reply: Reply) {
+  if reply is :confirmed(_, _) | :already(_, _) { expect reply.line().size <= max_line_bytes }
   expect Reply.read(reply.line().trim_suffix("\n")) == reply
 }
 

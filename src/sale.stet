@@ -33,6 +33,9 @@ pub type Number = Int where it >= 1
 pub type Action = sale(Sale) | correct(replaces: Number, Sale) | void(replaces: Number)
 pub type Kind = sale | correct | void
 
+// What a change took the place of.
+pub type Replaced = details(Sale) | void
+
 pub data Entry { id: Id, action: Action }
 
 pub table Problem | message: Str {
@@ -79,7 +82,7 @@ fn read_price(text: Str) -> Price? {
 // A Decimal would read 1e3 as 1000, but from a clerk it's a slip of the finger.
 fn has_exponent(number: Str) -> Bool { number.has('e') or number.has('E') }
 
-spec fn Sale.fields(self) -> [[u8]] {
+pub spec fn Sale.fields(self) -> [[u8]] {
   [@boat, @species, fixed_point_text(@weight.units, 3), @buyer, fixed_point_text(@price.units, 2)]
 }
 
@@ -88,13 +91,13 @@ pub spec fn splits_into(text: [u8], fields: [[u8]]) -> Bool {
   text.parts('\t') == fields and not text.has('\n')
 }
 
-fn Sale.to_fields(self) -> Text {
+pub fn Sale.to_fields(self) -> Text {
   claim splits_into(result, @fields()) by { fields_split_apart(self) }
 
   "{@boat}\t{@species}\t{@weight}\t{@buyer}\t{@price}"
 }
 
-fn Sale.from_fields(fields: [Str]) -> Sale {
+pub fn Sale.from_fields(fields: [Str]) -> Sale {
   claim every sale: Sale {
     if fields == sale.fields() { succeeds and result == sale }
   }
@@ -152,6 +155,17 @@ pub fn Action.details(self) -> read Sale? {
   match self {
     :sale(sale) | :correct(_, sale) => sale
     :void(_) => none
+  }
+}
+
+pub fn Action.as_replaced(self) -> Replaced {
+  if @details() is some(sale) { :details(sale) } else { :void }
+}
+
+pub fn Replaced.describe(self) -> Text {
+  match self {
+    :details(sale) => sale.describe()
+    :void => "void"
   }
 }
 
