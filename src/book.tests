@@ -62,3 +62,69 @@ test "a change replaces its sale's latest entry, and a refused one takes no numb
     == [:repeated(4), :repeated(2), :conflict]
   expect book.boats() == "1 Freja, 2 Cy"
 }
+
+// A plain model, from the ticket's words. It keeps the numbers of each sale's entries in a list.
+type Model { entries: List<Entry> = [], sales: List<List<Int>> = [] }
+
+fn Model.admit(edit self, entry: Entry) -> Verdict {
+  if @entries.find_where(other => other.id == entry.id) is some(place) {
+    return if @entries[place] == entry { :repeated(place + 1) } else { :conflict }
+  }
+
+  match entry.action {
+    :sale(_) => @sales.push([@entries.size + 1])
+    :correct(named, _) | :void(named) => {
+      at = @sales.find_where(numbers => numbers.has(named)) else return :refused(:missing(named))
+      latest = @sales[at][@sales[at].size - 1]
+      if latest != named { return :refused(:replaced(named, latest)) }
+      if entry.action is :void(_) and @entries[named - 1].action is :void(_) {
+        return :refused(:already_void(named))
+      }
+
+      @sales[at].push(@entries.size + 1)
+    }
+  }
+
+  @entries.push(entry)
+  :recorded(@entries.size)
+}
+
+fn Model.boats(self) -> Text {
+  @sales
+    .filter_map(numbers => match @entries[numbers[numbers.size - 1] - 1].action {
+      :sale(sale) | :correct(_, sale) => some("{numbers[0]} {sale.boat}")
+      :void(_) => none
+    })
+    .join(", ")
+}
+
+// A change names an entry by how far back it is, so that most name one that's there.
+data Try { id: u8, kind: sale.Kind, back: u8 }
+
+fn Try.after(self, count: Size) -> Entry {
+  (id, named) = (Id("{@id % 32}"), Number(count + 1 - Int(@back) % min(count + 1, 5)))
+  match @kind {
+    :sale => lot(id, sale.Name("boat {@id}"))
+    :correct => correct(id, named, sale.Name("boat {@id}"))
+    :void => void(id, named)
+  }
+}
+
+test "the book judges entries as a plain model does, and so does a sequel" (
+  earlier: List<Try>,
+  later: List<Try>,
+) {
+  var book = Book.new(), model = Model {}, sequel = Sequel.new()
+  for attempt in earlier {
+    entry = attempt.after(model.entries.size)
+    expect book.admit(entry) == model.admit(entry) and book.boats() == model.boats()
+  }
+
+  for attempt in later {
+    entry = attempt.after(model.entries.size)
+    expect sequel.add(book, entry) == (model.admit(entry) is :recorded(_))
+  }
+
+  book.join(sequel.entries)
+  expect book.entries == model.entries and book.boats() == model.boats()
+}

@@ -349,7 +349,12 @@ fn Writer.keep(edit self, kept: Continuation) {
   @last_batch += 1
   @size += kept.lines.size
   @lines = proof_only(@lines + kept.lines)
-  count = kept.entries.size.with_noun("sale")
+  count = if kept.entries.all(entry => entry.action is :sale(_)) {
+    kept.entries.size.with_noun("sale")
+  } else {
+    kept.entries.size.with_noun("entry", "entries")
+  }
+
   Log.line("kept {system.unquoted_line(count)} from after the mark")
 }
 

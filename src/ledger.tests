@@ -273,8 +273,19 @@ fn try_batch(edit running: Ledger?, batch: [Entry]) -> List<Verdict> {
   ledger.record(batch)
 }
 
+// Two sales, and rival changes to the first three entries.
+fn rival(id: Lot) -> Entry {
+  name = sale.Id("{id}")
+  if id < 2 { return lot(name) }
+  number = sale.Number(Int(id) / 2)
+  Entry {
+    id: name,
+    action: if id % 2 == 0 { :void(number) } else { :correct(number, long_sale(1)) },
+  }
+}
+
 // Takes the steps and cuts the power, and returns the number that each id was confirmed under.
-fn take_steps(steps: [Step]) -> Map<sale.Id, Int> {
+fn take_steps(steps: [Step], has_changes: Bool = false) -> Map<sale.Id, Int> {
   var running: Ledger? = Ledger.open("market"), told = Map<sale.Id, Int>()
   for step in steps {
     match step.fault {
@@ -283,12 +294,13 @@ fn take_steps(steps: [Step]) -> Map<sale.Id, Int> {
       :power_cut(after, _) => Disk.power_loss_after = Int(after)
     }
 
-    batch = lots(step.ids.map(id => "{id}").join(" "))
+    batch = step.ids.map(id => if has_changes { rival(id) } else { lot(sale.Id("{id}")) })
     verdicts = try_batch(edit running, batch) catch io.Error(_) { [] }
     if step.fault is :nothing { expect verdicts.size == batch.size }
     for at, verdict in verdicts {
-      :recorded(number) | :repeated(number) = verdict else panic("no id has two sales")
       if told.get(batch[at].id) is some(earlier) { expect verdict == :repeated(earlier) }
+      if verdict is :refused(_) and batch[at].action is not :sale(_) { continue }
+      :recorded(number) | :repeated(number) = verdict else panic("no id has two entries")
       told[batch[at].id] = number
     }
 
@@ -316,19 +328,38 @@ fn take_steps(steps: [Step]) -> Map<sale.Id, Int> {
 
 type DiskKind = plain | garbles | loses_cuts
 
+fn use_disk(disk: DiskKind) {
+  Fs.garbles_torn_writes = disk is :garbles
+  Fs.shows_freed_blocks = disk is not :plain
+  Fs.truncate_always_writes = disk is not :loses_cuts
+}
+
 test "through any run of faults, a sale keeps the number that it was confirmed under" (
   steps: Steps,
   disk: DiskKind,
 ) {
-  Fs.garbles_torn_writes = disk is :garbles
-  Fs.shows_freed_blocks = disk is not :plain
-  Fs.truncate_always_writes = disk is not :loses_cuts
-
+  use_disk(disk)
   told = take_steps(steps)
   _ = Ledger.open("market")
   ids = io.read_text("market/ledger").lines()[2..].map(line => Text(line.split('\t').list()[3]))
   expect Set.of(ids).size == ids.size
   for id, number in told { expect ids.get(number - 1) == id }
+}
+
+test "through any run of faults, a change keeps its number, and no entry is replaced twice" (
+  steps: Steps,
+  disk: DiskKind,
+) {
+  use_disk(disk)
+  told = take_steps(steps, has_changes: true)
+  _ = Ledger.open("market")
+  records = io.read_text("market/ledger")
+    .lines()[2..]
+    .map(line => { line.split('\t').map(field => Text(field)) })
+
+  for id, number in told { expect records[number - 1][3] == id }
+  replaced = records.filter(fields => fields[4] is "void" | "correct").map(fields => fields[5])
+  expect Set.of(replaced).size == replaced.size
 }
 
 // This disk loses a cut that it has flushed, which no read can show, and then garbles the mark. The

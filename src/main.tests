@@ -934,3 +934,27 @@ test "whatever fails, just one of two rival changes is recorded, and it's the on
     if replies[winner].starts_with("confirmed") { expect retries[winner].starts_with("already") }
   })
 }
+
+test "a change after the mark is kept, and one that's damaged stops the daemon" {
+  scenarios.run(main, autostart: false, () => {
+    first = start_daemon()
+    expect send(sale_a) == "confirmed 1"
+    old_mark = ledger_text().lines()[1]
+    expect send(void_v) == "confirmed 2 Marie cod 415.000 Olsen 180.00"
+    stop(first)
+    write_file("market/ledger", ledger_text().replace(ledger_text().lines()[1], old_mark))
+
+    second = start_daemon()
+    expect second.stderr().contains("kept 1 entry ")
+    expect send(void_v) == "already 2 Marie cod 415.000 Olsen 180.00"
+    expect rows_of("list market") == []
+    stop(second)
+
+    damaged = ledger_text().replace("\tvoid\t", "\tvoix\t")
+    write_file("market/ledger", damaged)
+    expect run_command("serve market").exit_code == 4 and ledger_text() == damaged
+    listing = run_command("list market")
+    expect listing.exit_code == 4
+    expect listing.stdout.lines()[1..] == ["1,{time_of(1)},Marie,cod,415.000,Olsen,180.00"]
+  })
+}

@@ -141,3 +141,22 @@ test "the explanation says where the damage is, and what's at stake" {
         + "checksum, or isn't a sale. Intact sales: 1 before that, and 1 from there on."
     )
 }
+
+// Voids of these entries, in a third batch.
+fn voids_of(numbers: [sale.Number]) -> Text {
+  entries = List.filled_by(numbers.size, at => {
+    Entry { id: sale.Id("v{at}"), action: :void(numbers[at]) }
+  })
+
+  layout.batch_lines(entries, 4, 3, Moment.epoch())
+}
+
+test "a change that breaks the rules is damage before the mark, and ends what's kept after it" {
+  // The second void names an entry that was replaced, a void, itself, or a later entry.
+  batch = voids_of([1, each<sale.Number>(1, 4, 5, 6), 2])
+  sales = three_sales()[header_size..].utf8_lossy()
+  expect recover(ledger_of([sales, batch])) fails Damage { flaw: :bad_change, line: 7, .. }
+
+  kept = recover(three_sales() + batch.bytes).continuation(batch)
+  expect kept.lines == voids_of([1]).bytes
+}
