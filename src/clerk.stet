@@ -10,9 +10,8 @@ import tasks
 import uuid
 import ./desk { Desk, Saved }
 import ./protocol { Reply }
-import ./sale { Action, Entry, Id, Replaced }
+import ./sale { Action, Entry, Id, Replaced, byte_order_mark }
 
-const byte_order_mark = "\u{feff}"
 const answer_timeout = 10s
 
 // Finding that the daemon is away costs it nothing, but each try on a failing disk is a recovery.

@@ -13,7 +13,7 @@ import ./recovery
 // Keeps the sales ledger of a fish auction. MARKET is the folder for the ledger and its socket.
 type Command =
   | serve(market: cli.File)                  // run the daemon that writes the ledger
-  | clerk(market: cli.File, desk: cli.File)  // enter sales, saving each in the folder DESK first
+  | clerk(market: cli.File, desk: cli.File)  // enter sales and changes, saving each in DESK first
   | list(market: cli.File)                   // print the confirmed sales as CSV
   // kill a daemon during a made-up auction, and audit it
   | drill(new_folder: cli.File, DrillOptions)
@@ -55,13 +55,14 @@ fn serve(market: Path) -> u8 {
 fn enter_sales(market: Path, folder: Path) -> u8 {
   if Terminal.is_terminal(:input) {
     Log.line("Enter each sale as: boat, species, weight, buyer, price")
+    Log.line("To change entry N: void N, or correct N, boat, species, weight, buyer, price")
   }
 
   all_confirmed = clerk.run(market, folder) catch failure {
     return match failure {
       desk.InUse(_) => report(exit_in_use, "another clerk is using this desk")
       clerk.CannotSave(e) => {
-        advice = "Start again, and only re-enter that sale if it isn't shown as waiting."
+        advice = "Start again, and only re-enter it if it isn't shown as waiting."
         report(1, "couldn't save the last entry: {e.cause}. {advice}")
       }
       clerk.Stopped(_) => report(1, "stopped before every entry was answered")

@@ -958,3 +958,97 @@ test "a change after the mark is kept, and one that's damaged stops the daemon" 
     expect listing.stdout.lines()[1..] == ["1,{time_of(1)},Marie,cod,415.000,Olsen,180.00"]
   })
 }
+
+// Types these lines at a desk.
+fn enter(desk: Str, lines: [Str]) -> CommandResult {
+  run_command("clerk market {desk}", input: "{lines.join("\n")}\n")
+}
+
+const two_sales_put_right = [
+  "Marie, cod, 415, Olsen, 180",
+  "Havbris, ling, 12, Berg, 95",
+  "correct 1, Marie, cod, 41.5, Olsen, 180",
+  "VOID #2",
+]
+
+test "a clerk corrects one sale and voids another, and is shown what they were" {
+  with_daemon(() => {
+    result = enter("ann", two_sales_put_right)
+    expect result.exit_code == 0
+    expect lines_starting(result.stdout, "saved")[2..]
+      == ["saved: correct #1 to {shown_cod}", "saved: void #2"]
+    expect lines_starting(result.stdout, "confirmed")[2..] == [
+      "confirmed #3: correct #1 to {shown_cod} (was 415.000 kg of cod from Marie to Olsen at 180.00)",
+      "confirmed #4: void #2 (was 12.000 kg of ling from Havbris to Berg at 95.00)",
+    ]
+    expect rows_of("list market") == ["1,{time_of(1)},Marie,cod,41.500,Olsen,180.00"]
+  })
+}
+
+test "another clerk brings a void sale back, and its refused changes are set aside" {
+  with_daemon(() => {
+    _ = enter("ann", two_sales_put_right)
+    wait(1m)
+    result = enter("bo", [
+      "void 1",
+      "void 4",
+      "void 9",
+      "correct 4, Havbris, ling, 12, Dahl, 95",
+      "void 2",
+    ])
+    expect result.exit_code == 1
+    expect result.stdout.lines().filter(line => not line.starts_with("saved")) == [
+      "refused: void #1: #1 was replaced, and the latest is #3. It's kept in bo/0000000001.set-aside",
+      "refused: void #4: #4 is already void. It's kept in bo/0000000002.set-aside",
+      "refused: void #9: there is no #9. It's kept in bo/0000000003.set-aside",
+      "confirmed #5: correct #4 to 12.000 kg of ling from Havbris to Dahl at 95.00 (was void)",
+      "refused: void #2: #2 was replaced, and the latest is #5. It's kept in bo/0000000005.set-aside",
+    ]
+    for place in [1, 2, 3, 5] {
+      expect read_file("bo/000000000{place}.set-aside") is not none
+    }
+
+    expect rows_of("list market") == [
+      "1,{time_of(1)},Marie,cod,41.500,Olsen,180.00",
+      "2,{time_of(2)},Havbris,ling,12.000,Dahl,95.00",
+    ]
+  })
+}
+
+test "a malformed change isn't saved, and a boat may be called void" {
+  with_daemon(() => {
+    _ = sell("a")
+    for typed in [
+      "void\n",
+      "void 0\n",
+      "void 1.5\n",
+      "void 1, cod, 1, Olsen, 1\n",
+      "correct 1, cod, 41.5, Olsen, 180\n",
+      "correct 1 Marie, cod, 41.5, Olsen, 180\n",
+      "correct 1, Marie, cod, 1e3, Olsen, 180\n",
+      "void 1",
+    ] {
+      result = run_command("clerk market desk", input: typed)
+      expect result.exit_code == 1
+      expect result.stdout.lines() is [line] and line.starts_with("not saved: ")
+    }
+
+    expect enter("desk", ["Void Star, cod, 1, Olsen, 1", `"void 1", cod, 1, Olsen, 1`]).exit_code
+      == 0
+    expect column(4) == ["Marie", "Void Star", "void 1"]
+  })
+}
+
+test "a change waits on the desk, and a clerk that was killed learns what it replaced" {
+  with_daemon(() => {
+    _ = sell("a")
+    set_disk_fault(:slow(2s))
+    client = start_command("clerk market desk", piped_input: "void 1\n".bytes)
+    expect becomes_true(30s, () => recorded_ids().size == 2)  // It's written, and being flushed.
+    client.signal(:kill)
+    set_disk_fault(:ok)
+    expect run_command("clerk market desk") == CommandResult {
+      stdout: "waiting: void #1\nconfirmed #2 (from an earlier try): void #1 (was {shown_cod})\n",
+    }
+  })
+}

@@ -12,6 +12,7 @@ import csv
 
 const max_name_bytes = 200
 const max_id_bytes = 64
+pub const byte_order_mark = "\u{feff}"
 
 // A name has no tab or line break, so it can't pass for another field or another record.
 pub type Name = Text where is_name(it)
@@ -112,20 +113,41 @@ pub fn Sale.from_fields(fields: [Str]) -> Sale {
   }
 }
 
-// Reads a line as a clerk types it, with commas between the fields and quotes around a name that
+// Splits a line as a clerk types it, with commas between the fields and quotes around a name that
 // has a comma in it.
-pub fn Sale.from_typed(line: Str) -> Sale {
+fn typed_fields(line: Str) -> List<Text> {
   leniency = csv.Leniency { trim_around_quotes: true }
   rows = csv.rows(csv.repair(line, ',', leniency), ',') catch _ { fail Problem.bad_shape }
   [cells] = rows else fail Problem.bad_shape
-  Sale.from_fields(cells.map(cell => cell.trim()))
+  cells.map(cell => Text(cell.trim()))
+}
+
+pub fn Sale.from_typed(line: Str) -> Sale {
+  fields = typed_fields(line)
+  Sale.from_fields(fields.map(field => field[..]))
 }
 
 pub fn Sale.describe(self) -> Text {
   "{@weight} kg of {@species} from {@boat} to {@buyer} at {@price}"
 }
 
-pub fn Action.from_typed(line: Str) -> Action { :sale(Sale.from_typed(line)) }
+pub fn Action.from_typed(line: Str) -> Action {
+  (kind, rest) = change_in(line) else return :sale(Sale.from_typed(line))
+  fields = typed_fields(rest)
+  var operands = fields.map(field => field[..])
+  operands[0] = fields[0].trim_prefix("#")
+  Action.from_operands(kind, operands)
+}
+
+// If a line begins as a change does, returns its kind and the rest, from the number on.
+fn change_in(line: Str) -> (Kind, Str)? {
+  // What a boat's name may have in front of it mustn't turn a change into a sale.
+  text = line.trim_prefix(byte_order_mark).trim_start()
+  word = try text.words().first()
+  kind = try Kind.from_name(word.lower_ascii())
+  rest = text[word.size..].trim_start()
+  if kind is not :sale and rest.get(0) is some('0'..='9' | '#') { (kind, rest) } else { none }
+}
 
 pub fn Action.describe(self) -> Text {
   match self {

@@ -97,3 +97,43 @@ test "a sale from a boat that's named as a change is, reads back as a sale" {
   entry = Entry { id: "a", action: :sale(Sale { ..cod, boat, species: "1" }) }
   expect Entry.from_fields(entry.to_fields().split('\t').list()) == entry
 }
+
+test "a typed change is read, in any case and with or without #" {
+  (front, number) = (each("", "  ", "\u{feff}"), each("12", "#12", "  012 ", "\t#12"))
+  expect Action.from_typed("{front}{each("void", "VoId")} {number}") == :void(12)
+  expect Action.from_typed("{front}CORRECT {number}, Marie, cod, 41.5, Olsen, 180")
+    == :correct(12, cod)
+}
+
+test "a correction's details are read as a sale's are" {
+  details = each(
+    ` "Berg, Lund & Co" ,cod,.5,Olsen,0`,
+    "void 1, cod, 1, #2, 3",
+    "Marie, cod, 0, Olsen, 1",
+    "Marie, cod, 1, Olsen, 1.005",
+    " , cod, 1, Olsen, 1",
+  )
+
+  sale = Sale.from_typed(details) catch problem {
+    expect Action.from_typed("correct 1,{details}") fails found and found == problem
+    return
+  }
+
+  expect Action.from_typed("correct 1,{details}") == :correct(1, sale)
+}
+
+test "a line that begins as a change does is never a sale" (middle: Text) {
+  start = "{each("void", " Correct")}{each(" ", "   ")}{each("0", "7", "#")}"
+  action = Action.from_typed("{start}{middle}, cod, 1, Olsen, 1") catch _ { return }
+  expect action is not :sale(_)
+}
+
+test "a change whose number isn't a whole one from 1 is refused" {
+  number = each("0", "#", "# 1", "##1", "1 2", "1.0", "1e1", "9223372036854775808")
+  expect Action.from_typed("void {number}") fails :bad_number
+}
+
+test "any other line is a sale, whatever its boat is called" {
+  boat = each<Name>("void", "Void Star", "void1", "voided 1", "correct -1", "sale 1")
+  expect Action.from_typed("{boat}, cod, 41.5, Olsen, 180") == :sale(Sale { ..cod, boat })
+}
