@@ -46,8 +46,31 @@ pub fn print_sales(market: Path) {
     writer.write_row(["{number}", time.format(times[number - 1])] + cells_of(sale))
   }
 
-  io.write_stdout(writer.take_text())
-  if reading.damage is some(damage) { fail damage }
+  print_up_to(reading.damage, writer.take_text())
+}
+
+// Prints every confirmed entry as CSV. If there's damage, it prints those before it and then fails.
+pub fn print_history(market: Path) {
+  var writer = new_writer(["number", "time", "action", "replaces"] + detail_columns)
+  reading = read_ledger(market, record => writer.write_row(history_cells(record)))
+  print_up_to(reading.damage, writer.take_text())
+}
+
+fn history_cells(record: Record) -> List<Text> {
+  action = record.entry.action
+  replaces = if action.replaces() is some(number) { "{number}" } else { "" }
+  details = if action.details() is some(sale) {
+    cells_of(sale)
+  } else {
+    detail_columns.map(_ => Text(""))
+  }
+
+  ["{record.number}", time.format(record.time), action.kind().name, replaces] + details
+}
+
+fn print_up_to(damage: Damage?, text: Str) {
+  io.write_stdout(text)
+  if damage is some(found) { fail found }
 }
 
 const detail_columns: List<Text> = ["boat", "species", "weight", "buyer", "price"]

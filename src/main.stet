@@ -14,7 +14,8 @@ import ./recovery
 type Command =
   | serve(market: cli.File)                  // run the daemon that writes the ledger
   | clerk(market: cli.File, desk: cli.File)  // enter sales and changes, saving each in DESK first
-  | list(market: cli.File)                   // print the confirmed sales as CSV
+  | list(market: cli.File)                   // print the sales as they now stand, as CSV
+  | history(market: cli.File)                // print every entry as CSV
   // kill a daemon during a made-up auction, and audit it
   | drill(new_folder: cli.File, DrillOptions)
 
@@ -73,8 +74,8 @@ fn enter_sales(market: Path, folder: Path) -> u8 {
   if all_confirmed { 0 } else { 1 }
 }
 
-fn list(market: Path) -> u8 {
-  listing.print_sales(market) catch failure {
+fn print_books(print: fn() fails recovery.Damage | io.Error) -> u8 {
+  print() catch failure {
     return match failure {
       recovery.Damage(damage) => report(exit_damaged, damage.explain())
       io.Error(e) => report(1, "{e}")
@@ -103,7 +104,8 @@ fn main() -> u8 {
   match command {
     :serve(market) => serve(market.path())
     :clerk(market, folder) => enter_sales(market.path(), folder.path())
-    :list(market) => list(market.path())
+    :list(market) => print_books(() => listing.print_sales(market.path()))
+    :history(market) => print_books(() => listing.print_history(market.path()))
     :drill(folder, options) => run_drill(folder.path(), options)
   }
 }

@@ -956,6 +956,9 @@ test "a change after the mark is kept, and one that's damaged stops the daemon" 
     listing = run_command("list market")
     expect listing.exit_code == 4
     expect listing.stdout.lines()[1..] == ["1,{time_of(1)},Marie,cod,415.000,Olsen,180.00"]
+    history = run_command("history market")
+    expect history.exit_code == 4 and history.stderr == listing.stderr
+    expect history.stdout.lines()[1..] == ["1,{time_of(1)},sale,,Marie,cod,415.000,Olsen,180.00"]
   })
 }
 
@@ -1050,5 +1053,21 @@ test "a change waits on the desk, and a clerk that was killed learns what it rep
     expect run_command("clerk market desk") == CommandResult {
       stdout: "waiting: void #1\nconfirmed #2 (from an earlier try): void #1 (was {shown_cod})\n",
     }
+  })
+}
+
+test "the history has every entry, with or without a daemon" {
+  with_daemon(() => {
+    _ = enter("ann", two_sales_put_right)
+    if each(false, true) { main_host().kill() }
+    expect run_command("history market").stdout.lines()[0]
+      == "number,time,action,replaces,boat,species,weight,buyer,price"
+    expect rows_of("history market") == [
+      "1,{time_of(1)},sale,,Marie,cod,415.000,Olsen,180.00",
+      "2,{time_of(2)},sale,,Havbris,ling,12.000,Berg,95.00",
+      "3,{time_of(3)},correct,1,Marie,cod,41.500,Olsen,180.00",
+      "4,{time_of(4)},void,2,,,,,",
+    ]
+    expect run_command("history elsewhere") is CommandResult { exit_code: 1, stdout: "", .. }
   })
 }
