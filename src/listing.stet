@@ -7,6 +7,7 @@ import ./layout { Record }
 import ./ledger
 import ./recovery { Damage, Reading }
 import ./sale { Sale }
+import ./totals { Party, Range, Row }
 
 // Reads the confirmed entries that come before any damage, and passes each one to `visit`.
 pub fn read_ledger(market: Path, visit: fn(Record)) -> Reading {
@@ -66,6 +67,19 @@ fn history_cells(record: Record) -> List<Text> {
   }
 
   ["{record.number}", time.format(record.time), action.kind().name, replaces] + details
+}
+
+// Prints nothing if there's damage, since part of a bill could pass for all of it.
+pub fn print_totals(market: Path, party: Party, range: Range) {
+  io.write_stdout(totals_text(read_book(market, _ => {}), party, range))
+}
+
+pub fn totals_text(book: Book, party: Party, range: Range) -> Text {
+  rows = totals.by_name(book.standing().filter(sale => range.has(sale.number)), party)
+  var writer = new_writer(["name", "sales", "weight", "amount"])
+  for row in rows { writer.write_row(row.cells()) }
+  writer.write_row(Row { name: "", total: totals.sum_of(rows) }.cells())
+  writer.take_text()
 }
 
 fn print_up_to(damage: Damage?, text: Str) {

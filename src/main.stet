@@ -9,6 +9,7 @@ import ./drill
 import ./ledger
 import ./listing
 import ./recovery
+import ./totals
 
 // Keeps the sales ledger of a fish auction. MARKET is the folder for the ledger and its socket.
 type Command =
@@ -16,6 +17,8 @@ type Command =
   | clerk(market: cli.File, desk: cli.File)  // enter sales and changes, saving each in DESK first
   | list(market: cli.File)                   // print the sales as they now stand, as CSV
   | history(market: cli.File)                // print every entry as CSV
+  // print the totals for each of the buyers, or of the boats, as CSV
+  | totals(market: cli.File, party: totals.Party, totals.Range)
   // kill a daemon during a made-up auction, and audit it
   | drill(new_folder: cli.File, DrillOptions)
 
@@ -106,6 +109,9 @@ fn main() -> u8 {
     :clerk(market, folder) => enter_sales(market.path(), folder.path())
     :list(market) => print_books(() => listing.print_sales(market.path()))
     :history(market) => print_books(() => listing.print_history(market.path()))
+    :totals(market, party, range) => {
+      print_books(() => listing.print_totals(market.path(), party, range))
+    }
     :drill(folder, options) => run_drill(folder.path(), options)
   }
 }

@@ -959,6 +959,8 @@ test "a change after the mark is kept, and one that's damaged stops the daemon" 
     history = run_command("history market")
     expect history.exit_code == 4 and history.stderr == listing.stderr
     expect history.stdout.lines()[1..] == ["1,{time_of(1)},sale,,Marie,cod,415.000,Olsen,180.00"]
+    expect run_command("totals market buyers")
+      == CommandResult { exit_code: 4, stderr: listing.stderr }
   })
 }
 
@@ -1069,5 +1071,74 @@ test "the history has every entry, with or without a daemon" {
       "4,{time_of(4)},void,2,,,,,",
     ]
     expect run_command("history elsewhere") is CommandResult { exit_code: 1, stdout: "", .. }
+  })
+}
+
+test "the totals follow the changes, for all sales or for a range of first numbers" {
+  with_daemon(() => {
+    expect enter("ann", [
+      "Marie, cod, 0.5, Olsen, 2.25",
+      "Marie, cod, 0.5, Olsen, 2.25",
+      "Havbris, ling, 12, Berg, 95",
+      "Marie, hake, 3.333, berg, 1.01",
+      "Freja, cod, 10, Dahl, 20",
+      "correct 3, Havbris, ling, 12, Olsen, 90",
+      "void 5",
+    ]).exit_code == 0
+    if each(false, true) { main_host().kill() }
+
+    expect run_command("totals market buyers").stdout.lines()[0] == "name,sales,weight,amount"
+    expect rows_of("totals market buyers")
+      == ["Olsen,3,13.000,1082.26", "berg,1,3.333,3.37", ",4,16.333,1085.63"]
+    expect rows_of("totals market boats")
+      == ["Havbris,1,12.000,1080.00", "Marie,3,4.333,5.63", ",4,16.333,1085.63"]
+    expect rows_of("totals market buyers --from 2 --to 3")
+      == ["Olsen,2,12.500,1081.13", ",2,12.500,1081.13"]
+    expect rows_of("totals market boats --to 1") == ["Marie,1,0.500,1.13", ",1,0.500,1.13"]
+    for range in ["--from 5", "--from 3 --to 2"] {
+      expect rows_of("totals market buyers {range}") == [",0,0.000,0.00"]
+    }
+
+    for wrong in ["species", "", "buyers --from 0", "buyers --to x"] {
+      expect run_command("totals market {wrong}").exit_code == 2
+    }
+  })
+}
+
+test "a name can't run as a formula in the totals or the history" {
+  with_daemon(() => {
+    _ = enter("ann", ["=Freja, cod, 1, Olsen, 2"])
+    expect rows_of("totals market boats") == [`"'=Freja","1","1.000","2.00"`, ",1,1.000,2.00"]
+    expect rows_of("history market")[0].contains(`"'=Freja"`)
+  })
+}
+
+// These bytes are what the program wrote and printed before it had changes.
+test "a ledger and a desk from before there were changes still work, with the largest sales" {
+  big = "Marie\tcod\t9223372036854775.807\tOlsen\t92233720368547758.07"
+  ledger = [
+    "fish auction ledger, format 1",
+    "confirmed to byte 00000000000000000350\td9825718",
+    "1\t1\t2027-01-06T14:22:47.758633Z\tf1c0f264-a82c-46f9-a948-2d06f849e79c\t{big}\t5050d359",
+    "2\t2\t2027-01-06T14:22:47.762985Z\t8f005e6c-6977-4055-9105-e3a6814c03c2\t{big}\td923a177",
+  ]
+  waiting = "99fae436-94ce-452e-a8df-364877c22177\tMarie\tcod\t1.000\tBerg\t2.00\t3a70fb48\n"
+  scenarios.run(main, autostart: false, () => {
+    write_file("market/ledger", "{ledger.join("\n")}\n")
+    write_file("desk/0000000001.waiting", waiting)
+    expect run_command("list market").stdout.lines() == [
+      "number,time,boat,species,weight,buyer,price",
+      "1,2027-01-06T14:22:47.758633Z,Marie,cod,9223372036854775.807,Olsen,92233720368547758.07",
+      "2,2027-01-06T14:22:47.762985Z,Marie,cod,9223372036854775.807,Olsen,92233720368547758.07",
+    ]
+    expect rows_of("totals market buyers")[0]
+      == "Olsen,2,18446744073709551.614,1701411834604692316947938155684650.02"
+
+    _ = start_daemon()
+    result = enter("desk", ["void 1"])
+    expect result.exit_code == 0
+      and lines_starting(result.stdout, "confirmed") is [third, fourth]
+      and third == "confirmed #3: 1.000 kg of cod from Marie to Berg at 2.00"
+      and fourth.starts_with("confirmed #4: void #1 (was 9223372036854775.807 kg")
   })
 }
