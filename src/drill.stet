@@ -12,6 +12,7 @@ import ./auction { Notebook }
 import ./layout { Record }
 import ./ledger
 import ./listing
+import ./totals
 
 pub type Count = Int where 1 <= it <= 1_000_000_000
 pub data Plan { sales: Count, clerks: Count, kills: u32, seed: Int }
@@ -179,7 +180,7 @@ fn Drill.read_clerk(edit self, clerk: Size, take bytes: List<u8>) {
     line = @clerks[clerk].lines.line().utf8_lossy()
     if line.starts_with("saved:") or line.starts_with("not confirmed yet:") { continue }
     number = confirmed_number(line) else fail Broken { reason: "clerk {clerk + 1} said: {line}" }
-    @clerks[clerk].notebook.confirmed.push(number)
+    @clerks[clerk].notebook.answers.push(:confirmed(number, none))
     @confirmed += 1
     if line.contains("(from an earlier try)") { @recognized_retries += 1 }
   }
@@ -204,9 +205,21 @@ fn Drill.note_exit(edit self, role: Role, status: exec.ExitStatus) {
 
 fn Drill.report(self) -> Bool {
   var records = List<Record>()
-  _ = listing.read_book(@folder, record => records.push(record))
+  book = listing.read_book(@folder, record => records.push(record))
   notebooks = @clerks.map(clerk => clerk.notebook)
-  findings = auction.audit(notebooks, records.map(record => record.entry.action))
+  actions = records.map(record => record.entry.action)
+  var findings = auction.audit(notebooks, actions)
+  for party in totals.Party.all {
+    expected = auction.expected_totals(actions, sale => if party is :buyers {
+      sale.buyer
+    } else {
+      sale.boat
+    })
+
+    if listing.totals_text(book, party, totals.Range { from: none, to: none }) != expected {
+      findings.push("the totals of the {party.name} aren't those of the ledger's sales")
+    }
+  }
 
   for (label, count) in [
     ("sales entered", @entered),
