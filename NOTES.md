@@ -68,6 +68,8 @@ entry holds for a change too, except that a change has to keep rules 11 and 12 t
   When the daemon has no room for a new connection, it cuts off one that has been silent for 5 s.
 - A daemon that has lost its socket closes its open connections as it listens again, and their clients
   send again. It replaces a dead socket at that name, but not a live one or any other file.
+- The drill makes a change for every five lots, and every third change has a rival. Its seed repeats
+  the lots, but which entries are changed depends on the timing.
 - An explanation of damage counts changes among its intact sales.
 - In `list`, `history` and `totals`, a name that a spreadsheet would run as a formula gets a `'` in
   front. `totals` matches and sorts names without it.

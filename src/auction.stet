@@ -18,14 +18,43 @@ pub type Notebook { pub entered: List<Action> = [], pub answers: List<Answer> = 
 // Makes up the clerk's next lot, and returns the line to type. One in five is just like the last,
 // as when a buyer takes several boxes.
 pub fn Notebook.enter_lot(edit self, edit rng: random.Rng) -> Text {
-  lot = if @entered.last() is some(:sale(last)) and rng.below(5) == 0 {
+  previous = @entered.last_where(action => action is :sale(_))
+  lot = if previous is some(:sale(last)) and rng.below(5) == 0 {
     copy last
   } else {
     new_lot(edit rng)
   }
 
   @entered.push(:sale(lot))
-  "{lot.boat}, {lot.species}, {lot.weight}, {lot.buyer}, {lot.price}\n"
+  "{as_typed(lot)}\n"
+}
+
+// Makes up a void or a correction of this entry, and returns the line to type.
+pub fn Notebook.enter_change(edit self, number: Number, edit rng: random.Rng) -> Text {
+  if rng.below(3) == 0 {
+    @entered.push(:void(number))
+    return "void {number}\n"
+  }
+
+  // Unlike a made-up lot's, this weight gives an amount that needs rounding.
+  lot = Sale { ..new_lot(edit rng), weight: Weight(Kilograms.units(1 + rng.below(60_000))) }
+  @entered.push(:correct(number, lot))
+  "correct {number}, {as_typed(lot)}\n"
+}
+
+fn as_typed(lot: Sale) -> Text {
+  "{lot.boat}, {lot.species}, {lot.weight}, {lot.buyer}, {lot.price}"
+}
+
+// Reads a client's line that confirms or refuses an entry. No made-up name has a colon or a
+// bracket.
+pub fn Answer.read(line: Str) -> Answer? {
+  if line.strip_prefix("refused: ") is some(rest) {
+    return :refused((try rest.cut_text(": ").1).cut_text(". It's kept in ").0)
+  }
+
+  number = try (try line.strip_prefix("confirmed #")).cut(':').0.cut(' ').0.to_int()
+  :confirmed(number, line.cut_text(" (was ").1.map(was => Text(was.trim_suffix(")"))))
 }
 
 fn new_lot(edit rng: random.Rng) -> Sale {
@@ -40,9 +69,10 @@ fn new_lot(edit rng: random.Rng) -> Sale {
 
 // Counts the sales that have the same details as their clerk's last one.
 pub fn Notebook.count_twins(self) -> Int {
+  sales = @entered.filter(action => action is :sale(_))
   var twins = 0
-  for at in 1..@entered.size {
-    if @entered[at] == @entered[at - 1] { twins += 1 }
+  for at in 1..sales.size {
+    if sales[at] == sales[at - 1] { twins += 1 }
   }
 
   twins

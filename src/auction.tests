@@ -92,3 +92,12 @@ test "the expected totals have each sale as its latest entry does" {
   expect expected_totals([cod, hake, cod, :void(1), :correct(2, lighter)], sale => sale.buyer)
     == "name,sales,weight,amount\nOlsen,2,41.505,7470.01\n,2,41.505,7470.01\n"
 }
+
+test "made-up changes can be typed, and some are voids" {
+  var rng = random.new(1), notebook = Notebook {}
+  for at in 0..100 {
+    expect Action.from_typed(notebook.enter_change(7, edit rng)) == notebook.entered[at]
+  }
+
+  expect 20 <= notebook.entered.count(action => action == :void(7)) <= 50
+}

@@ -8,10 +8,11 @@ import random
 import streams
 import system
 import tasks
-import ./auction { Notebook }
+import ./auction { Answer, Notebook }
 import ./layout { Record }
 import ./ledger
 import ./listing
+import ./sale { Number }
 import ./totals
 
 pub type Count = Int where 1 <= it <= 1_000_000_000
@@ -26,6 +27,9 @@ const patience = 60s
 // A flush can be over sooner than the shortest sleep, so the drill watches for one in a busy loop.
 const max_looks = 20_000
 
+// A change is made for this many lots. The first, and every third after it, has a rival.
+const lots_per_change = 5
+
 const torn_record = "9\t9\t2027-01-06T05:30:00.000Z\ttorn\tMarie\tcod\t41.500\tOlsen\t180.00"
 
 type Role = daemon | clerk(Size)
@@ -38,12 +42,16 @@ type Clerk {
 type Drill {
   folder: Path,
   rng: random.Rng,  // This only makes up the lots, so they don't depend on the timing.
+  change_rng: random.Rng,
   clerks: List<Clerk>,
   processes: children.Children<Role> = children.Children<Role>.new(system.no_limit),
   daemon_log: List<u8> = [],
   running: Set<Role> = Set(),
-  entered: Int = 0,
-  confirmed: Int = 0,
+  lots: Int = 0,
+  changes: Int = 0,  // not counting their rivals
+  rivals: Int = 0,
+  answered: Int = 0,
+  confirmed: List<Number> = [],  // in the order that the clerks saw them
   recognized_retries: Int = 0,
 }
 
@@ -58,6 +66,7 @@ pub fn run(folder: Path, plan: Plan) -> Bool {
   var drill = Drill {
     folder,
     rng: random.new(plan.seed),
+    change_rng: random.new(~plan.seed),
     clerks: List.filled_by(plan.clerks, _ => Clerk {}),
   }
 
@@ -96,26 +105,54 @@ fn Drill.start_daemon(edit self) {
 }
 
 fn Drill.enter_lots_up_to(edit self, total: Int) {
-  while @entered < total {
+  while @lots < total {
     clerk = @rng.below(@clerks.size)
     line = @clerks[clerk].notebook.enter_lot(edit @rng)
-    if @processes.send(:clerk(clerk), line) is not :queued {
-      fail Broken { reason: "clerk {clerk + 1} stopped taking entries" }
-    }
-
-    @entered += 1
+    @type_at(clerk, line)
+    @lots += 1
+    @enter_changes_due()
   }
 }
+
+// A change needs a number, so there are none until something has been confirmed.
+fn Drill.enter_changes_due(edit self) {
+  while @changes * lots_per_change < @lots and not @confirmed.is_empty() {
+    // Favoring recent entries gives changes of changes, and tries at those already replaced.
+    choices = if @change_rng.below(4) == 0 { @confirmed.last_items(10) } else { @confirmed[..] }
+    number = choices[@change_rng.below(choices.size)]
+    clerk = @change_rng.below(@clerks.size)
+    @enter_change(clerk, number)
+    if @changes % 3 == 0 {
+      @enter_change((clerk + 1) % @clerks.size, number)
+      @rivals += 1
+    }
+
+    @changes += 1
+  }
+}
+
+fn Drill.enter_change(edit self, clerk: Size, number: Number) {
+  line = @clerks[clerk].notebook.enter_change(number, edit @change_rng)
+  @type_at(clerk, line)
+}
+
+fn Drill.type_at(edit self, clerk: Size, line: Str) {
+  if @processes.send(:clerk(clerk), line) is not :queued {
+    fail Broken { reason: "clerk {clerk + 1} stopped taking entries" }
+  }
+}
+
+fn Drill.unanswered(self) -> Int { @lots + @changes + @rivals - @answered }
 
 // Some kills come while the daemon starts and recovers. Most are aimed at the moment after a write,
 // since a blind one would seldom fall between a flush and its confirmations.
 fn Drill.crash_daemon(edit self) {
   path = ledger.path_in(@folder)
-  if Random.below(5) == 0 or @confirmed >= @entered {
+  if Random.below(5) == 0 or @unanswered() <= 0 {
     _ = tasks.sleep(1us * Random.below(10_000))
   } else {
-    target = @confirmed + 1 + Random.below((@entered - @confirmed + 1) / 2)
-    while @confirmed < target { @follow_processes() }
+    target = @answered + 1 + Random.below((@unanswered() + 1) / 2)
+    while @answered < target { @follow_processes() }
     wait_for_write(path)
   }
 
@@ -152,6 +189,8 @@ fn Drill.kill_daemon(edit self) {
 
 // Lets the clerks finish, and then kills the daemon, so that it has no chance to tidy up.
 fn Drill.close_auction(edit self) {
+  while @unanswered() > 0 { @follow_processes() }
+  @enter_changes_due()
   for clerk in 0..@clerks.size { @processes.close(:clerk(clerk)) }
   while @running.any(role => role is :clerk(_)) { @follow_processes() }
   @kill_daemon()
@@ -179,15 +218,15 @@ fn Drill.read_clerk(edit self, clerk: Size, take bytes: List<u8>) {
   } {
     line = @clerks[clerk].lines.line().utf8_lossy()
     if line.starts_with("saved:") or line.starts_with("not confirmed yet:") { continue }
-    number = confirmed_number(line) else fail Broken { reason: "clerk {clerk + 1} said: {line}" }
-    @clerks[clerk].notebook.answers.push(:confirmed(number, none))
-    @confirmed += 1
+    answer = Answer.read(line) else fail Broken { reason: "clerk {clerk + 1} said: {line}" }
+    if answer is :confirmed(given, _) and Number.of(given) is some(number) {
+      @confirmed.push(number)
+    }
+
+    @clerks[clerk].notebook.answers.push(answer)
+    @answered += 1
     if line.contains("(from an earlier try)") { @recognized_retries += 1 }
   }
-}
-
-fn confirmed_number(line: Str) -> Int? {
-  (try line.strip_prefix("confirmed #")).cut(':').0.cut(' ').0.to_int()
 }
 
 fn Drill.note_exit(edit self, role: Role, status: exec.ExitStatus) {
@@ -197,8 +236,11 @@ fn Drill.note_exit(edit self, role: Role, status: exec.ExitStatus) {
       last_words = @daemon_log.utf8_lossy().lines().last() else "nothing"
       fail Broken { reason: "the daemon ended by itself ({status}), and last said: {last_words}" }
     }
-    :clerk(clerk) => if status is not :exited(0) {
-      fail Broken { reason: "clerk {clerk + 1} ended badly ({status})" }
+    :clerk(clerk) => {
+      was_refused = @clerks[clerk].notebook.answers.any(answer => answer is :refused(_))
+      if status != :exited(if was_refused { 1 } else { 0 }) {
+        fail Broken { reason: "clerk {clerk + 1} ended badly ({status})" }
+      }
     }
   }
 }
@@ -221,13 +263,20 @@ fn Drill.report(self) -> Bool {
     }
   }
 
+  answers = notebooks.flat_map(notebook => notebook.answers)
+  sales = actions.count(action => action is :sale(_))
   for (label, count) in [
-    ("sales entered", @entered),
+    ("sales entered", @lots),
     ("just like the one before", notebooks.sum(notebook => notebook.count_twins())),
-    ("sales confirmed", @confirmed),
+    ("sales confirmed", answers.count(answer => answer is :confirmed(_, none))),
+    ("changes entered", @changes + @rivals),
+    ("rivals of another", @rivals),
+    ("changes confirmed", answers.count(answer => answer is :confirmed(_, some(_)))),
+    ("changes refused", answers.count(answer => answer is :refused(_))),
     ("retries recognized", @recognized_retries),
     ("unfinished writes trimmed", @daemon_log.utf8_lossy().count("trimmed an unfinished write")),
-    ("sales in the ledger", records.size),
+    ("sales in the ledger", sales),
+    ("changes in the ledger", records.size - sales),
     ("batches in the ledger", Set.of(records.map(record => record.batch)).size),
   ] {
     Console.print("  {label.pad_end(26)}{count.with_commas().pad_start(9)}")

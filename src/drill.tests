@@ -8,7 +8,23 @@ test "the books balance after a drill" {
   scenarios.run(main.main, autostart: false, other_programs: _ => main.main(), () => {
     result = run_command("drill hall --sales 30 --clerks 3 --kills 5 --seed {each(1..=4)}")
     expect result.exit_code == 0 and result.stdout.ends_with("The books balance.\n")
-    expect run_command("list hall").stdout.lines().size == 31
+    history = run_command("history hall").stdout
+    expect history.count(",sale,") == 30 and history.lines().size > 31
+    expect count_in(result.stdout, "changes entered") == 8
+    expect count_in(result.stdout, "changes refused") >= 2  // A change or its rival always is.
+  })
+}
+
+fn count_in(report: Str, label: Str) -> Int {
+  rest = report.cut_text(label).1 else panic("the report has that line")
+  rest.cut('\n').0.trim().to_int() else panic("it ends with a count")
+}
+
+test "even the smallest drill has rival changes" {
+  scenarios.run(main.main, autostart: false, other_programs: _ => main.main(), () => {
+    result = run_command("drill hall --sales 1 --clerks 1 --kills {each(0, 3)} --seed 1")
+    expect result.exit_code == 0 and count_in(result.stdout, "changes confirmed") == 1
+    expect count_in(result.stdout, "changes refused") == 1
   })
 }
 
