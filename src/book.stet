@@ -13,6 +13,26 @@ pub type Book {
   claim every place, entry in @entries { @places.get(entry.id) == place }
   claim every id, place in @places { place < @entries.size and @entries[place].id == id }
 
+  // Each entry kept the rules when it was recorded.
+  claim every place, entry in @entries { can_follow(@entries[..place], entry) }
+
+  // A sale is its own first, and a change has the first of the entry that it replaces.
+  claim every number, _ in @firsts { 1 <= number <= @entries.size }
+  claim every place, entry in @entries {
+    @firsts.get(place + 1) == entry.action.replaces().map(named => follow(@firsts, named))
+  }
+
+  // A sale's latest is the last of its entries, and the only one that hasn't been replaced.
+  claim every first, _ in @latests { 1 <= first <= @entries.size }
+  claim every number in 1..=@entries.size {
+    first = follow(@firsts, number)
+    latest = follow(@latests, first)
+    1 <= first <= number <= latest <= @entries.size
+      and @entries[first - 1].action is :sale(_)
+      and follow(@firsts, latest) == first
+      and is_replaced(@entries, number) == (number != latest)
+  }
+
 pub type Verdict =
   | recorded(number: Int)  // a new entry
   | repeated(number: Int)  // a retry of an entry that's in the book
@@ -50,13 +70,12 @@ pub spec fn can_all_follow(entries: [Entry], later: [Entry]) -> Bool {
   every at, entry in later { can_follow(entries + later[..at], entry) }
 }
 
-fn Book.first_of(self, number: Int) -> Int { @firsts.get(number) else number }
+fn follow(links: Map<Int, Int>, number: Int) -> Int { links.get(number) else number }
+
+fn Book.first_of(self, number: Int) -> Int { follow(@firsts, number) }
 
 // The number of the latest entry for the sale that this entry is about.
-fn Book.latest_of(self, number: Int) -> Int {
-  first = @first_of(number)
-  @latests.get(first) else first
-}
+fn Book.latest_of(self, number: Int) -> Int { follow(@latests, @first_of(number)) }
 
 // Whether the book bears out what a clerk is told about an entry.
 pub spec fn Book.bears_out(self, entry: Entry, verdict: Verdict) -> Bool {
@@ -65,7 +84,17 @@ pub spec fn Book.bears_out(self, entry: Entry, verdict: Verdict) -> Bool {
       1 <= number <= @entries.size and @entries[number - 1] == entry
     }
     :conflict => any other in @entries { other.id == entry.id and other.action != entry.action }
-    :refused(_) => entry.action is not :sale(_)
+    :refused(:missing(number)) => entry.action.replaces() == number
+    :refused(:replaced(number, latest)) => {
+      entry.action.replaces() == number
+        and number < latest <= @entries.size
+        and is_replaced(@entries, number)
+    }
+    :refused(:already_void(number)) => {
+      entry.action is :void(named)
+        and named == number
+        and @entries.get(number - 1)?.action is some(:void(_))
+    }
   }
 }
 
@@ -76,6 +105,13 @@ pub fn Book.admit(edit self, entry: Entry) -> Verdict {
   // Nothing else changes the book.
   claim (result is :recorded(_)) == can_follow(old @entries, entry)
   claim @entries == if result is :recorded(_) { old @entries + [entry] } else { old @entries }
+
+  // A retry is always recognized, even if its entry has been replaced since.
+  claim (result is :repeated(_)) == (old @entries).has(entry)
+
+  // A refusal's reason is true.
+  claim if result is :refused(:missing(number)) { number > @entries.size }
+  claim if result is :refused(:replaced(number, latest)) { latest == @latest_of(number) }
 
   if @places.get(entry.id) is some(place) {
     return if @entries[place].action == entry.action { :repeated(place + 1) } else { :conflict }
@@ -112,9 +148,21 @@ pub fn Book.admit_all(edit self, batch: [Entry]) -> List<Verdict> {
   claim @entries.size >= old @entries.size and @entries[..old @entries.size] == old @entries
   claim every entry in @entries[old @entries.size..] { batch.has(entry) }
 
+  // Each entry is judged against just the ones that were recorded before it.
+  claim @entries.size == old @entries.size + count_recorded(result)
+  claim every at, entry in batch {
+    earlier = @entries[..old @entries.size + count_recorded(result[..at])]
+    (result[at] is :recorded(_)) == can_follow(earlier, entry)
+      and (result[at] is :repeated(_)) == earlier.has(entry)
+  }
+
   var verdicts = List<Verdict>()
   for entry in batch { verdicts.push(@admit(entry)) }
   verdicts
+}
+
+spec fn count_recorded(verdicts: [Verdict]) -> Int {
+  verdicts.count(verdict => verdict is :recorded(_))
 }
 
 pub fn Book.join(edit self, later: [Entry]) {
@@ -127,6 +175,13 @@ pub fn Book.join(edit self, later: [Entry]) {
 // What the entry with this number took the place of, or none if it's a sale.
 pub fn Book.replaced_by(self, number: Int) -> Replaced? {
   require 1 <= number <= @entries.size
+  claim match @entries[number - 1].action {
+    :sale(_) => result is none
+    :correct(named, _) | :void(named) => match @entries[named - 1].action {
+      :sale(sale) | :correct(_, sale) => result is some(:details(was)) and was == sale
+      :void(_) => result is some(:void)
+    }
+  }
 
   replaced = try @entries[number - 1].action.replaces()
   @entries[replaced - 1].action.as_replaced()
@@ -134,6 +189,17 @@ pub fn Book.replaced_by(self, number: Int) -> Replaced? {
 
 // The sales that count, in the order that they were first recorded.
 pub fn Book.standing(self) -> List<Standing> {
+  // No sale counts twice, and each one counts as its latest entry has it.
+  claim every at in 1..result.size { result[at - 1].number < result[at].number }
+  claim every standing in result { @stands_as(standing.number, standing.sale) }
+
+  // Only a void sale is left out.
+  claim every place, entry in @entries {
+    if entry.action is :sale(_) and @entries[@latest_of(place + 1) - 1].action is not :void(_) {
+      any standing in result { standing.number == place + 1 }
+    }
+  }
+
   var sales = List<Standing>()
   for place, entry in @entries {
     if entry.action is not :sale(_) { continue }
@@ -144,6 +210,14 @@ pub fn Book.standing(self) -> List<Standing> {
   sales
 }
 
+// Whether this is a sale's first number, and its latest entry has these details.
+spec fn Book.stands_as(self, number: Int, sale: Sale) -> Bool {
+  1 <= number <= @entries.size
+    and @entries[number - 1].action is :sale(_)
+    and @entries[@latest_of(number) - 1].action is :sale(latest) | :correct(_, latest)
+    and latest == sale
+}
+
 // Entries that could be joined to a book. Trying them on a copy of it would double its memory.
 pub type Sequel {
   pub readonly entries: List<Entry> = [],
@@ -152,6 +226,7 @@ pub type Sequel {
 }
   claim every entry in @entries { @ids.has(entry.id) }
   claim every id in @ids { has_id(@entries, id) }
+  claim every number: Int { @replaced.has(number) == is_replaced(@entries, number) }
 
 pub fn Sequel.new() -> Sequel { Sequel {} }
 
@@ -181,4 +256,11 @@ fn Sequel.can_replace(self, book: Book, number: Number, is_void: Bool) -> Bool {
 pub proof fn no_entry_is_recorded_twice(book: Book, first: Size, second: Size) {
   require first < second < book.entries.size
   claim book.entries[first].id != book.entries[second].id
+}
+
+pub proof fn no_entry_is_replaced_twice(book: Book, first: Size, second: Size) {
+  require first < second < book.entries.size
+  claim if book.entries[first].action.replaces() is some(number) {
+    book.entries[second].action.replaces() != number
+  }
 }

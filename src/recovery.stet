@@ -73,7 +73,7 @@ pub fn read_confirmed(contents: [u8], visit: fn(Record)) -> Reading {
 
   var book = Book.new(), last_batch: Size = 0, at: Size = header_size, flaw: Flaw? = none
   while at < size {
-    invariant header_size <= at <= size and at <= contents.size
+    invariant flaw is none and header_size <= at <= size and at <= contents.size
     invariant book.entries.size == count_lines(contents[header_size..at])
     invariant layout.spells(contents[header_size..at], 1, book.entries)
     invariant every written: Book {
@@ -97,6 +97,12 @@ pub fn read_confirmed(contents: [u8], visit: fn(Record)) -> Reading {
 
     spec earlier = book.entries
     proof layout.one_line_spells(line, record.number, record.entry)
+    prove every written: Book {
+      if is_ledger_of(contents, written) {
+        record.number == earlier.size + 1 and can_follow(earlier, record.entry)
+      }
+    }
+
     flaw = admit_next(edit book, record)
     if flaw is not none { break }
     proof layout.lines_join(contents[header_size..at], line, 1, earlier, [record.entry])
@@ -121,6 +127,11 @@ fn unreadable(contents: [u8], offset: Size, flaw: Flaw) -> Reading {
 
 // Adds the record to the book, or returns why it can't be the next one.
 fn admit_next(edit book: Book, record: Record) -> Flaw? {
+  claim (result is none)
+    == (record.number == old book.entries.size + 1 and can_follow(old book.entries, record.entry))
+  claim book.entries
+    == if result is none { old book.entries + [record.entry] } else { old book.entries }
+
   if record.number != book.entries.size + 1 { return :out_of_order }
   match book.admit(record.entry) {
     :recorded(_) => none
