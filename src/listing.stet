@@ -30,6 +30,8 @@ pub fn read_ledger(market: Path, visit: fn(Record)) -> Reading {
 
 // Passes each confirmed entry to `visit`, and returns their book. It fails if it comes to damage.
 pub fn read_book(market: Path, visit: fn(Record)) -> Book {
+  claim never uses files except [files.read]
+
   Reading { intact, damage } = take read_ledger(market, visit)
   if damage is some(found) { fail found }
   take intact.book
