@@ -1,7 +1,10 @@
 # Notes
 
 ## Open questions about the spec
-None.
+- **What should `restore` do with a backup that lacks some of the ledger's entries,** as one from
+  before the last sale does? Copying it in would drop confirmed sales and give their numbers to others,
+  against SPEC.md and rules 1, 8 and 14, which the ticket doesn't lift. So it's refused with exit code 1,
+  and README.md shows the ways on. Should it carry the later entries over, or have an option to drop them?
 
 ## Rules that must always hold
 A change, which is a void or a correction, is an entry as a sale is. All that this page says of a sale's
@@ -25,6 +28,9 @@ entry holds for a change too, except that a change has to keep rules 11 and 12 t
 13. A sale counts at most once, as its latest recorded entry has it.
 14. A change never rewrites or removes an earlier entry.
 15. Totals are exact, and the buyers' totals and the boats' totals add up to the same sums.
+16. A restore that fails or is cut short leaves the ledger as it was or the restored one, never a mixture.
+    It only reports success once the restored ledger and the kept copy are on the disk.
+17. A restore never alters the backup or an earlier kept copy, and never loses the ledger that it replaces.
 
 ## Other rules that a user would notice
 - A weight is in kilograms, above 0, with up to 3 decimal places. A price is 0 or more, with up to 2.
@@ -74,3 +80,14 @@ entry holds for a change too, except that a change has to keep rules 11 and 12 t
 - In `list`, `history` and `totals`, a name that a spreadsheet would run as a formula gets a `'` in
   front. `totals` matches and sorts names without it.
 - `--from` and `--to` take digits, from 1. If `--from` is above `--to`, no sale is in the range.
+- A restore is refused unless the daemon would then start with each of the old ledger's entries, under
+  its number. For an undamaged ledger, those are the ones that a start would keep. For a damaged one,
+  they're all the intact lines in it and in ledger.keeping, and as many bytes as its mark calls confirmed.
+  Where there's no ledger, nothing is compared.
+- A restore copies the backup byte for byte, and leaves ledger.keeping alone. The next start keeps or
+  trims what follows the mark as usual, so it may have more entries than the restore counted.
+- A restore judges the backup before it looks for a daemon or makes the market's folder. BACKUP has to be
+  a regular file. A link to the ledger, hard or symbolic, counts as the market's own ledger.
+- The restored ledger has the old one's permissions, and the kept copy has them less the umask.
+- A restore that fails removes its kept copy if the ledger wasn't replaced. One that's killed, or whose
+  disk goes on failing, may leave it, and the next restore then makes another.
