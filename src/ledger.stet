@@ -69,6 +69,19 @@ pub fn path_in(market: Path) -> Path { "{market}/ledger" }
 // Where a starting daemon has a spare copy of the sales that it keeps, until the mark covers them.
 fn spare_in(market: Path) -> Path { "{market}/ledger.keeping" }
 
+// Makes the market's folder if it's missing. The system releases this lock and the file's however
+// the process ends, so neither is ever left stale.
+pub fn lock_folder(market: Path) -> io.Lock {
+  io.make_folders(market)
+  io.lock("{market}/", 0s) catch io.Error { reason: :busy, .. } { fail InUse {} }
+}
+
+pub fn lock_file(market: Path) -> io.File {
+  file = io.open_to_write(path_in(market), create: false)
+  file.lock(0s) catch io.Error { reason: :busy, .. } { fail InUse {} }
+  file
+}
+
 // Locks and recovers the ledger in the market's folder, and creates it if there's none.
 pub fn Ledger.open(market: Path) -> Ledger {
   // Nothing is created or recovered without the lock.
@@ -98,10 +111,7 @@ pub fn Ledger.open(market: Path) -> Ledger {
     Writer.start,
   ]
 
-  io.make_folders(market)
-
-  // The system releases both locks however this process ends, so neither is ever left stale.
-  folder_lock = io.lock("{market}/", 0s) catch io.Error { reason: :busy, .. } { fail InUse {} }
+  folder_lock = lock_folder(market)
 
   // A new ledger appears whole, so a file that lacks its header is always damage.
   path = path_in(market)
@@ -112,8 +122,7 @@ pub fn Ledger.open(market: Path) -> Ledger {
 
   io.sync_parent(path)  // An earlier run may have been killed before its new name was durable.
 
-  locked_file = io.open_to_write(path, create: false)
-  locked_file.lock(0s) catch io.Error { reason: :busy, .. } { fail InUse {} }
+  locked_file = lock_file(market)
   identity = file_details.metadata_of(locked_file)
 
   writer = Writer.start(market)

@@ -9,6 +9,7 @@ import ./drill
 import ./ledger
 import ./listing
 import ./recovery
+import ./restore
 import ./totals
 
 // Keeps the sales ledger of a fish auction. MARKET is the folder for the ledger and its socket.
@@ -19,6 +20,8 @@ type Command =
   | history(market: cli.File)                // print every entry as CSV
   // print the totals for each of the buyers, or of the boats, as CSV
   | totals(market: cli.File, party: totals.Party, totals.Range)
+  // make a copy of BACKUP the ledger, and keep the old one
+  | restore(market: cli.File, backup: cli.File)
   // kill a daemon during a made-up auction, and audit it
   | drill(new_folder: cli.File, DrillOptions)
 
@@ -88,6 +91,22 @@ fn print_books(print: fn() fails recovery.Damage | io.Error) -> u8 {
   0
 }
 
+fn restore_ledger(market: Path, backup: Path) -> u8 {
+  restored = restore.run(market, backup) catch failure {
+    return match failure {
+      ledger.InUse(_) => report(exit_in_use, "a daemon or another restore holds this ledger")
+      recovery.Damage(damage) => report(exit_damaged, damage.describe("backup"))
+      restore.OwnLedger(_) => report(1, "the backup is the market's own ledger")
+      io.Error(e) => report(1, "{e}")
+    }
+  }
+
+  var summary = "entries restored: {restored.entry_count}\n"
+  if restored.kept is some(path) { summary.add("the old ledger is kept in {path}\n") }
+  io.write_stdout(summary) catch e { return report(1, "restored, but couldn't print that: {e}") }
+  0
+}
+
 fn run_drill(folder: Path, options: DrillOptions) -> u8 {
   DrillOptions { sales, clerks, kills, seed } = options
   plan = drill.Plan { sales, clerks, kills, seed: seed else Random.below(1_000_000) }
@@ -112,6 +131,7 @@ fn main() -> u8 {
     :totals(market, party, range) => {
       print_books(() => listing.print_totals(market.path(), party, range))
     }
+    :restore(market, backup) => restore_ledger(market.path(), backup.path())
     :drill(folder, options) => run_drill(folder.path(), options)
   }
 }

@@ -1142,3 +1142,104 @@ test "a ledger and a desk from before there were changes still work, with the la
       and fourth.starts_with("confirmed #4: void #1 (was 9223372036854775.807 kg")
   })
 }
+
+const sale_c = "sale c Freja cod 10 Dahl 20"
+const restore_command = "restore market backup"
+
+// A daemon confirms two sales and a correction, and is stopped. Its ledger is copied to "backup".
+fn with_backup(scene: fn()) {
+  scenarios.run(main, autostart: false, () => {
+    process = start_daemon()
+    for sent in [sale_a, "sale b Havbris ling 12 Berg 95", correct_k] {
+      expect send(sent).starts_with("confirmed")
+    }
+
+    stop(process)
+    write_file("backup", ledger_text())
+    scene()
+  })
+}
+
+// Returns what the ledger then holds.
+fn damage_ledger(from: Str = "Havbris", to: Str = "Havbriz") -> Text {
+  write_file("market/ledger", ledger_text().replace(from, to))
+  ledger_text()
+}
+
+fn restored_three(kept: Str = "ledger.replaced") -> CommandResult {
+  CommandResult { stdout: "entries restored: 3\nthe old ledger is kept in market/{kept}\n" }
+}
+
+fn expect_refusal(command: Str, exit_code: Int, reason: Str) {
+  (found, backup) = (ledger_text(), read_file("backup"))
+  result = run_command(command)
+  expect result.exit_code == exit_code and result.stdout == "" and result.stderr.contains(reason)
+  expect ledger_text() == found and read_file("backup") == backup
+  expect read_file("market/ledger.replaced") is none
+}
+
+test "a damaged ledger is restored twice, and each old one is kept" {
+  with_backup(() => {
+    (whole, history) = (ledger_text(), run_command("history market"))
+    first = damage_ledger()
+    stopped = run_command("serve market")
+    expect stopped.exit_code == 4 and stopped.stderr.contains("fishledger restore MARKET BACKUP")
+    expect run_command(restore_command) == restored_three()
+    expect read_file("market/ledger.replaced") == first and read_file("backup") == whole
+    expect run_command("history market") == history
+    expect rows_of("totals market buyers")
+      == ["Berg,1,12.000,1140.00", "Olsen,1,41.500,7470.00", ",2,53.500,8610.00"]
+
+    second = damage_ledger("Berg", "Borg")
+    expect run_command(restore_command) == restored_three("ledger.2.replaced")
+    expect read_file("market/ledger.replaced") == first
+    expect read_file("market/ledger.2.replaced") == second
+    _ = start_daemon()
+    expect send(correct_k) == "already 3 Marie cod 415.000 Olsen 180.00"
+    expect send(sale_c) == "confirmed 4"
+  })
+}
+
+test "a market that has no ledger, or doesn't exist, is restored" {
+  with_backup(() => {
+    listing = run_command("list market")
+    lost = each<Path>("market", "market/ledger")
+    main_host().run_function(() => io.remove_tree(lost))
+    expect run_command(restore_command) == CommandResult { stdout: "entries restored: 3\n" }
+    restart_after_power_loss()
+    expect run_command("list market") == listing
+  })
+}
+
+test "a restore leaves a running daemon alone" {
+  with_backup(() => {
+    _ = start_daemon()
+    expect_refusal(restore_command, 3, "holds this ledger")
+    expect send(sale_c) == "confirmed 4"
+  })
+}
+
+test "a backup that's damaged, missing or the ledger itself is refused" {
+  with_backup(() => {
+    write_file("backup", ledger_text().replace("Havbris", "Havbriz"))
+    expect_refusal(restore_command, 4, "the backup is damaged at line 4")
+    write_file("backup", ledger_text().repeat(2))
+    expect_refusal(restore_command, 4, "the backup is damaged at line 6")
+    write_file("backup", "")
+    expect_refusal(restore_command, 4, "the backup is damaged at line 1")
+    expect_refusal("restore market nowhere", 1, "no such file")
+    expect_refusal("restore market market", 1, "folder")
+    expect_refusal("restore market market/ledger", 1, "the market's own ledger")
+    expect_refusal("restore market", 2, "BACKUP")
+  })
+}
+
+test "a backup may end with an unfinished write" {
+  with_backup(() => {
+    write_file("backup", ledger_text() + "4\t4\t20")
+    _ = damage_ledger()
+    expect run_command(restore_command) == restored_three()
+    _ = start_daemon()
+    expect send(sale_c) == "confirmed 4"
+  })
+}

@@ -29,9 +29,14 @@ pub table Flaw | text: Str {
 pub data Damage { flaw: Flaw, offset: Size, line: Int, intact_before: Int, intact_after: Int }
 
 pub fn Damage.explain(self) -> Text {
-  "the ledger is damaged at line {@line} (byte {@offset}): {@flaw.text}. "
+  @describe("ledger")
+    + " To keep this file and put a backup in its place, run: fishledger restore MARKET BACKUP"
+}
+
+pub fn Damage.describe(self, file: Str) -> Text {
+  "the {file} is damaged at line {@line} (byte {@offset}): {@flaw.text}. "
     + "Intact sales: {@intact_before} before that, and {@intact_after} from there on. "
-    + "Nothing was changed. Keep a copy of the file, and restore the damaged part from a backup."
+    + "Nothing was changed."
 }
 
 // Whether the confirmed part of a file holds just these sales. It may end with anything.
