@@ -69,6 +69,10 @@ pub fn path_in(market: Path) -> Path { "{market}/ledger" }
 // Where a starting daemon has a spare copy of the sales that it keeps, until the mark covers them.
 fn spare_in(market: Path) -> Path { "{market}/ledger.keeping" }
 
+pub fn read_spare(market: Path) -> List<u8> {
+  io.read(spare_in(market)) catch io.Error { reason: :missing, .. } { [] }
+}
+
 // Makes the market's folder if it's missing. The system releases this lock and the file's however
 // the process ends, so neither is ever left stale.
 pub fn lock_folder(market: Path) -> io.Lock {
@@ -231,8 +235,7 @@ fn Writer.start(market: Path) -> Writer {
   confirmed = recovery.recover(contents)
   tail = contents[confirmed.size..]
   spare = spare_in(market)
-  spare_lines = io.read(spare) catch io.Error { reason: :missing, .. } { [] }
-  kept = sales_to_keep(confirmed, tail, spare_lines)
+  kept = sales_to_keep(confirmed, tail, read_spare(market))
   if not kept.lines.is_empty() { io.save_private(spare, kept.lines) }
 
   var writer = Writer.trim(file, contents, confirmed)
@@ -251,6 +254,19 @@ fn sales_to_keep(confirmed: Confirmed, tail: [u8], spare: [u8]) -> Continuation 
 
   (in_tail, in_spare) = (confirmed.continuation(tail), confirmed.continuation(spare))
   if in_spare.lines.starts_with(in_tail.lines) { in_spare } else { in_tail }
+}
+
+// The book that a daemon begins with, and the size of its file by then.
+pub data Start { book: Book, size: Int }
+
+// Works out what a start would make of a ledger and a spare with these bytes.
+pub fn foresee_start(contents: [u8], take confirmed: Confirmed, spare: [u8]) -> Start {
+  require confirmed.size <= contents.size
+
+  kept = sales_to_keep(confirmed, contents[confirmed.size..], spare)
+  var book = take confirmed.book
+  book.join(kept.entries)
+  Start { book, size: confirmed.size + kept.lines.size }
 }
 
 spec fn are_sales_kept() -> Bool {

@@ -1243,3 +1243,13 @@ test "a backup may end with an unfinished write" {
     expect send(sale_c) == "confirmed 4"
   })
 }
+
+test "a backup from before a confirmed sale is refused, whether or not the ledger is damaged" {
+  with_backup(() => {
+    process = start_daemon()
+    expect send(sale_c) == "confirmed 4"
+    stop(process)
+    if each(false, true) { _ = damage_ledger() }
+    expect_refusal(restore_command, 1, "the backup lacks the ledger's entry #4")
+  })
+}

@@ -250,6 +250,21 @@ fn damage_at(contents: [u8], offset: Size, flaw: Flaw) -> Damage {
   }
 }
 
+// The number of the first undamaged record that the book doesn't have under that number, whatever
+// lies between the records.
+pub fn first_intact_outside(bytes: [u8], book: Book) -> Int? {
+  var at: Size = 0
+  while first_line(bytes[at..]) is some(line) {
+    if Record.read(line) is some(record) and book.entries.get(record.number - 1) != record.entry {
+      return record.number
+    }
+
+    at += line.size
+  }
+
+  none
+}
+
 // Counts the undamaged records that match, whatever lies between them.
 fn count_intact(bytes: [u8], matches: fn(Record) -> Bool) -> Int {
   claim result == 0 or bytes.has('\n')
