@@ -88,6 +88,7 @@ entry holds for a change too, except that a change has to keep rules 11 and 12 t
   trims what follows the mark as usual, so it may have more entries than the restore counted.
 - A restore judges the backup before it looks for a daemon or makes the market's folder. BACKUP has to be
   a regular file. A link to the ledger, hard or symbolic, counts as the market's own ledger.
+- If the ledger is a symbolic link, a restore replaces the file that it leads to, unless that's a kept copy.
 - The restored ledger has the old one's permissions, and the kept copy has them less the umask.
 - A restore that fails removes its kept copy if the ledger wasn't replaced. One that's killed, or whose
   disk goes on failing, may leave it, and the next restore then makes another.

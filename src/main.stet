@@ -97,6 +97,7 @@ fn restore_ledger(market: Path, backup: Path) -> u8 {
       ledger.InUse(_) => report(exit_in_use, "a daemon or another restore holds this ledger")
       recovery.Damage(damage) => report(exit_damaged, damage.describe("backup"))
       restore.OwnLedger(_) => report(1, "the backup is the market's own ledger")
+      restore.LinkToKeptCopy(_) => report(1, "the ledger is a link to an earlier kept copy")
       restore.WouldLose(entry) => {
         problem = "the backup lacks the ledger's entry #{entry.number}"
         advice = "Nothing was changed. Use a later backup, or see \"Backups\" in README.md."

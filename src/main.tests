@@ -1253,3 +1253,58 @@ test "a backup from before a confirmed sale is refused, whether or not the ledge
     expect_refusal(restore_command, 1, "the backup lacks the ledger's entry #4")
   })
 }
+
+test "wherever a restore is killed or its disk fails, nothing is lost, and the next one works" {
+  with_backup(() => {
+    whole = ledger_text()
+    damaged = damage_ledger()
+    result = simulate(() => run_command(restore_command))
+    if result.exit_code == 0 or ledger_text() != damaged {
+      expect ledger_text() == whole and read_file("market/ledger.replaced") == damaged
+    }
+
+    is_kept = read_file("market/ledger.replaced") is not none
+    expect run_command(restore_command)
+      == restored_three(if is_kept { "ledger.2.replaced" } else { "ledger.replaced" })
+    restart_after_power_loss()
+    expect ledger_text() == whole and read_file("backup") == whole
+    expect read_file("market/ledger.replaced") == damaged
+  })
+}
+
+// Runs `rival` just before each of a restore's file operations in turn, and last of all after it.
+fn during_restore(rival: concurrent fn() -> Bool) -> (CommandResult, Bool) {
+  operation = each(1..=100)
+  (result, other) =
+    sim.pause_at_file_operation(operation, 1m, () => run_command(restore_command), _ => rival())
+  if operation == 100 { expect other is none }  // So no operation was left out.
+  (result, other else rival())
+}
+
+test "a daemon that starts during a restore is kept out, or else keeps its sale" {
+  with_backup(() => {
+    (result, has_sold) = during_restore(() => {
+      code = start_command("serve market").wait_for_exit(1s)
+      code != 3 and send(sale_c) == "confirmed 4"
+    })
+
+    expect result == restored_three() or (result.exit_code == 3 and has_sold)
+    expect recorded_ids().join(" ") == if has_sold { "a b k c" } else { "a b k" }
+  })
+}
+
+test "of two restores at once, each one that succeeds has a kept copy of its own" {
+  with_backup(() => {
+    whole = ledger_text()
+    damaged = damage_ledger()
+    (result, has_both) = during_restore(() => {
+      code = run_command(restore_command).exit_code
+      expect code is 0 | 3
+      code == 0
+    })
+
+    expect result.exit_code == 0 and ledger_text() == whole
+    expect read_file("market/ledger.replaced") == damaged
+    expect (read_file("market/ledger.2.replaced") == whole) == has_both
+  })
+}

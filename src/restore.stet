@@ -8,6 +8,9 @@ import ./recovery
 // The backup is the very file that it would replace.
 pub data OwnLedger {}
 
+// The ledger is a symbolic link to an earlier kept copy, which a save would replace.
+pub data LinkToKeptCopy {}
+
 // The ledger has an entry with this number, and the backup has none or another.
 pub data WouldLose { number: Int }
 
@@ -35,11 +38,34 @@ pub fn run(market: Path, backup: Path) -> Restored {
   next = ledger.foresee_start(contents, confirmed, spare)
   if first_lost(old_file.read_all(), spare, next) is some(number) { fail WouldLose { number } }
 
-  // The old ledger is copied and not moved, since a daemon that found none would start again at #1.
   kept = free_name(market)
-  file_details.copy_new(path, kept)
-  io.save(path, contents)
+  keep_and_replace(path, old_file, kept, contents)
   Restored { entry_count, kept }
+}
+
+// The old ledger is copied and not moved, since a daemon that found none would start again at #1.
+fn keep_and_replace(path: Path, old_file: io.File, kept: Path, contents: [u8]) {
+  {
+    file_details.copy_new(path, kept)
+    io.save(path, contents)
+  } catch e {
+    // Either call may have failed at its last flush, when its file was already in place.
+    if e.reason is not :exists and is_still_at(path, old_file) {
+      io.remove(kept) catch _ {}  // The first failure is the one to report.
+    }
+
+    fail e
+  }
+}
+
+// Returns false if it can't tell.
+fn is_still_at(path: Path, file: io.File) -> Bool {
+  {
+    file_details.metadata(path, true) is some(now)
+      and now.is_same_file(file_details.metadata_of(file))
+  } catch _ {
+    false
+  }
 }
 
 // The first entry of the old ledger that may have been confirmed, and that the next start lacks.
@@ -68,6 +94,7 @@ fn first_lost_of_damaged(contents: [u8], spare: [u8], next: Start) -> Int? {
 fn free_name(market: Path) -> Path {
   var name: Path = "{market}/ledger.replaced", attempt = 1
   while io.exists(name) {
+    if io.is_within(ledger.path_in(market), name) { fail LinkToKeptCopy {} }
     attempt += 1
     name = "{market}/ledger.{attempt}.replaced"
   }

@@ -1,3 +1,4 @@
+import file_trees
 import system { FakeDisk, FakeLog }
 import ./book { Verdict }
 import ./sale { Entry, Sale }
@@ -76,4 +77,92 @@ test "the sales in the spare outlast a restore, which is refused if they can't f
   expect run("market", "stale") fails WouldLose { .. }
   expect run("market", "backup").entry_count == 2
   expect sell("d c") == [:recorded(4), :repeated(3)]
+}
+
+// Returns the backup's bytes, and the ledger's.
+fn back_up_and_damage() -> (List<u8>, List<u8>) {
+  whole = ledger_after("a b c")
+  damaged = whole.replace("\tb\t", "\tx\t")
+  io.save("backup", whole)
+  io.save("market/ledger", damaged)
+  (whole, damaged)
+}
+
+fn try_restore() -> Bool {
+  _ = run("market", "backup") catch io.Error(_) { return false }
+  true
+}
+
+test "whichever call fails, there's a kept copy just if the ledger was replaced" {
+  (whole, damaged) = back_up_and_damage()
+  calls = each(0..=120)
+  Fs.failing_calls = [calls]
+  has_succeeded = try_restore()
+  if calls == 120 { expect not Fs.failing_calls.is_empty() }  // So no call was left out.
+  Fs.failing_calls = []
+
+  if has_succeeded { Disk.restart(0) }
+  if has_succeeded or io.read("market/ledger") != damaged {
+    expect io.read("market/ledger") == whole and io.read("market/ledger.replaced") == damaged
+  } else {
+    // A save that fails just after it made its hidden file leaves that behind, still empty.
+    for entry in io.list("market") {
+      expect entry.name == "ledger"
+        or (file_trees.is_unfinished(entry.name) and entry.stat.size == 0)
+    }
+  }
+
+  expect run("market", "backup").entry_count == 3
+}
+
+test "wherever the power fails, the old ledger is in place or kept, and no other file changes" {
+  (whole, damaged) = back_up_and_damage()
+  io.save("market/ledger.replaced", "earlier")
+  Fs.garbles_torn_writes = true
+  changes = each(0..=24)
+  Disk.power_loss_after = changes
+  has_succeeded = try_restore()
+  if changes == 24 { expect has_succeeded }  // So no change was left out.
+
+  Disk.restart(each(0..10))
+  if has_succeeded or io.read("market/ledger") != damaged {
+    expect io.read("market/ledger") == whole and io.read("market/ledger.2.replaced") == damaged
+  }
+
+  expect run("market", "backup").entry_count == 3
+  expect io.read("backup") == whole and io.read_text("market/ledger.replaced") == "earlier"
+}
+
+test "a link to the ledger is no backup, and a daemon that holds it by one keeps a restore out" {
+  io.save("backup", ledger_after("a"))
+  io.make_folders("other")
+  file_details.make_hard_link("market/ledger", "other/ledger")
+  file_details.make_symlink("market/ledger", "link")
+  expect run("market", each<Path>("other/ledger", "link")) fails OwnLedger {}
+
+  _daemon = ledger.Ledger.open("other")
+  expect run("market", "backup") fails ledger.InUse {}
+}
+
+test "a kept copy can be the backup, and is never written through a link" {
+  (whole, damaged) = back_up_and_damage()
+  io.rename("backup", "market/ledger.replaced")
+  _ = run("market", "market/ledger.replaced")
+  expect io.read("market/ledger") == whole and io.read("market/ledger.replaced") == whole
+
+  io.remove("market/ledger")
+  file_details.make_symlink("ledger.2.replaced", "market/ledger")
+  expect run("market", "market/ledger.replaced") fails LinkToKeptCopy {}
+  expect io.read("market/ledger.2.replaced") == damaged
+}
+
+test "a private ledger stays private and writable, whatever the backup's mode" {
+  _ = back_up_and_damage()
+  file_details.chmod("backup", 0o444)
+  file_details.chmod("market/ledger", 0o600)
+  _ = run("market", "backup")
+  for name in ["ledger", "ledger.replaced"] {
+    expect file_details.metadata("market/{name}", true) is some(file)
+      and (file.mode & 0o777) == 0o600
+  }
 }
