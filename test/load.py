@@ -2,6 +2,7 @@
 # Tries the built daemon with a client that stops reading, writes that really fail, and a crowd.
 import os
 import resource
+import shutil
 import socket
 import subprocess
 import time
@@ -96,6 +97,21 @@ def check_books(confirmed):
     assert listing.stdout.count(b"\n") == len(records) + 1
 
 
+def check_restore(count):
+    shutil.copy("market/ledger", "backup")
+    os.truncate("market/ledger", 1000)
+    command = [PROGRAM, "restore", "market", "backup"]
+
+    # There's room for the kept copy, but not for the restored ledger.
+    def limit_size():
+        resource.setrlimit(resource.RLIMIT_FSIZE, (2000, 2000))
+
+    failed = subprocess.run(command, capture_output=True, preexec_fn=limit_size)
+    assert (failed.returncode, failed.stdout) == (1, b""), failed
+    assert os.path.getsize("market/ledger") == 1000 and not os.path.exists("market/ledger.replaced")
+    assert subprocess.check_output(command, text=True).startswith(f"entries restored: {count}\n")
+
+
 daemon = start_daemon()
 try:
     check_client_that_stops_reading()
@@ -104,6 +120,11 @@ try:
     confirmed = check_crowd()
     daemon.kill()
     daemon.wait()
+    daemon = start_daemon()
+    check_books(confirmed)
+    daemon.kill()
+    daemon.wait()
+    check_restore(len(confirmed) + 3)
     daemon = start_daemon()
     check_books(confirmed)
 finally:

@@ -78,3 +78,26 @@ cp market/ledger damaged
 expect_exit 4 timeout 10 "$PROGRAM" serve market
 expect_text err 'damaged at line 5'
 cmp damaged market/ledger
+
+# A refused restore changes nothing, and doesn't even make a missing market.
+mkfifo pipe
+head -n 4 whole | tail -n 2 | cat old_header - > stale
+expect_exit 4 "$PROGRAM" restore new/market damaged
+expect_text err 'the backup is damaged at line 5'
+for backup in nowhere no/where pipe desk market/ledger stale; do
+  expect_exit 1 timeout 10 "$PROGRAM" restore market $backup
+  test ! -s out
+done
+expect_text err "lacks the ledger's entry #3"
+cmp damaged market/ledger
+test ! -e market/ledger.replaced
+test ! -e new
+
+expect_exit 0 "$PROGRAM" restore new/market whole
+cmp whole new/market/ledger
+expect_exit 0 "$PROGRAM" restore market whole
+printf 'entries restored: 3\nthe old ledger is kept in market/ledger.replaced\n' | cmp - out
+cmp damaged market/ledger.replaced
+cmp whole market/ledger
+start_daemon
+expect_exit 3 "$PROGRAM" restore market whole
