@@ -263,6 +263,14 @@ pub data Start { book: Book, size: Int }
 pub fn foresee_start(contents: [u8], take confirmed: Confirmed, spare: [u8]) -> Start {
   require confirmed.size <= contents.size
 
+  // It's the book that `Writer.start` claims.
+  claim any sales_to_keep(of, tail, lines) returned kept {
+    of == old confirmed
+      and tail == contents[of.size..]
+      and lines == spare
+      and result.book.entries == of.book.entries + kept.entries
+  }
+
   kept = sales_to_keep(confirmed, contents[confirmed.size..], spare)
   var book = take confirmed.book
   book.join(kept.entries)

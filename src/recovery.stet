@@ -250,11 +250,26 @@ fn damage_at(contents: [u8], offset: Size, flaw: Flaw) -> Damage {
   }
 }
 
+// Whether the book has the entry of each intact line that begins before `end`, under its number.
+pub spec fn has_intact_lines(book: Book, bytes: [u8], end: Int) -> Bool {
+  end <= bytes.size <= 1 << 48 and every at in 0..end {
+    if (at == 0 or bytes[at - 1] == '\n')
+        and first_line(bytes[at..]) is some(line)
+        and Record.read(line) is some(record) {
+      book.entries.get(record.number - 1) == record.entry
+    }
+  }
+}
+
 // The number of the first undamaged record that the book doesn't have under that number, whatever
 // lies between the records.
 pub fn first_intact_outside(bytes: [u8], book: Book) -> Int? {
+  claim if result is none { has_intact_lines(book, bytes, bytes.size) }
+
   var at: Size = 0
   while first_line(bytes[at..]) is some(line) {
+    invariant at <= bytes.size and has_intact_lines(book, bytes, at)
+
     if Record.read(line) is some(record) and book.entries.get(record.number - 1) != record.entry {
       return record.number
     }

@@ -19,6 +19,41 @@ pub data Restored { entry_count: Size, kept: Path? }
 
 // Any damage that this fails with is the backup's.
 pub fn run(market: Path, backup: Path) -> Restored {
+  // Only the ledger is saved, under the folder's lock, and only with an undamaged backup's bytes.
+  claim before io.save_new(saved, bytes, _) { may_save(market, backup, saved, bytes) }
+  claim before keep_and_replace(saved, _, _, bytes) { may_save(market, backup, saved, bytes) }
+
+  // An old ledger is locked too, and is only replaced if the next start lacks none of its entries.
+  claim before keep_and_replace(_, file, _, bytes) {
+    io.File.lock(file, _, false) returned _ and any first_lost(found, spare, next) returned none {
+      io.File.read_all(file, _) returned found
+        and ledger.read_spare(market) returned spare
+        and ledger.foresee_start(bytes, _, spare) returned next
+    }
+  }
+
+  claim if succeeds {
+    match result.kept {
+      some(kept) => keep_and_replace(_, _, kept, _) returned _
+      none => io.save_new returned _
+    }
+  }
+
+  // A refusal comes before any file is written.
+  claim if fails and not (fails io.Error { .. }) {
+    io.save_new never called and keep_and_replace never called
+  }
+
+  claim never uses files except [
+    files.read,
+    io.make_folders,
+    io.lock,
+    io.open_to_write,
+    io.File.lock,
+    io.save_new,
+    keep_and_replace,
+  ]
+
   path = ledger.path_in(market)
   if io.is_same_file(backup, path) { fail OwnLedger {} }
 
@@ -43,8 +78,38 @@ pub fn run(market: Path, backup: Path) -> Restored {
   Restored { entry_count, kept }
 }
 
+spec fn may_save(market: Path, backup: Path, saved: Path, bytes: [u8]) -> Bool {
+  saved == ledger.path_in(market)
+    and io.is_same_file(backup, saved) returned false
+    and io.lock(_, _, false) returned _
+    and recovery.recover(bytes) returned _
+    and any file_details.open_regular_file(opened) returned file {
+      opened == backup and io.File.read_all(file, _) returned bytes
+    }
+}
+
 // The old ledger is copied and not moved, since a daemon that found none would start again at #1.
 fn keep_and_replace(path: Path, old_file: io.File, kept: Path, contents: [u8]) {
+  // The ledger is replaced in one durable step, and only once its copy is durable.
+  claim before io.save(saved, _, _) {
+    saved == path and file_details.copy_new(path, kept, true) returned _
+  }
+
+  claim if succeeds {
+    io.save(path, contents, true) returned _ and io.remove never called
+  }
+
+  // The copy only goes if it's this restore's own, and the old ledger was seen to be in place after
+  // the failure.
+  claim before io.remove(removed, _) {
+    removed == kept
+      and not (file_details.copy_new failed io.Error { reason: :exists, .. })
+      and is_still_at(path, old_file) returned true
+  }
+
+  claim before io.save(_, _, _) { is_still_at never called }
+  claim never uses files except [files.read, file_details.copy_new, io.save, io.remove]
+
   {
     file_details.copy_new(path, kept)
     io.save(path, contents)
@@ -70,11 +135,24 @@ fn is_still_at(path: Path, file: io.File) -> Bool {
 
 // The first entry of the old ledger that may have been confirmed, and that the next start lacks.
 fn first_lost(contents: [u8], spare: [u8], next: Start) -> Int? {
+  // No confirmed entry of an undamaged ledger is dropped or renumbered.
+  claim if result is none and recovery.recover(contents) returns found {
+    found.book.entries.is_prefix_of(next.book.entries)
+  }
+
+  // Nor is any intact line of a damaged one.
+  claim if result is none and recovery.recover(contents) fails _ {
+    recovery.has_intact_lines(next.book, contents, contents.size)
+  }
+
   confirmed = recovery.recover(contents) catch _ {
     return first_lost_of_damaged(contents, spare, next)
   }
 
-  for at, entry in ledger.foresee_start(contents, confirmed, spare).book.entries {
+  present = ledger.foresee_start(contents, confirmed, spare)
+  for at, entry in present.book.entries {
+    invariant present.book.entries[..at].is_prefix_of(next.book.entries)
+
     if next.book.entries.get(at) != entry { return at + 1 }
   }
 
