@@ -170,9 +170,11 @@ fn first_lost_of_damaged(contents: [u8], spare: [u8], next: Start) -> Int? {
 
 // The first name for a kept copy that isn't taken.
 fn free_name(market: Path) -> Path {
+  path = ledger.path_in(market)
+  is_link = io.stat_no_follow(path)?.kind is not some(:file)
   var name: Path = "{market}/ledger.replaced", attempt = 1
   while io.exists(name) {
-    if io.is_within(ledger.path_in(market), name) { fail LinkToKeptCopy {} }
+    if is_link and io.is_within(path, name) { fail LinkToKeptCopy {} }
     attempt += 1
     name = "{market}/ledger.{attempt}.replaced"
   }

@@ -99,5 +99,10 @@ expect_exit 0 "$PROGRAM" restore market whole
 printf 'entries restored: 3\nthe old ledger is kept in market/ledger.replaced\n' | cmp - out
 cmp damaged market/ledger.replaced
 cmp whole market/ledger
+
+# A name is taken even by a link that leads out of the market.
+ln -s ../damaged market/ledger.2.replaced
+expect_exit 0 "$PROGRAM" restore market whole
+expect_text out 'kept in market/ledger.3.replaced'
 start_daemon
 expect_exit 3 "$PROGRAM" restore market whole
