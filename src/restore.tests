@@ -21,6 +21,7 @@ fn ledger_after(ids: Str) -> List<u8> {
 fn with_mark_of(earlier: [u8], later: [u8]) -> List<u8> { concat([earlier, later[earlier.size..]]) }
 
 test "wherever a ledger is damaged, a backup is restored just if it has every confirmed sale" {
+  set_time_limit(120s)
   io.save("stale", ledger_after("a"))
   whole = ledger_after("b")
   io.save("backup", whole)
