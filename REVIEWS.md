@@ -26,7 +26,7 @@ Each begins as the ticket's cases do. A new `market` confirms `sale a Marie cod 
      loop of real `cp` hit that at the first try. This makes the same file:
      `{ head -n 2 backup; tail -n +3 market/ledger; } > busy`. Run `restore market busy`, and then
      `totals market buyers`.
-   - Right: the row `Dahl,1,10.000,200.00` and the sum 8610.00, as before the restore, or else a refusal
+   - Right: the row `Dahl,1,10.000,200.00` and the sum 8810.00, as before the restore, or else a refusal
      or a warning. README.md says that a restore which would drop a confirmed sale is refused, and that
      the books can be printed with no daemon.
    - Seen: `entries restored: 3`, and then no Dahl and the sum 8610.00. Both exit with 0, with no warning.
