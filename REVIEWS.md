@@ -83,3 +83,68 @@ after a blank line all behave as README.md says. The owner settled those in the 
 
 NOTES.md says that a restore follows a ledger that's a symbolic link. That only holds within the market's
 folder. If the link leads out of it, `restore`, `serve` and `list` all say `access is denied`.
+
+## 2027-01-07, of 1ebe5c7
+
+The code is the same as in the review above, so its four bugs still stand. That one was mostly about
+restores. This one is about the clerk's client, the running daemon, the drill and taking backups.
+
+### What I tried
+All with the built program. Apart from what's listed below, these found nothing:
+- 234 kills and failed system calls in a clerk's client, each followed by a restart. 423 in a daemon,
+  from a start that has lines to keep, through sales, changes and retries.
+- 320 files that a power cut could leave of one batch, with sectors lost or the end missing. After the
+  retries, the totals were exact each time.
+- 300 restarts of the daemon under six clerks and 18,000 sales, while `history` ran 5,615 times. It never
+  reported damage, or took back a row.
+- Flushes that take 12 s, with the socket deleted or SIGTERM sent meanwhile. A file size limit, and a
+  failed batch with more connections open than the daemon has room for.
+- Closed and full standard streams, a desk that's moved or removed while in use, a desk in the market's
+  folder, 40,000 entries saved on one desk, and odd or linked paths for the market.
+- 41 odd typed lines, and 300 requests sent at once on one connection.
+- Ten drills, with up to 600 clerks, 50,000 lots or 1,500 kills. Four more were stopped by signals, and
+  left no process behind.
+
+I didn't try a real power cut, or a second user.
+
+### Bug
+It begins as the ticket's cases do, with #1 corrected by #3, but the daemon is left running.
+
+1. **A client that's stopped as it sets an entry aside never tells the clerk, then or later.**
+   - Input: run `clerk market ann`, and type `correct 1, Marie, cod, 4.15, Olsen, 180`, which the daemon
+     refuses. Press Ctrl-C just as ann/0000000001.set-aside appears, and then run the client again with no
+     input. To have time for that, slow its disk with `strace -fo trace -e inject=fsync:delay_enter=500ms`.
+     Without strace, a SIGINT, SIGHUP or SIGTERM within 5 ms of `saved:` hit it in 20 of 600 tries.
+   - Right: one of the two runs prints `refused: …` and where the entry is kept. NOTES.md says that "the
+     clerk is told where", and README.md that she's told which entry is the latest. A confirmation does
+     survive a stop, by being shown again.
+   - Seen: the first run prints only `saved: correct #1 to 4.150 kg …`. The second prints nothing and exits
+     with 0, as if all were confirmed. Olsen is still billed for 41.500 kg.
+   - A sale can go missing in the same way. Save `Freja, cod, 10, Dahl, 20` with no daemon, stop the client,
+     change a byte of its file on the desk, and stop the next run as above. No run says `damaged`, the one
+     after exits with 0, and the sale that was shown as saved is on no bill.
+   - The refusal is lost too if the desk's flush fails at that moment, or the write to standard output
+     does. That run reports the system's error and exits with 1, but doesn't say that anything was refused.
+
+### For the owner to decide
+- **README.md's backup command can replace the only good backup with one that can't be restored.** It
+  always writes to `backup`, and nothing checks the copy. I took a backup, changed `Havbris` to `Havbriz`
+  in place under the running daemon, confirmed another sale, and took the backup again, with exit code 0.
+  At the next start, `serve` and `restore` both exited with 4. Should "Backups" use a new name each time,
+  and show how to check a copy?
+- **A copy of a busy ledger is often refused, though every line in it is intact.** README.md says that it
+  "may count as damaged". With six clerks fed at full speed, that was 13 of 40 copies of a ledger of 100,000
+  entries, and none of 40 at a few thousand. It only shows at the restore, as `more than one batch follows
+  the mark`, and README.md gives no way on from there. Should `restore` take such a copy?
+- **A client that floods the socket can delay a clerk by seconds,** though rule 7 says that none can hold up
+  the others. One sent `x` without a newline for a second, hung up, and did that again. A clerk's ten sales
+  then took 4.1 s instead of 0.06 s, in three of four tries, and up to 9.1 s with three such clients. Nothing
+  was lost, and a connection that was already open was answered at once. It looks like the server library's
+  way of holding off new callers, so I don't count it as a bug. Is it within rule 7?
+- **Names that look the same get separate bills.** README.md says that names match exactly. `Olsen` with a
+  no-break or zero-width space after it, as pasted text may have, got a row of its own. So did each of
+  Unicode's two spellings of `Åse`. The sums were right, but a bill made from one row is short. Should such
+  names be matched, or refused?
+- **A private ledger comes back readable by all, if it was lost.** With the ledger and `backup` at mode 600,
+  I removed the ledger and restored under umask 022, and it had mode 644. NOTES.md only speaks of the old
+  ledger's permissions. Should it take the backup's when there's no old one?
