@@ -1308,3 +1308,38 @@ test "of two restores at once, each one that succeeds has a kept copy of its own
     expect (read_file("market/ledger.2.replaced") == whole) == has_both
   })
 }
+
+// A daemon starts, confirms these requests one at a time, and is stopped.
+fn confirm(requests: [Str]) {
+  process = start_daemon()
+  for sent in requests { expect send(sent).starts_with("confirmed") }
+  stop(process)
+}
+
+test "a damaged ledger with no mark to read isn't replaced by a shorter one" {
+  with_backup(() => {
+    confirm([sale_c])
+    for (from, to) in each<List<(Text, Text)>>(
+      [("\n", "\r\n")],
+      [("confirmed", "confirmes"), ("Freja", "Freya")],
+    ) {
+      _ = damage_ledger(from, to)
+    }
+
+    expect_refusal(restore_command, 1, "mark can't be read, and it's longer than")
+  })
+}
+
+fn expect_warning(result: CommandResult, stdout: Str) {
+  expect result.exit_code == 0 and result.stdout == stdout
+  expect result.stderr.lines() is [line] and line.contains("later entries may be missing")
+}
+
+test "an emptied ledger is restored with a warning" {
+  with_backup(() => {
+    confirm([sale_c])
+    write_file("market/ledger", "")
+    expect_warning(run_command(restore_command), restored_three().stdout)
+    expect read_file("market/ledger.replaced") == "" and read_file("backup") == ledger_text()
+  })
+}
