@@ -1,9 +1,12 @@
 import file_trees
 import system { FakeDisk, FakeLog }
+import unix { FakeStderr }
 import ./book { Verdict }
+import ./listing
 import ./sale { Entry, Sale }
 
 with Fs, Disk, FileInfo, FileControl = FakeDisk.new(), Log = FakeLog.new()
+with Stderr = FakeStderr {}
 
 // Starts a daemon, which records a sale for each of these ids in one batch.
 fn sell(ids: Str, market: Path = "market") -> List<Verdict> {
@@ -166,4 +169,71 @@ test "a private ledger stays private and writable, whatever the backup's mode" {
     expect file_details.metadata("market/{name}", true) is some(file)
       and (file.mode & 0o777) == 0o600
   }
+}
+
+// A version is the ledger as it was after that many batches.
+type Version = u8 where it <= 4
+
+fn every_version() -> List<List<u8>> { ["", "a", "b c", "d", "e f"].map(ids => ledger_after(ids)) }
+
+fn entries_in_books() -> List<Entry> {
+  listing.read_book("market", _ => {}).entries
+}
+
+fn was_warned() -> Bool { Stderr.bytes.contains("later entries may be missing") }
+
+type Mishap =
+  | flipped(at: u16)
+  | zeroed(at: u16, size: u8)
+  | removed(at: u16, size: u8)
+  | inserted(at: u16, List<u8>)
+  | lost_lines_from(at: u16)
+  | torn_mark
+  | cr_lf
+
+type Mishaps = List<Mishap> where it.size <= 4
+
+fn after_mishaps(whole: [u8], mishaps: [Mishap]) -> List<u8> {
+  var bytes = copy whole
+  for mishap in mishaps {
+    if bytes.is_empty() { break }
+    match mishap {
+      :flipped(at) => bytes[Int(at) % bytes.size] ^= 1
+      :zeroed(at, size) | :removed(at, size) => {
+        (front, back) = (bytes[..Int(at) % bytes.size], bytes[Int(at) % bytes.size..])
+        lost = min(Int(size), back.size)
+        zeros = List.filled(if mishap is :zeroed(_, _) { lost } else { 0 }, u8(0))
+        bytes = concat([front, zeros, back[lost..]])
+      }
+      :inserted(at, added) => {
+        bytes = concat([bytes[..Int(at) % bytes.size], added, bytes[Int(at) % bytes.size..]])
+      }
+      :lost_lines_from(at) => {
+        bytes.truncate((bytes[..Int(at) % bytes.size].find_last('\n') else -1) + 1)
+      }
+      :torn_mark => bytes = bytes.replace("confirmed", "confirmes")
+      :cr_lf => bytes = bytes.replace("\n", "\r\n")
+    }
+  }
+
+  bytes
+}
+
+test "whatever befalls a ledger, a restore that gives no warning has every confirmed entry" (
+  version: Version,
+  mishaps: Mishaps,
+) {
+  versions = every_version()
+  confirmed = entries_in_books()
+  found = after_mishaps(versions[4], mishaps)
+  io.save("backup", versions[version])
+  io.save("market/ledger", found)
+
+  _ = run("market", "backup") catch _ {
+    expect io.list_names("market") == ["ledger"] and io.read("market/ledger") == found
+    return
+  }
+
+  expect was_warned() or entries_in_books() == confirmed
+  expect io.read("market/ledger.replaced") == found
 }
