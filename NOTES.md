@@ -31,6 +31,8 @@ entry holds for a change too, except that a change has to keep rules 11 and 12 t
 16. A restore that fails or is cut short leaves the ledger as it was or the restored one, never a mixture.
     It only reports success once the restored ledger and the kept copy are on the disk.
 17. A restore never alters the backup or an earlier kept copy, and never loses the ledger that it replaces.
+18. A restore never reports success, without a warning, while the books lack an entry that the ledger it
+    replaced had confirmed.
 
 ## Other rules that a user would notice
 - A weight is in kilograms, above 0, with up to 3 decimal places. A price is 0 or more, with up to 2.
@@ -86,6 +88,8 @@ entry holds for a change too, except that a change has to keep rules 11 and 12 t
   Where there's no ledger, nothing is compared.
 - A restore copies the backup byte for byte, and leaves ledger.keeping alone. The next start keeps or
   trims what follows the mark as usual, so it may have more entries than the restore counted.
+- A restore warns whenever the old ledger's mark can't be read, even if all its lines are whole, since
+  some may be gone from the end. It warns before it replaces the ledger, and fails with 1 if it can't.
 - A restore judges the backup before it looks for a daemon or makes the market's folder. BACKUP has to be
   a regular file. A link to the ledger, hard or symbolic, counts as the market's own ledger.
 - If the ledger is a symbolic link, a restore replaces the file that it leads to, unless that's a kept copy.

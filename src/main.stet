@@ -92,6 +92,7 @@ fn print_books(print: fn() fails recovery.Damage | io.Error) -> u8 {
 }
 
 fn restore_ledger(market: Path, backup: Path) -> u8 {
+  advice = "Nothing was changed. Use a later backup, or see \"Backups\" in README.md."
   restored = restore.run(market, backup) catch failure {
     return match failure {
       ledger.InUse(_) => report(exit_in_use, "a daemon or another restore holds this ledger")
@@ -100,8 +101,11 @@ fn restore_ledger(market: Path, backup: Path) -> u8 {
       restore.LinkToKeptCopy(_) => report(1, "the ledger is a link to an earlier kept copy")
       restore.WouldLose(entry) => {
         problem = "the backup lacks the ledger's entry #{entry.number}"
-        advice = "Nothing was changed. Use a later backup, or see \"Backups\" in README.md."
         report(1, "{problem}, which a clerk may have seen confirmed. {advice}")
+      }
+      restore.LongerWithoutMark(_) => {
+        problem = "the ledger's mark can't be read, and it's longer than the restored one would be"
+        report(1, "{problem}, so it may have confirmed later entries. {advice}")
       }
       io.Error(e) => report(1, "{e}")
     }

@@ -1,6 +1,7 @@
 // Makes a copy of a backup the market's ledger, and keeps the ledger that was there.
 import file_details
 import io
+import unix { Stderr }
 import ./layout
 import ./ledger { Start }
 import ./recovery
@@ -13,6 +14,10 @@ pub data LinkToKeptCopy {}
 
 // The ledger has an entry with this number, and the backup has none or another.
 pub data WouldLose { number: Int }
+
+// The ledger is damaged and has no mark to read, and the bytes that it has over the restored one
+// may have been entries.
+pub data LongerWithoutMark {}
 
 // `kept` is where the old ledger is, if there was one.
 pub data Restored { entry_count: Size, kept: Path? }
@@ -29,6 +34,13 @@ pub fn run(market: Path, backup: Path) -> Restored {
       io.File.read_all(file, _) returned found
         and ledger.read_spare(market) returned spare
         and ledger.foresee_start(bytes, _, spare) returned next
+    }
+  }
+
+  // Only a mark can show that no entry is gone from the end, so without one there's a warning.
+  claim before keep_and_replace(_, file, _, _) {
+    any io.File.read_all(read_from, _) returned found {
+      read_from == file and (layout.read_mark(found) is not none or warn_of_lost_mark returned _)
     }
   }
 
@@ -71,9 +83,11 @@ pub fn run(market: Path, backup: Path) -> Restored {
   old_file = ledger.lock_file(market)
   spare = ledger.read_spare(market)
   next = ledger.foresee_start(contents, confirmed, spare)
-  if first_lost(old_file.read_all(), spare, next) is some(number) { fail WouldLose { number } }
+  old_contents = old_file.read_all()
+  if first_lost(old_contents, spare, next) is some(number) { fail WouldLose { number } }
 
   kept = free_name(market)
+  if layout.read_mark(old_contents) is none { warn_of_lost_mark() }
   keep_and_replace(path, old_file, kept, contents)
   Restored { entry_count, kept }
 }
@@ -86,6 +100,17 @@ spec fn may_save(market: Path, backup: Path, saved: Path, bytes: [u8]) -> Bool {
     and any file_details.open_regular_file(opened) returned file {
       opened == backup and io.File.read_all(file, _) returned bytes
     }
+}
+
+// This comes before the ledger is replaced, since a second try would find nothing to warn of.
+fn warn_of_lost_mark() {
+  claim if succeeds { Stderr.write returned :done }
+
+  warning =
+    "fishledger: warning: the old ledger's mark can't be read, so later entries may be missing"
+  if Stderr.write("{warning}\n") is :failed(reason) {
+    fail io.Error { path: "standard error", reason }
+  }
 }
 
 // The old ledger is copied and not moved, since a daemon that found none would start again at #1.
@@ -136,12 +161,12 @@ fn is_still_at(path: Path, file: io.File) -> Bool {
 // The first entry of the old ledger that may have been confirmed, and that the next start lacks.
 fn first_lost(contents: [u8], spare: [u8], next: Start) -> Int? {
   // No confirmed entry of an undamaged ledger is dropped or renumbered.
-  claim if result is none and recovery.recover(contents) returns found {
+  claim if succeeds and result is none and recovery.recover(contents) returns found {
     found.book.entries.is_prefix_of(next.book.entries)
   }
 
   // Nor is any intact line of a damaged one.
-  claim if result is none and recovery.recover(contents) fails _ {
+  claim if succeeds and result is none and recovery.recover(contents) fails _ {
     recovery.has_intact_lines(next.book, contents, contents.size)
   }
 
@@ -164,7 +189,11 @@ fn first_lost_of_damaged(contents: [u8], spare: [u8], next: Start) -> Int? {
   if recovery.first_intact_outside(spare, next.book) is some(number) { return number }
 
   // The mark still tells of a confirmed entry whose own line is damaged or gone.
-  confirmed_size = try layout.read_mark(contents)
+  confirmed_size = layout.read_mark(contents) else {
+    if contents.size > next.size { fail LongerWithoutMark {} }
+    return none
+  }
+
   if confirmed_size > next.size { next.book.entries.size + 1 } else { none }
 }
 

@@ -42,14 +42,34 @@ test "wherever a ledger is damaged, a backup is restored just if it has every co
   expect run("market", "stale") fails WouldLose { number: 2 }
   expect io.list_names("market") == ["ledger"]
   expect run("market", "backup").entry_count == 2
+  expect was_warned() == (layout.title.size <= at < layout.header_size)
   expect io.read("market/ledger") == whole and io.read("market/ledger.replaced") == damaged
 }
 
 test "another market's backup is refused, unless the ledger has no entry yet" {
   _ = sell("x a b", "other") + sell("a")
   expect run("market", "other/ledger") fails WouldLose { number: 1 }
-  io.save("market/ledger", each(layout.empty_ledger(), Text(""), "rubbish\n".repeat(100)))
+  io.save("market/ledger", each(layout.empty_ledger(), Text(""), "rubbish\n"))
   expect run("market", "other/ledger").entry_count == 3
+}
+
+test "a damaged ledger with no mark is replaced, with a warning, just if it's no longer" {
+  whole = ledger_after("a")
+  io.save("backup", whole)
+  io.save("market/ledger", "x".repeat(whole.size + 1))
+  expect run("market", "backup") fails LongerWithoutMark {}
+  expect not was_warned()
+
+  io.save("market/ledger", "x".repeat(whole.size))
+  expect run("market", "backup").entry_count == 1 and was_warned()
+}
+
+test "a restore that can't give its warning changes nothing" {
+  io.save("backup", ledger_after("a"))
+  io.save("market/ledger", "")
+  Stderr.fails = true
+  expect run("market", "backup") fails io.Error { .. }
+  expect io.list_names("market") == ["ledger"] and io.read("market/ledger") == []
 }
 
 test "sales after the ledger's mark aren't given up, but an unfinished write is" {
