@@ -1343,3 +1343,22 @@ test "an emptied ledger is restored with a warning" {
     expect read_file("market/ledger.replaced") == "" and read_file("backup") == ledger_text()
   })
 }
+
+test "the books have a busy backup's last batch straight after the restore" {
+  with_backup(() => {
+    header = ledger_text()[..layout.header_size]
+    confirm([sale_c])
+    busy = header + ledger_text()[layout.header_size..]
+    write_file("busy", busy)
+
+    (market, kept) =
+      each(("market", "the old ledger is kept in market/ledger.replaced\n"), ("new", ""))
+    expect run_command("restore {market} busy")
+      == CommandResult { stdout: "entries restored: 4\n{kept}" }
+    expect rows_of("history {market}").size == 4 and read_file("busy") == busy
+    expect rows_of("totals {market} buyers") == [
+      "Berg,1,12.000,1140.00", "Dahl,1,10.000,200.00", "Olsen,1,41.500,7470.00",
+      ",3,63.500,8810.00",
+    ]
+  })
+}
