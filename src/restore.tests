@@ -257,3 +257,28 @@ test "whatever befalls a ledger, a restore that gives no warning has every confi
   expect was_warned() or entries_in_books() == confirmed
   expect io.read("market/ledger.replaced") == found
 }
+
+// A copy that was begun at one version, and has this much of the next batch.
+data BusyCopy { version: Version, later_bytes: u8 }
+
+test "straight after a restore, the books and the count are what a daemon starts with" (
+  busy: BusyCopy,
+  spare_batch: Version,
+  old_ledger: Version?,
+) {
+  versions = every_version()
+  (earlier, later) = (versions[busy.version], versions[min(busy.version + 1, 4)])
+  io.save("backup", with_mark_of(earlier, later).first_items(earlier.size + busy.later_bytes))
+  if spare_batch > 0 {
+    io.save("market/ledger.keeping", versions[spare_batch][versions[spare_batch - 1].size..])
+  }
+
+  match old_ledger {
+    some(version) => io.save("market/ledger", versions[version])
+    none => io.remove("market/ledger")
+  }
+
+  restored = run("market", "backup") catch WouldLose(_) { return }
+  shown = entries_in_books()
+  expect shown == ledger.Ledger.open("market").book().entries and restored.entry_count == shown.size
+}
