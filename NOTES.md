@@ -86,8 +86,9 @@ entry holds for a change too, except that a change has to keep rules 11 and 12 t
   its number. For an undamaged ledger, those are the ones that a start would keep. For a damaged one,
   they're all the intact lines in it and in ledger.keeping, and as many bytes as its mark calls confirmed.
   Where there's no ledger, nothing is compared.
-- A restore copies the backup byte for byte, and leaves ledger.keeping alone. The next start keeps or
-  trims what follows the mark as usual, so it may have more entries than the restore counted.
+- The restored ledger has the entries that a start would keep from after the backup's mark, and those in
+  ledger.keeping that continue them, even if there was no ledger. Its mark covers them all, and it has no
+  unfinished write. ledger.keeping is left for the next start to remove.
 - A restore warns whenever the old ledger's mark can't be read, even if all its lines are whole, since
   some may be gone from the end. It warns before it replaces the ledger, and fails with 1 if it can't.
 - A restore judges the backup before it looks for a daemon or makes the market's folder. BACKUP has to be

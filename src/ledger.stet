@@ -246,7 +246,7 @@ fn Writer.start(market: Path) -> Writer {
 }
 
 // The spare has more than the ledger's tail if a start was stopped after its cut.
-fn sales_to_keep(confirmed: Confirmed, tail: [u8], spare: [u8]) -> Continuation {
+pub fn sales_to_keep(confirmed: Confirmed, tail: [u8], spare: [u8]) -> Continuation {
   claim result.follows(confirmed.book)
 
   // Whatever the spare holds, no sale that continues the ledger is given up for it.
@@ -256,11 +256,8 @@ fn sales_to_keep(confirmed: Confirmed, tail: [u8], spare: [u8]) -> Continuation 
   if in_spare.lines.starts_with(in_tail.lines) { in_spare } else { in_tail }
 }
 
-// The book that a daemon begins with, and the size of its file by then.
-pub data Start { book: Book, size: Int }
-
-// Works out what a start would make of a ledger and a spare with these bytes.
-pub fn foresee_start(contents: [u8], take confirmed: Confirmed, spare: [u8]) -> Start {
+// Works out the book that a daemon would begin with, from a ledger and a spare with these bytes.
+pub fn foresee_start(contents: [u8], take confirmed: Confirmed, spare: [u8]) -> Book {
   require confirmed.size <= contents.size
 
   // It's the book that `Writer.start` claims.
@@ -268,13 +265,13 @@ pub fn foresee_start(contents: [u8], take confirmed: Confirmed, spare: [u8]) -> 
     of == old confirmed
       and tail == contents[of.size..]
       and lines == spare
-      and result.book.entries == of.book.entries + kept.entries
+      and result.entries == of.book.entries + kept.entries
   }
 
   kept = sales_to_keep(confirmed, contents[confirmed.size..], spare)
   var book = take confirmed.book
   book.join(kept.entries)
-  Start { book, size: confirmed.size + kept.lines.size }
+  book
 }
 
 spec fn are_sales_kept() -> Bool {

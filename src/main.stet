@@ -20,7 +20,7 @@ type Command =
   | history(market: cli.File)                // print every entry as CSV
   // print the totals for each of the buyers, or of the boats, as CSV
   | totals(market: cli.File, party: totals.Party, totals.Range)
-  // make a copy of BACKUP the ledger, and keep the old one
+  // make the ledger anew from BACKUP, and keep the old one
   | restore(market: cli.File, backup: cli.File)
   // kill a daemon during a made-up auction, and audit it
   | drill(new_folder: cli.File, DrillOptions)

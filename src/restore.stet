@@ -1,10 +1,11 @@
-// Makes a copy of a backup the market's ledger, and keeps the ledger that was there.
+// Makes the market's ledger anew from a backup, and keeps the ledger that was there.
 import file_details
 import io
 import unix { Stderr }
+import ./draft { Draft }
 import ./layout
-import ./ledger { Start }
-import ./recovery
+import ./ledger
+import ./recovery { Confirmed }
 
 // The backup is the very file that it would replace.
 pub data OwnLedger {}
@@ -24,16 +25,16 @@ pub data Restored { entry_count: Size, kept: Path? }
 
 // Any damage that this fails with is the backup's.
 pub fn run(market: Path, backup: Path) -> Restored {
-  // Only the ledger is saved, under the folder's lock, and only with an undamaged backup's bytes.
+  // Only the ledger is saved, under the folder's lock, and only with an undamaged backup's entries.
   claim before io.save_new(saved, bytes, _) { may_save(market, backup, saved, bytes) }
   claim before keep_and_replace(saved, _, _, bytes) { may_save(market, backup, saved, bytes) }
 
-  // An old ledger is locked too, and is only replaced if the next start lacks none of its entries.
+  // An old ledger is locked too, and is only replaced by one that lacks none of its entries.
   claim before keep_and_replace(_, file, _, bytes) {
     io.File.lock(file, _, false) returned _ and any first_lost(found, spare, next) returned none {
       io.File.read_all(file, _) returned found
         and ledger.read_spare(market) returned spare
-        and ledger.foresee_start(bytes, _, spare) returned next
+        and recovery.is_ledger_of(bytes, next.book)
     }
   }
 
@@ -72,23 +73,23 @@ pub fn run(market: Path, backup: Path) -> Restored {
   // The backup is read once, so the bytes that are judged are the ones that are saved.
   contents = file_details.open_regular_file(backup).read_all()
   confirmed = recovery.recover(contents)
-  entry_count = confirmed.book.entries.size
 
   _folder_lock = ledger.lock_folder(market)
+  spare = ledger.read_spare(market)
+  draft = Draft.of_backup(contents, confirmed, spare)
+  entry_count = draft.whole.book.entries.size
   if not io.exists(path) {
-    io.save_new(path, contents)
+    io.save_new(path, draft.contents())
     return Restored { entry_count, kept: none }
   }
 
   old_file = ledger.lock_file(market)
-  spare = ledger.read_spare(market)
-  next = ledger.foresee_start(contents, confirmed, spare)
   old_contents = old_file.read_all()
-  if first_lost(old_contents, spare, next) is some(number) { fail WouldLose { number } }
+  if first_lost(old_contents, spare, draft.whole) is some(number) { fail WouldLose { number } }
 
   kept = free_name(market)
   if layout.read_mark(old_contents) is none { warn_of_lost_mark() }
-  keep_and_replace(path, old_file, kept, contents)
+  keep_and_replace(path, old_file, kept, draft.contents())
   Restored { entry_count, kept }
 }
 
@@ -96,9 +97,15 @@ spec fn may_save(market: Path, backup: Path, saved: Path, bytes: [u8]) -> Bool {
   saved == ledger.path_in(market)
     and io.is_same_file(backup, saved) returned false
     and io.lock(_, _, false) returned _
-    and recovery.recover(bytes) returned _
+    and layout.read_mark(bytes) == bytes.size
     and any file_details.open_regular_file(opened) returned file {
-      opened == backup and io.File.read_all(file, _) returned bytes
+      opened == backup and any recovery.recover(contents) returned confirmed {
+        io.File.read_all(file, _) returned contents
+          and any Draft.contents(draft) returned _ {
+            recovery.is_ledger_of(bytes, draft.whole.book)
+              and confirmed.book.entries.is_prefix_of(draft.whole.book.entries)
+          }
+      }
     }
 }
 
@@ -158,8 +165,8 @@ fn is_still_at(path: Path, file: io.File) -> Bool {
   }
 }
 
-// The first entry of the old ledger that may have been confirmed, and that the next start lacks.
-fn first_lost(contents: [u8], spare: [u8], next: Start) -> Int? {
+// The first entry of the old ledger that may have been confirmed, and that the restored one lacks.
+fn first_lost(contents: [u8], spare: [u8], next: Confirmed) -> Int? {
   // No confirmed entry of an undamaged ledger is dropped or renumbered.
   claim if succeeds and result is none and recovery.recover(contents) returns found {
     found.book.entries.is_prefix_of(next.book.entries)
@@ -175,8 +182,8 @@ fn first_lost(contents: [u8], spare: [u8], next: Start) -> Int? {
   }
 
   present = ledger.foresee_start(contents, confirmed, spare)
-  for at, entry in present.book.entries {
-    invariant present.book.entries[..at].is_prefix_of(next.book.entries)
+  for at, entry in present.entries {
+    invariant present.entries[..at].is_prefix_of(next.book.entries)
 
     if next.book.entries.get(at) != entry { return at + 1 }
   }
@@ -184,7 +191,7 @@ fn first_lost(contents: [u8], spare: [u8], next: Start) -> Int? {
   none
 }
 
-fn first_lost_of_damaged(contents: [u8], spare: [u8], next: Start) -> Int? {
+fn first_lost_of_damaged(contents: [u8], spare: [u8], next: Confirmed) -> Int? {
   if recovery.first_intact_outside(contents, next.book) is some(number) { return number }
   if recovery.first_intact_outside(spare, next.book) is some(number) { return number }
 

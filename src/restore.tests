@@ -84,10 +84,10 @@ test "sales after the ledger's mark aren't given up, but an unfinished write is"
   expect run("market", "backup").entry_count == 1
 }
 
-test "sales after the backup's mark aren't counted, and the next start keeps them" {
+test "sales after the backup's mark are counted, and the next start has them" {
   first = ledger_after("a")
   io.save("backup", with_mark_of(first, ledger_after("b")))
-  expect run("market", "backup").entry_count == 1
+  expect run("market", "backup").entry_count == 2
   expect sell("c b") == [:recorded(3), :repeated(2)]
 }
 
@@ -99,8 +99,17 @@ test "the sales in the spare outlast a restore, which is refused if they can't f
   io.save("market/ledger", each(before_cut, []))
 
   expect run("market", "stale") fails WouldLose { .. }
-  expect run("market", "backup").entry_count == 2
+  expect run("market", "backup").entry_count == 3
   expect sell("d c") == [:recorded(4), :repeated(3)]
+}
+
+test "a spare may continue a busy backup's last batch, even with no ledger" {
+  (first, second) = (ledger_after("a"), ledger_after("b"))
+  whole = ledger_after("c")
+  io.save("backup", with_mark_of(first, second))
+  io.save("market/ledger.keeping", whole[second.size..])
+  io.remove("market/ledger")
+  expect run("market", "backup").entry_count == 3 and io.read("market/ledger") == whole
 }
 
 // Returns the backup's bytes, and the ledger's.

@@ -1,0 +1,42 @@
+// The ledger that a restore puts together in memory. Its mark covers all of its lines, so the books
+// show every entry with no daemon to start first.
+import ./layout { header_size }
+import ./ledger
+import ./recovery { Confirmed, Continuation }
+
+pub type Draft { pub readonly whole: Confirmed, lines: List<u8> }
+  claim @whole.size == header_size + @lines.size and layout.spells(@lines, 1, @whole.book.entries)
+
+// Begins with the entries that a daemon would start with, from this backup and this spare.
+pub fn Draft.of_backup(contents: [u8], take confirmed: Confirmed, spare: [u8]) -> Draft {
+  proved require header_size <= confirmed.size <= contents.size
+  proved require layout.spells(contents[header_size..confirmed.size], 1, confirmed.book.entries)
+  claim (old confirmed).book.entries.is_prefix_of(result.whole.book.entries)
+
+  kept = ledger.sales_to_keep(confirmed, contents[confirmed.size..], spare)
+  var draft = Draft { lines: contents[header_size..confirmed.size], whole: confirmed }
+  draft.keep(kept)
+
+  // Once the mark is past the backup's last batch, a start would go on to a later one in the spare.
+  draft.keep(draft.whole.continuation(spare))
+  draft
+}
+
+fn Draft.keep(edit self, kept: Continuation) {
+  proved require kept.follows(@whole.book)
+  claim @whole.book.entries == old @whole.book.entries + kept.entries
+
+  if kept.entries.is_empty() { return }
+  proof layout.lines_join(@lines, kept.lines, 1, @whole.book.entries, kept.entries)
+  @whole.book.join(kept.entries)
+  @whole.last_batch += 1
+  @whole.size += kept.lines.size
+  @lines.extend(kept.lines)
+}
+
+pub fn Draft.contents(self) -> List<u8> {
+  // It's a ledger of just these entries, with nothing after its mark.
+  claim recovery.is_ledger_of(result, @whole.book) and layout.read_mark(result) == result.size
+
+  concat([layout.title, layout.mark_line(@whole.size), @lines])
+}
