@@ -1362,3 +1362,71 @@ test "the books have a busy backup's last batch straight after the restore" {
     ]
   })
 }
+
+// "backup" has 33 entries, and the ledger has a 34th.
+fn with_one_later_sale(scene: fn()) {
+  with_backup(() => {
+    process = start_daemon()
+    for number in 4..=33 {
+      expect send("sale s{number} Freja cod 1 Dahl 20") == "confirmed {number}"
+    }
+
+    write_file("backup", ledger_text())
+    expect send(sale_c) == "confirmed 34"
+    stop(process)
+    scene()
+  })
+}
+
+fn zero_sector(at: Int) {
+  text = ledger_text()
+  write_file("market/ledger", concat([text[..at], List.filled(512, u8(0)), text[at + 512..]]))
+}
+
+type Harm = second_sector | lost_newline | unfinished_backup | first_sector
+
+test "a sale from after the backup is carried over from a damaged ledger" {
+  with_one_later_sale(() => {
+    history = run_command("history market")
+    harm = each(Harm.all)
+    match harm {
+      :second_sector | :unfinished_backup => zero_sector(512)
+      :lost_newline => _ = damage_ledger("\n3\t3\t", "x3\t3\t")
+      :first_sector => zero_sector(0)
+    }
+
+    backup = (read_file("backup") else panic("there's a backup"))
+      + if harm is :unfinished_backup { "34\t34\t20" } else { "" }
+    write_file("backup", backup)
+    damaged = ledger_text()
+
+    result = run_command(restore_command)
+    stdout = "entries restored: 34\nthe old ledger is kept in market/ledger.replaced\n"
+    if harm is :first_sector {
+      expect_warning(result, stdout)
+    } else {
+      expect result == CommandResult { stdout }
+    }
+
+    expect read_file("market/ledger.replaced") == damaged and read_file("backup") == backup
+    expect run_command("history market") == history
+    expect rows_of("totals market buyers") == [
+      "Berg,1,12.000,1140.00", "Dahl,31,40.000,800.00", "Olsen,1,41.500,7470.00",
+      ",33,93.500,9410.00",
+    ]
+
+    _ = start_daemon()
+    expect send(sale_c) == "already 34" and send("sale d Sol hake 5 Duarte 30") == "confirmed 35"
+  })
+}
+
+test "an older backup is refused if the later sale is damaged, or if nothing is" {
+  with_one_later_sale(() => {
+    if each(false, true) {
+      zero_sector(512)
+      _ = damage_ledger("\tc\tFreja", "\tc\tFreya")
+    }
+
+    expect_refusal(restore_command, 1, "the backup lacks the ledger's entry #34")
+  })
+}
