@@ -291,3 +291,45 @@ test "straight after a restore, the books and the count are what a daemon starts
   shown = entries_in_books()
   expect shown == ledger.Ledger.open("market").book().entries and restored.entry_count == shown.size
 }
+
+// Part of a batch, which may begin with a hole, as a power cut can leave it.
+data Unfinished { size: u8, hole: u8 }
+
+test "whatever befalls the part that a backup has, the restored ledger is as if nothing had" (
+  version: Version,
+  mishaps: Mishaps,
+  unfinished: Unfinished,
+) {
+  versions = every_version()
+  (backup, confirmed) = (versions[min(version, 3)], versions[3])
+  var tail = copy versions[4][confirmed.size..].first_items(unfinished.size)
+
+  // If bytes are gone, only an intact line can show where the confirmed ones end.
+  if backup != confirmed {
+    for at in 0..min(Int(unfinished.hole), tail.size) { tail[at] = 0 }
+  }
+
+  io.save("market/ledger", confirmed + tail)
+  expected = ledger_after("")
+  front = after_mishaps(confirmed[..backup.size], mishaps)
+  found = concat([front, confirmed[backup.size..], tail])
+  io.save("backup", backup)
+  io.save("market/ledger", found)
+  has_mark = layout.read_mark(found) is not none
+  if not is_damaged(found) or (not has_mark and not tail.is_empty()) { return }
+
+  // A line that was pushed past the mark may be taken for one that was never confirmed.
+  if has_mark and backup != confirmed and front.size >= confirmed.size { return }
+
+  if has_mark or found.size <= expected.size {
+    _ = run("market", "backup")
+    expect io.read("market/ledger") == expected and was_warned() == not has_mark
+  } else {
+    expect run("market", "backup") fails LongerWithoutMark {}
+  }
+}
+
+fn is_damaged(contents: [u8]) -> Bool {
+  _ = recovery.recover(contents) catch _ { return true }
+  false
+}
