@@ -1,10 +1,7 @@
 # Notes
 
 ## Open questions about the spec
-- **What should `restore` do with a backup that lacks some of the ledger's entries,** as one from
-  before the last sale does? Copying it in would drop confirmed sales and give their numbers to others,
-  against SPEC.md and rules 1, 8 and 14, which the ticket doesn't lift. So it's refused with exit code 1,
-  and README.md shows the ways on. Should it carry the later entries over, or have an option to drop them?
+None.
 
 ## Rules that must always hold
 A change, which is a void or a correction, is an entry as a sale is. All that this page says of a sale's
@@ -31,8 +28,8 @@ entry holds for a change too, except that a change has to keep rules 11 and 12 t
 16. A restore that fails or is cut short leaves the ledger as it was or the restored one, never a mixture.
     It only reports success once the restored ledger and the kept copy are on the disk.
 17. A restore never alters the backup or an earlier kept copy, and never loses the ledger that it replaces.
-18. A restore never reports success, without a warning, while the books lack an entry that the ledger it
-    replaced had confirmed.
+18. A restore never drops a confirmed entry that it can know of, and has no option to. It never reports
+    success, without a warning, while the books lack an entry that the ledger it replaced had confirmed.
 
 ## Other rules that a user would notice
 - A weight is in kilograms, above 0, with up to 3 decimal places. A price is 0 or more, with up to 2.
@@ -82,10 +79,16 @@ entry holds for a change too, except that a change has to keep rules 11 and 12 t
 - In `list`, `history` and `totals`, a name that a spreadsheet would run as a formula gets a `'` in
   front. `totals` matches and sorts names without it.
 - `--from` and `--to` take digits, from 1. If `--from` is above `--to`, no sale is in the range.
-- A restore is refused unless the daemon would then start with each of the old ledger's entries, under
-  its number. For an undamaged ledger, those are the ones that a start would keep. For a damaged one,
-  they're all the intact lines in it and in ledger.keeping, and as many bytes as its mark calls confirmed.
-  Where there's no ledger, nothing is compared.
+- For a restore, a ledger is damaged if a daemon wouldn't start on it. So one whose mark alone is torn
+  needs a backup with all that a start would keep, as any undamaged one does.
+- Two files agree on an entry if its number, id and details match. The backup's time is then the one kept.
+  They disagree if the ledger's mark doesn't fall at the end of one of the restored lines.
+- A line is carried over even if it was moved, or the newline before it is gone. One that begins beyond the
+  mark's size, right after damage, never stands in for a confirmed entry, since a failed write may have
+  left it.
+- If what follows a damaged ledger's mark is damage too, none of its intact lines is left out. After a mark
+  that's out of date, a broken last line may have been confirmed, so the backup has to cover it.
+- With a damaged ledger, each intact line in ledger.keeping has to be in the restored one too.
 - The restored ledger has the entries that a start would keep from after the backup's mark, and those in
   ledger.keeping that continue them, even if there was no ledger. Its mark covers them all, and it has no
   unfinished write. ledger.keeping is left for the next start to remove.

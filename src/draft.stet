@@ -1,10 +1,10 @@
 // The ledger that a restore puts together in memory. Its mark covers all of its lines, so the books
 // show every entry with no daemon to start first.
-import ./layout { header_size }
+import ./layout { Record, header_size }
 import ./ledger
 import ./recovery { Confirmed, Continuation }
 
-pub type Draft { pub readonly whole: Confirmed, lines: List<u8> }
+pub type Draft { pub readonly whole: Confirmed, pub readonly lines: List<u8> }
   claim @whole.size == header_size + @lines.size and layout.spells(@lines, 1, @whole.book.entries)
 
 // Begins with the entries that a daemon would start with, from this backup and this spare.
@@ -32,6 +32,36 @@ fn Draft.keep(edit self, kept: Continuation) {
   @whole.last_batch += 1
   @whole.size += kept.lines.size
   @lines.extend(kept.lines)
+}
+
+// Adds a line if it's intact, and its entry can be the next one.
+pub fn Draft.add_if_next(edit self, line: [u8]) {
+  require line.find('\n') == line.size - 1
+  claim (old @whole.book.entries).is_prefix_of(@whole.book.entries)
+    and @whole.size >= old @whole.size
+
+  record = Record.read(line) else return
+  spec earlier = @whole.book.entries
+  if recovery.admit_next(edit @whole.book, record) is not none { return }
+  proof layout.one_line_spells(line, record.number, record.entry)
+  proof layout.lines_join(@lines, line, 1, earlier, [record.entry])
+  @whole.last_batch = record.batch
+  @whole.size += line.size
+  @lines.extend(line)
+}
+
+pub fn Draft.next_number(self) -> Int { @whole.book.entries.size + 1 }
+
+// Whether a mark of this size would cover whole lines.
+pub fn Draft.has_line_end_at(self, size: Size) -> Bool {
+  size == header_size or @lines.get(size - header_size - 1) == '\n'
+}
+
+// How many entries a mark of this size would cover.
+pub fn Draft.count_within(self, size: Size) -> Int {
+  require size >= header_size
+
+  @lines.first_items(size - header_size).count(byte => byte == '\n')
 }
 
 pub fn Draft.contents(self) -> List<u8> {

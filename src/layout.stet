@@ -19,6 +19,9 @@ const mark_label = "confirmed to byte "
 const mark_digits = 20
 pub const header_size = title.size + mark_label.size + mark_digits + checked_line.overhead
 
+// No record's line is longer.
+pub const max_line_size = 1024
+
 // The sales of one batch were written together, and have the same `batch` and `time`.
 pub data Record { number: Size, batch: Size, time: Moment, entry: Entry }
 

@@ -11,6 +11,14 @@ test "a record reads back" (number: Size, batch: Size, seconds: u32, entry: Entr
   expect Record.read(record.line()) == record
 }
 
+test "the longest record fits in the longest line" {
+  (name, most) = (sale.Name("n".repeat(200)), Int.max_value())
+  largest = Sale.from_fields([name, name, "9223372036854775.807", name, "92233720368547758.07"])
+  entry = Entry { id: sale.Id("i".repeat(64)), action: :correct(most, largest) }
+  record = Record { number: 1 << 56, batch: 1 << 56, time: Moment.epoch() + 1us, entry }
+  expect record.line().size <= max_line_size
+}
+
 // Ledgers that are already on disk depend on these bytes.
 test "the layout doesn't change" {
   cod = Sale { boat: "Marie", species: "cod", weight: 41.5, buyer: "Olsen", price: 180 }

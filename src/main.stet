@@ -10,6 +10,7 @@ import ./ledger
 import ./listing
 import ./recovery
 import ./restore
+import ./salvage
 import ./totals
 
 // Keeps the sales ledger of a fish auction. MARKET is the folder for the ledger and its socket.
@@ -99,11 +100,11 @@ fn restore_ledger(market: Path, backup: Path) -> u8 {
       recovery.Damage(damage) => report(exit_damaged, damage.describe("backup"))
       restore.OwnLedger(_) => report(1, "the backup is the market's own ledger")
       restore.LinkToKeptCopy(_) => report(1, "the ledger is a link to an earlier kept copy")
-      restore.WouldLose(entry) => {
+      salvage.WouldLose(entry) => {
         problem = "the backup lacks the ledger's entry #{entry.number}"
         report(1, "{problem}, which a clerk may have seen confirmed. {advice}")
       }
-      restore.LongerWithoutMark(_) => {
+      salvage.LongerWithoutMark(_) => {
         problem = "the ledger's mark can't be read, and it's longer than the restored one would be"
         report(1, "{problem}, so it may have confirmed later entries. {advice}")
       }

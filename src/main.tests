@@ -1244,16 +1244,6 @@ test "a backup may end with an unfinished write" {
   })
 }
 
-test "a backup from before a confirmed sale is refused, whether or not the ledger is damaged" {
-  with_backup(() => {
-    process = start_daemon()
-    expect send(sale_c) == "confirmed 4"
-    stop(process)
-    if each(false, true) { _ = damage_ledger() }
-    expect_refusal(restore_command, 1, "the backup lacks the ledger's entry #4")
-  })
-}
-
 test "wherever a restore is killed or its disk fails, nothing is lost, and the next one works" {
   with_backup(() => {
     whole = ledger_text()
@@ -1428,5 +1418,21 @@ test "an older backup is refused if the later sale is damaged, or if nothing is"
     }
 
     expect_refusal(restore_command, 1, "the backup lacks the ledger's entry #34")
+  })
+}
+
+test "wherever a restore is stopped, the sale that it carries over is in the ledger" {
+  with_backup(() => {
+    confirm([sale_c])
+    whole = ledger_text()
+    damaged = damage_ledger()
+    result = simulate(() => run_command(restore_command))
+    restart_after_power_loss()  // This may undo a restore whose last flush failed.
+    if result.exit_code != 0 and ledger_text() == damaged {
+      expect run_command(restore_command).exit_code == 0
+    }
+
+    expect ledger_text() == whole and read_file("market/ledger.replaced") == damaged
+    expect run_command(restore_command).exit_code == 1  // The ledger is no longer damaged.
   })
 }

@@ -15,6 +15,11 @@ pub data Reading { intact: Confirmed, damage: Damage? }
 // Entries that directly continue a ledger, and their lines.
 pub data Continuation { entries: List<Entry>, lines: List<u8> }
 
+// An intact entry's line, which begins at byte `at` of a file that may be damaged.
+pub data Line { at: Size, bytes: [u8], number: Size }
+
+pub fn Line.end(self) -> Size { @at + @bytes.size }
+
 pub table Flaw | text: Str {
   no_title     | "it doesn't begin as a ledger of format 1 does"
   cut_short    | "the file ends before its confirmed sales do"
@@ -131,7 +136,7 @@ fn unreadable(contents: [u8], offset: Size, flaw: Flaw) -> Reading {
 }
 
 // Adds the record to the book, or returns why it can't be the next one.
-fn admit_next(edit book: Book, record: Record) -> Flaw? {
+pub fn admit_next(edit book: Book, record: Record) -> Flaw? {
   claim (result is none)
     == (record.number == old book.entries.size + 1 and can_follow(old book.entries, record.entry))
   claim book.entries
@@ -270,11 +275,41 @@ pub fn first_intact_outside(bytes: [u8], book: Book) -> Int? {
   while first_line(bytes[at..]) is some(line) {
     invariant at <= bytes.size and has_intact_lines(book, bytes, at)
 
-    if Record.read(line) is some(record) and book.entries.get(record.number - 1) != record.entry {
+    if record_ending(line) is some((_, record))
+        and book.entries.get(record.number - 1) != record.entry {
       return record.number
     }
 
     at += line.size
+  }
+
+  none
+}
+
+// The lines of the undamaged records, whatever lies between them.
+pub fn intact_lines(bytes: [u8]) -> List<Line> {
+  var lines = List<Line>(), at: Size = 0
+  while first_line(bytes[at..]) is some(line) {
+    if record_ending(line) is some((start, record)) {
+      lines.push(Line { at: at + start, bytes: line[start..], number: record.number })
+    }
+
+    at += line.size
+  }
+
+  lines
+}
+
+// The record that a line ends with, and where it starts. That's partway through the line if damage
+// took the newline before it.
+fn record_ending(line: [u8]) -> (Size, Record)? {
+  claim if Record.read(line) is some(record) { result == (0, record) }
+
+  if Record.read(line) is some(record) { return (0, record) }
+  for start in max(line.size - layout.max_line_size, 1)..line.size {
+    if line[start].is_digit() and Record.read(line[start..]) is some(record) {
+      return (start, record)
+    }
   }
 
   none

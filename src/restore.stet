@@ -5,20 +5,14 @@ import unix { Stderr }
 import ./draft { Draft }
 import ./layout
 import ./ledger
-import ./recovery { Confirmed }
+import ./recovery
+import ./salvage
 
 // The backup is the very file that it would replace.
 pub data OwnLedger {}
 
 // The ledger is a symbolic link to an earlier kept copy, which a save would replace.
 pub data LinkToKeptCopy {}
-
-// The ledger has an entry with this number, and the backup has none or another.
-pub data WouldLose { number: Int }
-
-// The ledger is damaged and has no mark to read, and the bytes that it has over the restored one
-// may have been entries.
-pub data LongerWithoutMark {}
 
 // `kept` is where the old ledger is, if there was one.
 pub data Restored { entry_count: Size, kept: Path? }
@@ -31,11 +25,12 @@ pub fn run(market: Path, backup: Path) -> Restored {
 
   // An old ledger is locked too, and is only replaced by one that lacks none of its entries.
   claim before keep_and_replace(_, file, _, bytes) {
-    io.File.lock(file, _, false) returned _ and any first_lost(found, spare, next) returned none {
-      io.File.read_all(file, _) returned found
-        and ledger.read_spare(market) returned spare
-        and recovery.is_ledger_of(bytes, next.book)
-    }
+    io.File.lock(file, _, false) returned _
+      and any salvage.complete(_, found, spare) returned draft {
+        io.File.read_all(file, _) returned found
+          and ledger.read_spare(market) returned spare
+          and recovery.is_ledger_of(bytes, draft.whole.book)
+      }
   }
 
   // Only a mark can show that no entry is gone from the end, so without one there's a warning.
@@ -76,21 +71,20 @@ pub fn run(market: Path, backup: Path) -> Restored {
 
   _folder_lock = ledger.lock_folder(market)
   spare = ledger.read_spare(market)
-  draft = Draft.of_backup(contents, confirmed, spare)
-  entry_count = draft.whole.book.entries.size
+  from_backup = Draft.of_backup(contents, confirmed, spare)
   if not io.exists(path) {
-    io.save_new(path, draft.contents())
-    return Restored { entry_count, kept: none }
+    io.save_new(path, from_backup.contents())
+    return Restored { entry_count: from_backup.whole.book.entries.size, kept: none }
   }
 
   old_file = ledger.lock_file(market)
   old_contents = old_file.read_all()
-  if first_lost(old_contents, spare, draft.whole) is some(number) { fail WouldLose { number } }
+  draft = salvage.complete(from_backup, old_contents, spare)
 
   kept = free_name(market)
   if layout.read_mark(old_contents) is none { warn_of_lost_mark() }
   keep_and_replace(path, old_file, kept, draft.contents())
-  Restored { entry_count, kept }
+  Restored { entry_count: draft.whole.book.entries.size, kept }
 }
 
 spec fn may_save(market: Path, backup: Path, saved: Path, bytes: [u8]) -> Bool {
@@ -163,45 +157,6 @@ fn is_still_at(path: Path, file: io.File) -> Bool {
   } catch _ {
     false
   }
-}
-
-// The first entry of the old ledger that may have been confirmed, and that the restored one lacks.
-fn first_lost(contents: [u8], spare: [u8], next: Confirmed) -> Int? {
-  // No confirmed entry of an undamaged ledger is dropped or renumbered.
-  claim if succeeds and result is none and recovery.recover(contents) returns found {
-    found.book.entries.is_prefix_of(next.book.entries)
-  }
-
-  // Nor is any intact line of a damaged one.
-  claim if succeeds and result is none and recovery.recover(contents) fails _ {
-    recovery.has_intact_lines(next.book, contents, contents.size)
-  }
-
-  confirmed = recovery.recover(contents) catch _ {
-    return first_lost_of_damaged(contents, spare, next)
-  }
-
-  present = ledger.foresee_start(contents, confirmed, spare)
-  for at, entry in present.entries {
-    invariant present.entries[..at].is_prefix_of(next.book.entries)
-
-    if next.book.entries.get(at) != entry { return at + 1 }
-  }
-
-  none
-}
-
-fn first_lost_of_damaged(contents: [u8], spare: [u8], next: Confirmed) -> Int? {
-  if recovery.first_intact_outside(contents, next.book) is some(number) { return number }
-  if recovery.first_intact_outside(spare, next.book) is some(number) { return number }
-
-  // The mark still tells of a confirmed entry whose own line is damaged or gone.
-  confirmed_size = layout.read_mark(contents) else {
-    if contents.size > next.size { fail LongerWithoutMark {} }
-    return none
-  }
-
-  if confirmed_size > next.size { next.book.entries.size + 1 } else { none }
 }
 
 // The first name for a kept copy that isn't taken.

@@ -4,6 +4,7 @@ import unix { FakeStderr }
 import ./book { Verdict }
 import ./listing
 import ./sale { Entry, Sale }
+import ./salvage { LongerWithoutMark, WouldLose }
 
 with Fs, Disk, FileInfo, FileControl = FakeDisk.new(), Log = FakeLog.new()
 with Stderr = FakeStderr {}
@@ -23,9 +24,10 @@ fn ledger_after(ids: Str) -> List<u8> {
 
 fn with_mark_of(earlier: [u8], later: [u8]) -> List<u8> { concat([earlier, later[earlier.size..]]) }
 
-test "wherever a ledger is damaged, a backup is restored just if it has every confirmed sale" {
+test "wherever a ledger is damaged, it's restored just if one file or the other has each sale" {
   set_time_limit(120s)
-  io.save("stale", ledger_after("a"))
+  stale = ledger_after("a")
+  io.save("stale", stale)
   whole = ledger_after("b")
   io.save("backup", whole)
 
@@ -39,10 +41,17 @@ test "wherever a ledger is damaged, a backup is restored just if it has every co
 
   io.save("market/ledger", damaged)
 
-  expect run("market", "stale") fails WouldLose { number: 2 }
-  expect io.list_names("market") == ["ledger"]
-  expect run("market", "backup").entry_count == 2
-  expect was_warned() == (layout.title.size <= at < layout.header_size)
+  // A torn mark alone isn't damage, since a daemon starts with it.
+  is_mark_torn = damaged.size == whole.size and layout.title.size <= at < layout.header_size
+  if damaged.size == whole.size and at < stale.size and not is_mark_torn {
+    expect run("market", "stale").entry_count == 2
+  } else {
+    expect run("market", "stale") fails WouldLose { number: 2 }
+    expect io.list_names("market") == ["ledger"]
+    expect run("market", "backup").entry_count == 2
+  }
+
+  expect was_warned() == is_mark_torn
   expect io.read("market/ledger") == whole and io.read("market/ledger.replaced") == damaged
 }
 
@@ -75,13 +84,87 @@ test "a restore that can't give its warning changes nothing" {
 test "sales after the ledger's mark aren't given up, but an unfinished write is" {
   first = ledger_after("a")
   io.save("backup", first)
-  for later in [ledger_after("b"), ledger_after("c")] {
-    io.save("market/ledger", with_mark_of(first, later))
-    expect run("market", "backup") fails WouldLose { number: 2 }
-  }
+  io.save("market/ledger", with_mark_of(first, ledger_after("b")))
+  expect run("market", "backup") fails WouldLose { number: 2 }
 
   io.save("market/ledger", first + "2\t2\t20".bytes)
   expect run("market", "backup").entry_count == 1
+}
+
+// Damages the line of the sale with this id, and keeps its size.
+fn spoil(contents: [u8], id: Str) -> List<u8> { contents.replace("\t{id}\tMarie", "\t{id}\tMaria") }
+
+test "after a mark that's out of date, every sale is carried over, and a broken one is a refusal" {
+  first = ledger_after("a")
+  _ = sell("b") + sell("c")
+  whole = ledger_after("d")
+  stale = with_mark_of(first, whole)
+  io.save("backup", first)
+  for (broken, number) in [
+    (spoil(stale, "b"), 2),
+    (spoil(stale, "d"), 4),
+    (copy stale[..stale.size - 1], 4),
+  ] {
+    io.save("market/ledger", broken)
+    expect run("market", "backup") fails WouldLose { number: named } and named == number
+  }
+
+  io.save("market/ledger", stale)
+  expect run("market", "backup").entry_count == 4 and io.read("market/ledger") == whole
+
+  io.save("backup", whole)
+  io.save("market/ledger", spoil(stale, "d"))
+  expect run("market", "backup").entry_count == 4 and not was_warned()
+}
+
+test "a torn batch that both files end with is left out, though a line of it is intact" {
+  first = ledger_after("a")
+  torn = spoil(with_mark_of(first, ledger_after("b c")), "b")
+  io.save("backup", torn)
+  io.save("market/ledger", spoil(torn, "a"))
+  expect run("market", "backup").entry_count == 1 and io.read("market/ledger") == first
+}
+
+test "lines that were moved or repeated are put back in order" {
+  io.save("backup", ledger_after("a"))
+  whole = ledger_after("b c")
+  lines = whole.utf8_lossy().lines().map(line => "{line}\n")
+  order = each<List<Int>>(
+    [0, 1, 2, 4, 3],
+    [0, 1, 4, 3, 2],
+    [0, 1, 2, 2, 2, 3, 4],
+    [0, 1, 2, 3, 4, 4],
+    [0, 1, 2, 3, 4, 0, 1, 2, 3, 4],
+  )
+  io.save("market/ledger", order.map(at => lines[at]).join(""))
+  expect run("market", "backup").entry_count == 3 and io.read("market/ledger") == whole
+}
+
+test "a damaged ledger is refused if a line or its mark shows that the backup is another market's" {
+  _ = sell("a x c", "other") + sell("a long-id", "longer")
+  whole = ledger_after("a b")
+  io.save("market/ledger", each(spoil(whole, "a"), whole.replace("\n2\t", "x2\t")))
+  expect run("market", "other/ledger") fails WouldLose { number: 2 }
+  io.save("market/ledger", spoil(whole, "b"))
+  expect run("market", "longer/ledger") fails WouldLose { number: 2 }
+}
+
+test "a line after the mark doesn't stand in for a confirmed one that's damaged" {
+  first = ledger_after("a")
+  io.save("backup", first)
+  never_confirmed = ledger_after("x")[first.size..]
+  io.save("market/ledger", first)
+  io.save("market/ledger", spoil(ledger_after("b"), "b") + never_confirmed)
+  expect run("market", "backup") fails WouldLose { number: 2 }
+}
+
+test "the spare's sales are carried over after a damaged ledger's" {
+  io.save("backup", ledger_after("a"))
+  before_cut = ledger_after("b")
+  whole = ledger_after("c")
+  io.save("market/ledger.keeping", whole[before_cut.size..])
+  io.save("market/ledger", spoil(each(before_cut, spoil(whole, "c")), "a"))
+  expect run("market", "backup").entry_count == 3 and io.read("market/ledger") == whole
 }
 
 test "sales after the backup's mark are counted, and the next start has them" {

@@ -112,11 +112,25 @@ def check_restore(count):
     assert subprocess.check_output(command, text=True).startswith(f"entries restored: {count}\n")
 
 
+# The backup has the first three entries, and all the rest are carried over.
+def check_carry_over(count):
+    with open("market/ledger", "r+b") as ledger:
+        whole = ledger.read()
+        ledger.seek(100)
+        ledger.write(bytes(200))
+
+    printed = subprocess.run([PROGRAM, "restore", "market", "early"], capture_output=True, text=True)
+    assert printed.stdout.startswith(f"entries restored: {count}\n") and not printed.stderr, printed
+    with open("market/ledger", "rb") as ledger:
+        assert ledger.read() == whole
+
+
 daemon = start_daemon()
 try:
     check_client_that_stops_reading()
     check_failed_write(daemon)
     check_longest_entry()
+    shutil.copy("market/ledger", "early")
     confirmed = check_crowd()
     daemon.kill()
     daemon.wait()
@@ -125,6 +139,7 @@ try:
     daemon.kill()
     daemon.wait()
     check_restore(len(confirmed) + 3)
+    check_carry_over(len(confirmed) + 3)
     daemon = start_daemon()
     check_books(confirmed)
 finally:
