@@ -13,9 +13,8 @@ STEPS = re.findall(r"\n\n((?: {4,}\S.*\n)+)", SECTION)
 running = []
 
 
-def run(*arguments, typed=""):
-    command = [PROGRAM, *arguments]
-    return subprocess.run(command, input=typed, capture_output=True, text=True, timeout=60)
+def run(*arguments):
+    return subprocess.run([PROGRAM, *arguments], input="", capture_output=True, text=True, timeout=60)
 
 
 def start(*arguments):
@@ -38,12 +37,6 @@ def start_daemon():
     wait_for(start("serve", "market"), "ready")
 
 
-def confirm(*lines):
-    start_daemon()
-    assert run("clerk", "market", "ann", typed="".join(f"{line}\n" for line in lines)).returncode == 0
-    stop_all()
-
-
 # Types a line while no daemon answers, and leaves the client running.
 def leave_waiting(desk, line):
     client = start("clerk", "market", desk)
@@ -51,38 +44,86 @@ def leave_waiting(desk, line):
     wait_for(client, "saved")
 
 
-def follow(step):
-    return subprocess.run(["sh", "-c", step], capture_output=True, text=True, timeout=60).stdout
-
-
-def check_steps():
-    confirm(
-        "Marie, cod, 415, Olsen, 180",
-        "Havbris, ling, 12, Berg, 95",
-        "correct 1, Marie, cod, 41.5, Olsen, 180",
-    )
-    shutil.copy("market/ledger", "backup")
-    history = run("history", "market").stdout
-    confirm("Freja, cod, 10, Dahl, 20")
-    ledger = Path("market/ledger")
-    ledger.write_text(ledger.read_text().replace("Freja", "Freya"))
-    leave_waiting("ann", "void 4")
-    leave_waiting("bob", "Sol, hake, 5, Duarte, 30")
+# If `stays_waiting`, the desk is left as by a client that was stopped before the answer came.
+def confirm(line, stays_waiting=False):
+    leave_waiting("ann", line)
     stop_all()
-    assert run("restore", "market", "backup").returncode == 1
+    waiting = {path: path.read_bytes() for path in Path("ann").glob("*.waiting")}
+    start_daemon()
+    assert run("clerk", "market", "ann").returncode == 0
+    stop_all()
+    for path, contents in waiting.items() if stays_waiting else []:
+        path.write_bytes(contents)
 
-    shown = "".join(follow(step) for step in STEPS)
+
+# Returns what the steps print. The operator stops the clients if told that a desk is in use.
+def follow_steps():
+    shown = ""
+    for step in STEPS:
+        shown += subprocess.run(["sh", "-c", step], stdout=subprocess.PIPE, text=True, timeout=60).stdout
+        if "still in use: bob" in shown:
+            stop_all()
+
+    return shown
+
+
+# `places` has a word of each waiting entry, and the ledgers that should be shown to have its id.
+def check_given_up(history, places):
+    assert run("restore", "market", "backup").returncode == 1
+    shown = follow_steps()
     start_daemon()
     for desk in ["bob", "ann"]:
         run("clerk", "market", desk)
 
     assert run("history", "market").stdout == history, run("history", "market").stdout
-    assert "\tvoid\t4\t" in shown and "\tSol\thake\t5.000\tDuarte\t30.00\t" in shown, shown
+    for word, ledgers in places.items():
+        [id] = re.findall(rf"\.waiting:([\w-]+)\t.*{word}", shown)
+        assert re.findall(rf"^(\S*ledger):.*\t{id}\t", shown, re.M) == ledgers, shown
 
 
-os.mkdir("out")
-os.symlink(PROGRAM, "out/fishledger")
-try:
-    check_steps()
-finally:
+def damage_ledger():
+    ledger = Path("market/ledger")
+    ledger.write_text(ledger.read_text().replace("Freja", "Freya"))
+
+
+def take_backup():
+    shutil.copy("market/ledger", "backup")
+    return run("history", "market").stdout
+
+
+def check_waiting_void():
+    confirm("Marie, cod, 415, Olsen, 180")
+    confirm("Havbris, ling, 12, Berg, 95")
+    confirm("correct 1, Marie, cod, 41.5, Olsen, 180")
+    history = take_backup()
+    confirm("Freja, cod, 10, Dahl, 20")
+    damage_ledger()
+    leave_waiting("ann", "void 4")
+    leave_waiting("bob", "Sol, hake, 5, Duarte, 30")
     stop_all()
+    check_given_up(history, {"void\t4": [], "Duarte": []})
+
+
+# An entry may be in the backup, be damaged or intact after it, or never have been sent. Bob's
+# client is still running.
+def check_every_kind_of_waiting_entry():
+    confirm("Marie, cod, 415, Olsen, 180", stays_waiting=True)
+    history = take_backup()
+    confirm("Freja, cod, 10, Dahl, 20", stays_waiting=True)
+    confirm("correct 2, Havbris, ling, 12, Berg, 95", stays_waiting=True)
+    damage_ledger()
+    leave_waiting("bob", "void 1")
+    restored, old = "market/ledger", "given-up/market/ledger"
+    check_given_up(history, {"Olsen": [restored, old], "Dahl": [old], "Berg": [old], "void": []})
+
+
+for check in [check_every_kind_of_waiting_entry, check_waiting_void]:
+    os.makedirs(f"{check.__name__}/out")
+    os.chdir(check.__name__)
+    os.symlink(PROGRAM, "out/fishledger")
+    try:
+        check()
+    finally:
+        stop_all()
+
+    os.chdir("..")
