@@ -68,7 +68,8 @@ entry holds for a change too, except that a change has to keep rules 11 and 12 t
   does a second mark, or a whole sale right after the mark that isn't the next one. `list` reports
   the same damage as the daemon, after printing the sales before it.
 - If the ledger is missing at startup, the daemon starts a new one and logs that. Retries are only
-  recognized within one ledger, so empty the desks by letting the clients finish before you move it.
+  recognized within one ledger, so let the clients finish before you move it. If they can't, move their
+  desks aside too, as README.md's steps for giving up later entries do.
 - A client is cut off if it reads nothing for 5 s while a reply is stuck, or is silent for 60 s.
   When the daemon has no room for a new connection, it cuts off one that has been silent for 5 s.
 - A daemon that has lost its socket closes its open connections as it listens again, and their clients
