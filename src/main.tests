@@ -1436,3 +1436,82 @@ test "wherever a restore is stopped, the sale that it carries over is in the led
     expect run_command(restore_command).exit_code == 1  // The ledger is no longer damaged.
   })
 }
+
+const typed_stale_correction = "correct 1, Marie, cod, 4.15, Olsen, 180\n"
+const first_set_aside = "ann/0000000001.set-aside"
+
+fn tells_of_correction(output: Str) -> Bool {
+  output.lines().any(line => {
+    (line.starts_with("refused: ") or line.starts_with("set aside: "))
+      and line.contains(": correct #1 to 4.150 kg of cod")
+      and line.ends_with("kept in {first_set_aside}")
+  })
+}
+
+// Ann's client has ended, after printing this. The daemon is running.
+fn expect_told_of_correction(first_output: Str, has_ended_itself: Bool) {
+  second = run_command("clerk market ann")
+  if not tells_of_correction(first_output) {
+    expect tells_of_correction(second.stdout) and second.exit_code == 1
+  } else if has_ended_itself {
+    expect second == CommandResult {}
+  } else {
+    expect not second.stdout.contains("waiting: ")
+  }
+
+  expect read_file(first_set_aside) is some(kept) and kept.contains("\t4.150\t")
+  expect run_command("clerk market ann") == CommandResult {} and recorded_ids().size == 3
+}
+
+test "wherever a client is killed, its clerk is told of a refused correction" {
+  with_backup(() => {
+    client = start_command("clerk market ann", piped_input: typed_stale_correction.bytes)
+    wait(1s)
+    client.signal(:kill)
+    _ = start_daemon()
+
+    operation = each(1..=80)
+    next = start_command("clerk market ann")
+    next.close_input()
+    (_, killed) = sim.pause_at_file_operation(
+      operation,
+      1m,
+      () => next.wait_for_exit(1m),
+      _ => next.signal(:kill),
+    )
+    if operation == 80 { expect killed is none }  // So no operation was left out.
+    expect_told_of_correction(next.stdout(), killed is none)
+  })
+}
+
+test "a refusal that can't be printed is told by the next run" {
+  with_backup(() => {
+    client = start_command("clerk market ann", piped_input: typed_stale_correction.bytes)
+    wait(1s)
+    client.close_output()
+    _ = start_daemon()
+    expect client.wait_for_exit(1m) == 1
+    expect_told_of_correction(client.stdout(), true)
+  })
+}
+
+test "damage on the desk that can't be printed is told by the next run" {
+  scenarios.run(main, autostart: false, () => {
+    client = start_command("clerk market ann", piped_input: "Freja, cod, 10, Dahl, 20\n".bytes)
+    wait(1s)
+    client.signal(:kill)
+    saved = read_file("ann/0000000001.waiting") else panic("it's saved")
+    write_file("ann/0000000001.waiting", saved.replace("Freja", "Freya"))
+
+    unheard = start_command("clerk market ann")
+    unheard.close_output()
+    expect unheard.wait_for_exit(1m) == 1
+    expect run_command("clerk market ann") == CommandResult {
+      exit_code: 1,
+      stdout: "damaged: an entry can't be read, and is kept in {first_set_aside}\n",
+    }
+
+    expect run_command("clerk market ann") == CommandResult {}
+    expect read_file(first_set_aside) == saved.replace("Freja", "Freya")
+  })
+}
