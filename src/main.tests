@@ -1515,3 +1515,42 @@ test "damage on the desk that can't be printed is told by the next run" {
     expect read_file(first_set_aside) == saved.replace("Freja", "Freya")
   })
 }
+
+test "whichever flush fails, a clerk is told of a refused correction, and only by one run" {
+  with_backup(() => {
+    _ = start_daemon()
+    flushes = each(0..=16)
+    set_disk_fault(:error_after(flushes), optional: true)
+    first = run_command("clerk market ann", input: typed_stale_correction)
+    set_disk_fault(:ok)
+    if flushes == 16 { expect first.stderr == "" }  // So no flush was left out.
+    expect first.exit_code == 1
+    if first.stdout.starts_with("saved: ") { expect_told_of_correction(first.stdout, true) }
+  })
+}
+
+test "whatever fails, each entry that a clerk saw saved is shown as confirmed or as set aside" {
+  with_daemon(() => {
+    write_file("ann/0000000001.waiting", "rubbish")
+    first = simulate(() => {
+      client = start_command("clerk market ann", piped_input: "void 9\n{typed_cod}".bytes)
+      client.close_input()
+      _ = client.wait_for_exit(20s)
+      client
+    })
+
+    _ = first.wait_for_exit(1m)
+    second = run_command("clerk market ann")
+    output = first.stdout() + second.stdout
+    expect output.contains("damaged: an entry can't be read, and is kept in {first_set_aside}\n")
+    answers =
+      ["confirmed #", "refused: ", "set aside: "].flat_map(word => lines_starting(output, word))
+    for line in lines_starting(output, "saved: ") {
+      expect answers.any(answer => answer.contains(line.trim_prefix("saved")))
+    }
+
+    if first.stdout().contains("refused: ") { expect not second.stdout.contains("waiting: void") }
+    expect second.exit_code == if second.stdout.contains("kept in ") { 1 } else { 0 }
+    expect run_command("clerk market ann") == CommandResult {}
+  })
+}
