@@ -30,6 +30,8 @@ entry holds for a change too, except that a change has to keep rules 11 and 12 t
 17. A restore never alters the backup or an earlier kept copy, and never loses the ledger that it replaces.
 18. A restore never drops a confirmed entry that it can know of, and has no option to. It never reports
     success, without a warning, while the books lack an entry that the ledger it replaced had confirmed.
+19. Every entry that a clerk saw saved is, in the end, shown as confirmed or as set aside. One that was
+    shown as refused is never sent again.
 
 ## Other rules that a user would notice
 - A weight is in kilograms, above 0, with up to 3 decimal places. A price is 0 or more, with up to 2.
@@ -52,6 +54,9 @@ entry holds for a change too, except that a change has to keep rules 11 and 12 t
 - An entry that's damaged on the desk, or that the daemon refuses, is kept there as N.set-aside, or
   if that's taken as N.2.set-aside and so on, and the clerk is told where. That, or a mistyped line,
   makes the client exit with 1 once the other entries are confirmed.
+- An empty file with `.untold` added to that name stays until the clerk has been told. A later run that
+  finds one says what was set aside, but not the daemon's reason. A run that's stopped before it has moved
+  a refused entry leaves it waiting, and it's sent again.
 - A client that can't save an entry, or can't open one that's waiting, stops at once. It ignores
   files on the desk that aren't its own.
 - After a failed write or flush, the daemon answers `failed` and stays up. Before the next batch it

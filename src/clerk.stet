@@ -8,7 +8,7 @@ import streams
 import system
 import tasks
 import uuid
-import ./desk { Desk, Saved }
+import ./desk { Aside, Desk, Saved }
 import ./protocol { Reply }
 import ./sale { Action, Entry, Id, Replaced, byte_order_mark }
 
@@ -39,12 +39,34 @@ pub fn run(market: Path, folder: Path) -> Bool {
 
   // An entry only leaves the desk if it's answered, or if it can't be read.
   claim never uses Desk.forget except [deliver]
-  claim never uses files except [files.read, Desk.open, Desk.save, Desk.forget, Desk.set_aside]
+  claim never uses files except [
+    files.read,
+    Desk.open,
+    Desk.save,
+    Desk.forget,
+    Desk.set_aside,
+    tell,
+  ]
+
+  // The clerk hears of all that an earlier run left untold, and the run then counts as a failure.
+  claim if succeeds {
+    any Desk.untold(_) returned found {
+      (found.is_empty() or not result)
+        and every untold in found { tell(untold.aside, _) returned _ }
+    }
+  }
 
   desk = Desk.open(folder)
   leftovers = desk.leftovers()
-  for place in leftovers.damaged {
-    say("damaged: an entry can't be read, and is kept in {desk.set_aside(place).display()}")
+  for place in leftovers.damaged { _ = desk.set_aside(place) }
+  all_untold = desk.untold()
+  for at, untold in all_untold {
+    invariant every earlier in all_untold[..at] { tell(earlier.aside, _) returned _ }
+
+    tell(untold.aside, match untold.entry {
+      some(entry) => "set aside: {entry.action.describe()}: the daemon refused it. It's"
+      none => "damaged: an entry can't be read, and is"
+    })
   }
 
   with Unsent = queue.Queue<Saved>.new(system.no_limit) {
@@ -57,7 +79,7 @@ pub fn run(market: Path, folder: Path) -> Bool {
 
     (all_saved, all_confirmed) =
       tasks.all(() => take_entries(desk, leftovers.last_place), () => send_entries(market, desk))
-    all_saved and all_confirmed and leftovers.damaged.is_empty()
+    all_saved and all_confirmed and all_untold.is_empty()
   }
 }
 
@@ -168,8 +190,15 @@ fn deliver(market: Path, desk: Desk, saved: Saved) -> Bool {
   }
 
   claim if succeeds {
-    if result { Desk.forget returned _ } else { Desk.set_aside returned _ }
+    if result {
+      Desk.forget returned _
+    } else {
+      any Desk.set_aside(_, _) returned aside { tell(aside, _) returned _ }
+    }
   }
+
+  // It's no longer waiting by the time that it's shown as refused.
+  claim before tell(aside, _) { Desk.set_aside(_, saved.place) returned aside }
 
   var has_warned = false
   loop {
@@ -186,13 +215,24 @@ fn deliver(market: Path, desk: Desk, saved: Saved) -> Bool {
         return true
       }
       :refused(reason) => {
-        kept = desk.set_aside(saved.place)
-        say("refused: {saved.entry.action.describe()}: {reason}. It's kept in {kept.display()}")
+        aside = desk.set_aside(saved.place)
+        tell(aside, "refused: {saved.entry.action.describe()}: {reason}. It's")
         return false
       }
       :failed(reason) => wait_to_retry(reason, pause_after_failure, edit has_warned)
     }
   }
+}
+
+// Says where an entry that was set aside is kept, after the words in `opening`.
+fn tell(aside: Aside, opening: Str) {
+  // Its flag only goes once the line is out.
+  claim before Aside.mark_told(told) { told.flag == aside.flag and io.write_stdout returned _ }
+  claim if succeeds { Aside.mark_told returned _ }
+  claim never uses files except [Aside.mark_told]
+
+  say("{opening} kept in {aside.kept.display()}")
+  as_cleanup(() => aside.mark_told())  // The other task may have failed meanwhile.
 }
 
 fn wait_to_retry(trouble: Str, pause: Duration, edit has_warned: Bool) {

@@ -1,5 +1,6 @@
 // A clerk's own folder, which has a file for each entry that the daemon hasn't answered yet. The
-// files are numbered in the order that they were entered.
+// files are numbered in the order that they were entered. An entry that's set aside has an empty
+// file beside it, its flag, until the clerk has been told.
 import io
 import ./checked_line
 import ./sale { Entry }
@@ -13,6 +14,12 @@ pub data Saved { place: Int, entry: Entry }
 
 // What an earlier run left: the entries to send again, and the files that hold no entry.
 pub data Leftovers { waiting: List<Saved> = [], damaged: List<Int> = [], last_place: Int = 0 }
+
+// Where an entry that's set aside is kept, and its flag.
+pub data Aside { kept: Path, flag: Path }
+
+// An entry that was set aside by a run that may not have said so. `entry` is none if it's damaged.
+pub data Untold { aside: Aside, entry: Entry? }
 
 pub fn Desk.open(folder: Path) -> Desk {
   // What's found on the desk is on the disk, before the clerk is told that it's waiting.
@@ -63,25 +70,64 @@ pub fn Desk.forget(self, place: Int) {
   io.remove(@waiting_file(place))
 }
 
-// Keeps an entry that can't be recorded for a person to look at, and returns where it is.
-pub fn Desk.set_aside(self, place: Int) -> Path {
-  claim before io.rename_new(from, _, _) { from == @waiting_file(place) }
-  claim if succeeds { io.rename_new(_, result, _) returned _ }
+// Keeps an entry that can't be recorded for a person to look at, and returns where it is. It counts
+// as untold until `Aside.mark_told`.
+pub fn Desk.set_aside(self, place: Int) -> Aside {
+  // The entry never stops waiting without a flag on the disk for the next run to find.
+  claim before io.rename_new(from, to, _) {
+    from == @waiting_file(place)
+      and any Desk.aside(_, _) returned aside {
+        to == aside.kept and io.open_to_write(aside.flag, true, true) returned _
+      }
+  }
+
+  claim if succeeds { io.rename_new(_, result.kept, _) returned _ }
 
   // No file is ever replaced or removed for it.
-  claim never uses files except [io.rename_new]
+  claim never uses files except [files.read, io.open_to_write, io.rename_new]
 
   var attempt = 1
-  loop {
-    kind = if attempt == 1 { "set-aside" } else { "{attempt}.set-aside" }
-    kept: Path = "{@folder}/{file_name(place, kind)}"
-    io.rename_new(@waiting_file(place), kept) catch io.Error { reason: :exists, .. } {
-      attempt += 1
-      continue
-    }
+  while io.exists(@aside(kept_name(place, attempt)).kept) { attempt += 1 }
+  aside = @aside(kept_name(place, attempt))
+  _ = io.open_to_write(aside.flag)
+  io.rename_new(@waiting_file(place), aside.kept)
+  aside
+}
 
-    return kept
+pub fn Desk.untold(self) -> List<Untold> {
+  var found = List<Untold>()
+  for flag in io.list_names(@folder) {
+    name = flag.strip_suffix(".untold") else continue
+    if not is_kept_name(name) { continue }
+
+    // A run that was stopped may have made the flag, and left the entry waiting.
+    aside = @aside(name)
+    contents = io.read(aside.kept) catch io.Error { reason: :missing, .. } { continue }
+    found.push(Untold { aside, entry: read_entry(contents) })
   }
+
+  found
+}
+
+pub fn Aside.mark_told(self) {
+  claim before io.remove(path, _) { path == @flag }
+  claim never uses files except [io.remove]
+
+  io.remove(@flag)
+}
+
+fn Desk.aside(self, name: Str) -> Aside {
+  Aside { kept: "{@folder}/{name}", flag: "{@folder}/{name}.untold" }
+}
+
+fn kept_name(place: Int, attempt: Int) -> Text {
+  file_name(place, if attempt == 1 { "set-aside" } else { "{attempt}.set-aside" })
+}
+
+fn is_kept_name(name: Str) -> Bool {
+  [digits, second, ..] = name.split('.').list() else return false
+  place = digits.parse_digits(10) else return false
+  name == kept_name(place, second.parse_digits(10) else 1)
 }
 
 fn Desk.waiting_file(self, place: Int) -> Path { "{@folder}/{file_name(place, "waiting")}" }

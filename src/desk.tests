@@ -27,7 +27,7 @@ test "a damaged entry is reported, and one that's set aside keeps its place" {
   io.update("desk/0000000001.waiting", contents => (contents else []).replace("180", "130"))
   for name in ["notes", "9223372036854775807"] { io.save("desk/{name}.txt", "not an entry") }
   expect desk.leftovers() == Leftovers { damaged: [1], last_place: 1 }
-  expect io.exists(desk.set_aside(1))
+  expect io.exists(desk.set_aside(1).kept)
   expect desk.leftovers() == Leftovers { last_place: 1 }
 }
 
@@ -65,6 +65,37 @@ test "an entry that's set aside stays there after a power cut" {
   expect Desk.open("desk").leftovers() == Leftovers { last_place: 1 }
 }
 
+test "wherever the power fails, an entry is either still waiting or untold" {
+  desk = Desk.open("desk")
+  desk.save(saved_at(1))
+  if each(false, true) { io.save("desk/0000000001.set-aside", "told long ago") }
+  changes = each(0..=8)
+  Disk.power_loss_after = changes
+  _ = desk.set_aside(1) catch _ {
+    expect changes < 8  // So no change was left out.
+  }
+
+  _ = take desk
+  Disk.restart(each(0..10))
+  found = Desk.open("desk")
+  expect found.leftovers().waiting.map(saved => saved.entry)
+      + found.untold().filter_map(untold => untold.entry)
+    == [saved_at(1).entry]
+}
+
+test "an entry is untold until it's marked, and other files' names flag nothing" {
+  desk = Desk.open("desk")
+  desk.save(saved_at(1))
+  for name in ["notes", "1.set-aside", "0000000002.1.set-aside", "0000000003.txt"] {
+    for suffix in ["", ".untold"] { io.save("desk/{name}{suffix}", "a note") }
+  }
+
+  aside = desk.set_aside(1)
+  expect desk.untold().size == 1
+  aside.mark_told()
+  expect desk.untold().is_empty() and io.exists(aside.kept)
+}
+
 test "whatever else is on a desk, the entries that are saved next are found again, in order" {
   // These are the last numbers that fit an integer type, or the ten digits of a file's name.
   number = each(0, 0x7fff_ffff, 0xffff_ffff, 9_999_999_999, 1 << 62) - each(0, 1)
@@ -88,7 +119,7 @@ test "each entry that's set aside stays where the clerk was told, whatever comes
   var named = List<Path>()
   for at, place in places {
     io.save(desk.waiting_file(place), "entry {at}")
-    named.push(desk.set_aside(place))
+    named.push(desk.set_aside(place).kept)
   }
 
   _ = take desk

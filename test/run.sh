@@ -58,6 +58,14 @@ expect_text shown 'confirmed #2: 41.500 kg of cod from Marie to Olsen at 180.00'
 expect_exit 0 "$PROGRAM" list market
 test "$(grep -c ',Marie,cod,41.500,Olsen,180.00$' out)" = 2
 
+# An entry that's set aside while nothing can be printed is told of by the next run, and no later one.
+echo rubbish > desk/0000000001.waiting
+expect_exit 1 sh -c '"$PROGRAM" clerk market desk < /dev/null > /dev/full'
+expect_exit 1 "$PROGRAM" clerk market desk < /dev/null
+expect_text out "damaged: an entry can't be read, and is kept in desk/0000000001.set-aside"
+expect_exit 0 "$PROGRAM" clerk market desk < /dev/null
+test ! -s out
+
 # With the mark from before it put back, a sale is kept just as it was.
 head -n 2 market/ledger > old_header
 echo 'Havbris, ling, 12, Berg, 95' | expect_exit 0 timeout 60 "$PROGRAM" clerk market desk
