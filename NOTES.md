@@ -1,7 +1,10 @@
 # Notes
 
 ## Open questions about the spec
-None.
+- **Should a restore warn whenever the ledger's last confirmed line is damaged?** Such a line can only be
+  compared with the backup's by size. If the backup has another entry of just that size there, as one from
+  another market or from before entries were given up might, the restore succeeds with no warning, against
+  rule 18. The ticket only asks for a warning when the mark can't be read, so README.md gives this as a limit.
 
 ## Rules that must always hold
 A change, which is a void or a correction, is an entry as a sale is. All that this page says of a sale's
@@ -56,7 +59,8 @@ entry holds for a change too, except that a change has to keep rules 11 and 12 t
   makes the client exit with 1 once the other entries are confirmed.
 - An empty file with `.untold` added to that name stays until the clerk has been told. A later run that
   finds one says what was set aside, but not the daemon's reason. A run that's stopped before it has moved
-  a refused entry leaves it waiting, and it's sent again.
+  a refused entry leaves it waiting, and it's sent again. One that can't make or remove that file says why,
+  and exits with 1.
 - A client that can't save an entry, or can't open one that's waiting, stops at once. It ignores
   files on the desk that aren't its own.
 - After a failed write or flush, the daemon answers `failed` and stays up. Before the next batch it
