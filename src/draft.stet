@@ -43,7 +43,6 @@ pub fn Draft.add_if_next(edit self, line: [u8]) {
   record = Record.read(line) else return
   spec earlier = @whole.book.entries
   if recovery.admit_next(edit @whole.book, record) is not none { return }
-  proof layout.one_line_spells(line, record.number, record.entry)
   proof layout.lines_join(@lines, line, 1, earlier, [record.entry])
   @whole.last_batch = record.batch
   @whole.size += line.size
