@@ -1,5 +1,6 @@
 import file_trees
 import system { FakeDisk, FakeLog }
+import tasks
 import unix { FakeStderr }
 import ./book { Verdict }
 import ./listing
@@ -147,6 +148,20 @@ test "a damaged ledger is refused if a line or its mark shows that the backup is
   expect run("market", "other/ledger") fails WouldLose { number: 2 }
   io.save("market/ledger", spoil(whole, "b"))
   expect run("market", "longer/ledger") fails WouldLose { number: 2 }
+}
+
+test "a damaged last line isn't replaced by another entry of the same size" {
+  _ = sell("a x c", "other")
+  _ = tasks.sleep(1s)
+  start = ledger_after("a").size
+  var damaged = ledger_after("b")
+  expect io.read("other/ledger")[damaged.size - 1] == '\n'
+
+  // Any byte after the id is changed, short of the newline.
+  after_id = start + (damaged[start..].find_bytes("Marie") else panic("it's a sale"))
+  damaged[each(after_id..damaged.size - 1)] ^= 1
+  io.save("market/ledger", damaged)
+  expect run("market", "other/ledger") fails WouldLose { number: 2 }
 }
 
 test "a line after the mark doesn't stand in for a confirmed one that's damaged" {
