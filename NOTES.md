@@ -1,10 +1,10 @@
 # Notes
 
 ## Open questions about the spec
-- **Should a restore warn whenever the ledger's last confirmed line is damaged?** Such a line can only be
-  compared with the backup's by size. If the backup has another entry of just that size there, as one from
-  another market or from before entries were given up might, the restore succeeds with no warning, against
-  rule 18. The ticket only asks for a warning when the mark can't be read, so README.md gives this as a limit.
+- **Should a restore warn whenever the ledger's last confirmed line is past reading?** Such a line can only
+  be compared with the backup's by size. If the backup has another entry of just that size there, as another
+  market's might, the restore succeeds with no warning, against rule 18. The ticket only asks for a warning
+  when the mark can't be read, so README.md gives this as a limit.
 
 ## Rules that must always hold
 A change, which is a void or a correction, is an entry as a sale is. All that this page says of a sale's
@@ -92,7 +92,8 @@ entry holds for a change too, except that a change has to keep rules 11 and 12 t
 - For a restore, a ledger is damaged if a daemon wouldn't start on it. So one whose mark alone is torn
   needs a backup with all that a start would keep, as any undamaged one does.
 - Two files agree on an entry if its number, id and details match. The backup's time is then the one kept.
-  They disagree if the ledger's mark doesn't fall at the end of one of the restored lines.
+  They disagree if the ledger's mark doesn't fall at the end of one of the restored lines, or if the damaged
+  line before it shows another time, entry and checksum.
 - A line is carried over even if it was moved, or the newline before it is gone. One that begins beyond the
   mark's size, right after damage, never stands in for a confirmed entry, since a failed write may have
   left it.

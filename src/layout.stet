@@ -114,4 +114,19 @@ pub fn Record.read(line: [u8]) -> Record? {
   }
 }
 
+// Whether a damaged line still shows that it was another record than this intact one, under the
+// same number. Damage is unlikely to have changed its entry and its checksum, and made up another
+// time too.
+pub fn is_rival(damaged: [u8], intact: [u8]) -> Bool {
+  (found, known) = (damaged.split('\t').list(), intact.split('\t').list())
+  found.size > 4
+    and known.size > 4
+    and found[0] == known[0]
+    and found[2] != known[2]
+    and found[2].utf8() is some(written)
+    and time.parse(written) is not none
+    and found[3..found.size - 1] != known[3..known.size - 1]
+    and found.last() != known.last()
+}
+
 fn read_count(digits: Str) -> Size? { Size.of(try digits.parse_digits(10)) }

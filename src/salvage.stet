@@ -83,6 +83,19 @@ fn salvage_to_mark(edit draft: Draft, contents: [u8], mark: Size, spare: [u8]) {
   carry_over(edit draft, lines.filter(line => line.end() <= tail.kept_end))
   check_has_intact(draft, contents[..tail.kept_end])
   if tail.size_needed > draft.whole.size { fail WouldLose { number: draft.next_number() } }
+
+  // Files that agree on the last confirmed entry have the same history, so that line is worth a
+  // look even if it's damaged.
+  restored = last_line(draft.lines[..mark - header_size])
+  if mark <= contents.size and layout.is_rival(last_line(contents[..mark]), restored) {
+    fail WouldLose { number: draft.count_within(mark) }
+  }
+}
+
+// The last line of some bytes, without its last byte, which is its newline unless that's damaged.
+fn last_line(bytes: [u8]) -> [u8] {
+  (before, after) = bytes.first_items(max(bytes.size - 1, 0)).cut_last('\n')
+  after else before
 }
 
 // Bytes that were added may have pushed confirmed lines past the mark. But there, one that follows
