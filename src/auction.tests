@@ -1,6 +1,7 @@
-const cod_sale = Sale { boat: "Marie", species: "cod", weight: 41.5, buyer: "Olsen", price: 180 }
-const cod = Action.sale(cod_sale)
-const hake = Action.sale(Sale { ..cod_sale, species: "hake" })
+import ./samples
+
+const cod = Action.sale(samples.cod)
+const hake = Action.sale(Sale { ..samples.cod, species: "hake" })
 
 // The first clerk sold two identical lots of cod, and the second some hake.
 fn notebooks(first: List<Int>, second: List<Int>) -> List<Notebook> {
@@ -46,7 +47,7 @@ test "made-up lots can be typed, and some are twins" {
 }
 
 const was_cod = "41.500 kg of cod from Marie to Olsen at 180.00"
-const lighter = Sale { ..cod_sale, weight: 0.005, price: 1 }
+const lighter = Sale { ..samples.cod, weight: 0.005, price: 1 }
 
 // One clerk sells two lots and voids the first. The other has this change, with this answer.
 fn audit_rival(change: Action, answer: Answer, recorded: [Action] = []) -> List<Text> {

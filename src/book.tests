@@ -1,10 +1,7 @@
 import ./sale { Sale }
+import ./samples { cod }
 
-fn cod_from(boat: sale.Name) -> Sale {
-  Sale { boat, species: "cod", weight: 40, buyer: "Olsen", price: 180 }
-}
-
-fn lot(id: Id, boat: sale.Name) -> Entry { Entry { id, action: :sale(cod_from(boat)) } }
+fn lot(id: Id, boat: sale.Name) -> Entry { Entry { id, action: :sale(Sale { ..cod, boat }) } }
 
 test "a retry is recorded once, and two sales with the same details both count" {
   var book = Book.new()
@@ -28,7 +25,7 @@ test "a sequel takes an id that's new both to the book and to itself" {
 }
 
 fn correct(id: Id, number: Number, boat: sale.Name) -> Entry {
-  Entry { id, action: :correct(number, cod_from(boat)) }
+  Entry { id, action: :correct(number, Sale { ..cod, boat }) }
 }
 
 fn void(id: Id, number: Number) -> Entry { Entry { id, action: :void(number) } }

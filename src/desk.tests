@@ -1,15 +1,9 @@
 import system { FakeDisk }
-import ./sale { Sale }
+import ./samples { cod_entry }
 
 with Fs, Disk, FileInfo, FileControl = FakeDisk.new()
 
-fn saved_at(place: Int) -> Saved {
-  cod = Sale { boat: "Marie", species: "cod", weight: 41.5, buyer: "Olsen", price: 180 }
-  Saved {
-    place,
-    entry: Entry { id: sale.Id.of("id-{place}") else panic("that's an id"), action: :sale(cod) },
-  }
-}
+fn saved_at(place: Int) -> Saved { Saved { place, entry: cod_entry("id-{place}") } }
 
 test "entries outlast a power cut, in order, until they're forgotten" {
   desk = Desk.open("desk")

@@ -1,4 +1,5 @@
 import ./sale { Sale }
+import ./samples { cod, cod_entry }
 
 test "a mark reads back, and always takes the same room" (size: Size) {
   header = title + mark_line(size)
@@ -21,14 +22,7 @@ test "the longest record fits in the longest line" {
 
 // Ledgers that are already on disk depend on these bytes.
 test "the layout doesn't change" {
-  cod = Sale { boat: "Marie", species: "cod", weight: 41.5, buyer: "Olsen", price: 180 }
-  record = Record {
-    number: 7,
-    batch: 3,
-    time: Moment.epoch(),
-    entry: Entry { id: "a1", action: :sale(cod) },
-  }
-
+  record = Record { number: 7, batch: 3, time: Moment.epoch(), entry: cod_entry("a1") }
   expect empty_ledger()
     == "fish auction ledger, format 1\nconfirmed to byte 00000000000000000078\t9e30ff4a\n"
   expect record.line()
@@ -36,7 +30,6 @@ test "the layout doesn't change" {
 }
 
 test "the layout of a change doesn't change" {
-  cod = Sale { boat: "Marie", species: "cod", weight: 41.5, buyer: "Olsen", price: 180 }
   (action, spelled) = each<(sale.Action, Text)>(
     (:correct(2, cod), "correct\t2\tMarie\tcod\t41.500\tOlsen\t180.00"),
     (:void(2), "void\t2"),

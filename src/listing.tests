@@ -1,14 +1,11 @@
 import system { FakeDisk, FakeLog }
 import ./ledger { Ledger }
-import ./sale { Entry, Sale }
+import ./samples { cod_entry }
 
 with Fs, Disk, FileInfo, FileControl = FakeDisk.new(), Log = FakeLog.new()
 
 // Records a batch of one sale.
-fn sell(edit running: Ledger, number: Int) {
-  cod = Sale { boat: "Marie", species: "cod", weight: 41.5, buyer: "Olsen", price: 180 }
-  _ = running.record([Entry { id: sale.Id("{number}"), action: :sale(cod) }])
-}
+fn sell(edit running: Ledger, number: Int) { _ = running.record([cod_entry("{number}")]) }
 
 type Outcome = sales(Int) | damaged(recovery.Damage)
 

@@ -1,8 +1,8 @@
-import ./sale { Entry, Sale }
+import ./sale { Entry }
+import ./samples { cod_entry }
 
 fn line_of(number: Size, batch: Size, id: sale.Id) -> Text {
-  cod = Sale { boat: "Marie", species: "cod", weight: 41.5, buyer: "Olsen", price: 180 }
-  Record { number, batch, time: Moment.epoch(), entry: Entry { id, action: :sale(cod) } }.line()
+  Record { number, batch, time: Moment.epoch(), entry: cod_entry(id) }.line()
 }
 
 // A ledger in which all of these lines are confirmed.

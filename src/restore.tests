@@ -4,17 +4,17 @@ import tasks
 import unix { FakeStderr }
 import ./book { Verdict }
 import ./listing
-import ./sale { Entry, Sale }
+import ./sale { Entry }
 import ./salvage { LongerWithoutMark, WouldLose }
+import ./samples { cod_entry }
 
 with Fs, Disk, FileInfo, FileControl = FakeDisk.new(), Log = FakeLog.new()
 with Stderr = FakeStderr {}
 
 // Starts a daemon, which records a sale for each of these ids in one batch.
 fn sell(ids: Str, market: Path = "market") -> List<Verdict> {
-  cod = Sale { boat: "Marie", species: "cod", weight: 40, buyer: "Olsen", price: 180 }
   var running = ledger.Ledger.open(market)
-  running.record(ids.words().map(id => Entry { id: sale.Id(id), action: :sale(cod) }))
+  running.record(ids.words().map(id => cod_entry(id)))
 }
 
 // Returns the ledger's bytes after these sales.

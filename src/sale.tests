@@ -1,4 +1,4 @@
-const cod = Sale { boat: "Marie", species: "cod", weight: 41.5, buyer: "Olsen", price: 180 }
+import ./samples { cod }
 
 test "a typed line is read" {
   expect Sale.from_typed(" Marie, cod,41.5 , Olsen, 180") == cod

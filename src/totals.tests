@@ -1,8 +1,7 @@
 import ./sale { Kilograms, Money, Name, Price, Weight }
+import ./samples { cod }
 
-fn lot(buyer: Name, weight: Weight, price: Price) -> Sale {
-  Sale { boat: "Marie", species: "cod", weight, buyer, price }
-}
+fn lot(buyer: Name, weight: Weight, price: Price) -> Sale { Sale { ..cod, weight, buyer, price } }
 
 // The rows, and then their sums.
 fn lines_for(sales: [Sale], party: Party) -> List<Text> {
