@@ -51,10 +51,13 @@ fn request(id: Str) -> Text { "sale\t{id}\tMarie\tcod\t41.5\tOlsen\t180\n" }
 
 fn sell(id: Str) -> Text { ask(request(id)) }
 
-// One field of each sale in the ledger file.
+fn ledger_text() -> Text { read_file("market/ledger") else panic("there's a ledger") }
+
+// One field of each entry in the ledger file.
 fn column(index: Int) -> List<Text> {
-  text = read_file("market/ledger") else panic("there's a ledger")
-  text.lines()[2..].map(line => Text(line.split('\t').get(index) else panic("the line is whole")))
+  ledger_text()
+    .lines()[2..]
+    .map(line => Text(line.split('\t').get(index) else panic("the line is whole")))
 }
 
 fn recorded_ids() -> List<Text> { column(3) }
@@ -233,7 +236,7 @@ test "damage stops the daemon with an explanation" {
   with_daemon(() => {
     _ = sell("a") + sell("b")
     main_host().kill()
-    damaged = (read_file("market/ledger") else panic("there's a ledger")).replace("\ta\t", "\tx\t")
+    damaged = ledger_text().replace("\ta\t", "\tx\t")
     write_file("market/ledger", damaged)
     result = run_command("serve market")
     expect result.exit_code == 4 and result.stderr.contains("damaged at line 3 (byte 78)")
@@ -264,7 +267,7 @@ fn meddle(meddling: Meddling, backup: Str) {
 test "nothing is confirmed into a ledger that's meddled with during either flush of a batch" {
   with_daemon(() => {
     expect sell("a") == "confirmed\t1"
-    backup = read_file("market/ledger") else panic("there's a ledger")
+    backup = ledger_text()
     (meddling, delay) = (each(Meddling.all), each(100ms, 300ms))
     set_disk_fault(:slow(200ms))
     (reply, _) = tasks.all(
@@ -314,7 +317,7 @@ test "the listing leaves out an unfinished write, and stops at damage" {
   with_daemon(() => {
     _ = sell("a") + sell("b")
     main_host().kill()
-    whole = read_file("market/ledger") else panic("there's a ledger")
+    whole = ledger_text()
     listing = run_command("list market")
     write_file("market/ledger", whole + "3\t3\t20")
     expect run_command("list market") == listing
@@ -330,10 +333,10 @@ test "the listing leaves out an unfinished write, and stops at damage" {
 test "the listing reports a mark that's out of date, as the daemon does" {
   with_daemon(() => {
     _ = sell("a")
-    old_mark = (read_file("market/ledger") else panic("there's a ledger")).lines()[1]
+    old_mark = ledger_text().lines()[1]
     _ = sell("b") + sell("c")
     main_host().kill()
-    whole = read_file("market/ledger") else panic("there's a ledger")
+    whole = ledger_text()
     write_file("market/ledger", whole.replace(whole.lines()[1], old_mark))
     result = run_command("list market")
     expect result.exit_code == 4 and result.stdout.lines().size == 2
@@ -362,7 +365,7 @@ test "the listing shows every sale if the mark is torn" {
     _ = sell("a") + sell("b")
     main_host().kill()
     listing = run_command("list market")
-    whole = read_file("market/ledger") else panic("there's a ledger")
+    whole = ledger_text()
     write_file("market/ledger", whole.replace("confirmed to", "confirmed ??"))
     expect run_command("list market") == listing and listing.stdout.lines().size == 3
   })
@@ -592,8 +595,6 @@ test "a saved entry is sent after a restart, even beside a file with a huge numb
 const ling_b = "sale\tb\tHavbris\tling\t12\tBerg\t95\n"
 const hake_c = "sale\tc\tMarie\thake\t3\tDahl\t50\n"
 const hake_d = "sale\td\tMarie\thake\t3\tDahl\t50\n"
-
-fn ledger_text() -> Text { read_file("market/ledger") else panic("there's a ledger") }
 
 // Unlike a service, this daemon isn't started again when it ends.
 fn start_daemon() -> scenarios.HostProcess {
@@ -835,23 +836,20 @@ test "an entry that's set aside doesn't replace an earlier one" {
   })
 }
 
-const sale_a = "sale a Marie cod 415 Olsen 180"
-const correct_k = "correct k 1 Marie cod 41.5 Olsen 180"
-const void_v = "void v 1"
-
-// Sends a request that has spaces for its tabs, and returns the reply in the same way.
-fn send(words: Str) -> Text { ask("{words.replace(" ", "\t")}\n").replace("\t", " ") }
+const sale_a = "sale\ta\tMarie\tcod\t415\tOlsen\t180\n"
+const correct_k = "correct\tk\t1\tMarie\tcod\t41.5\tOlsen\t180\n"
+const void_v = "void\tv\t1\n"
 
 // Sends requests on connections of their own, so that they come in one batch, in this order.
-fn send_together(requests: [Str]) -> List<Text> {
+fn ask_together(requests: [Str]) -> List<Text> {
   main_host().run_function(() => {
     connections = requests.map(_ => net.connect_at("market/socket"))
     _ = tasks.sleep(100ms)  // The daemon is now waiting for each of them.
-    for at, words in requests { connections[at].add("{words.replace(" ", "\t")}\n") }
+    for at, line in requests { connections[at].add(line) }
     connections.map(connection => {
       var reader = streams.LineReader.new(1024)
       expect connection.next_line(edit reader)
-      reader.line().utf8_lossy().replace("\t", " ")
+      reader.line().utf8_lossy()
     })
   })
 }
@@ -870,35 +868,35 @@ test "a retry gets its first reply again, even once its entry was replaced" {
     first = start_daemon()
     exchanges = [
       (sale_a, "1"),
-      (correct_k, "2 Marie cod 415.000 Olsen 180.00"),
-      ("void w 2", "3 Marie cod 41.500 Olsen 180.00"),
+      (correct_k, "2\tMarie\tcod\t415.000\tOlsen\t180.00"),
+      ("void\tw\t2\n", "3\tMarie\tcod\t41.500\tOlsen\t180.00"),
     ]
-    for (sent, receipt) in exchanges { expect send(sent) == "confirmed {receipt}" }
+    for (sent, receipt) in exchanges { expect ask(sent) == "confirmed\t{receipt}" }
     first.signal(:kill)
 
     _ = start_daemon()
-    for (sent, receipt) in exchanges { expect send(sent) == "already {receipt}" }
+    for (sent, receipt) in exchanges { expect ask(sent) == "already\t{receipt}" }
     expect rows_of("list market") == []
     for sent in [
-      "correct k 3 Marie cod 41.5 Olsen 180",
-      "correct a 3 Marie cod 415 Olsen 180",
-      "sale k Marie cod 41.5 Olsen 180",
+      "correct\tk\t3\tMarie\tcod\t41.5\tOlsen\t180\n",
+      "correct\ta\t3\tMarie\tcod\t415\tOlsen\t180\n",
+      "sale\tk\tMarie\tcod\t41.5\tOlsen\t180\n",
     ] {
-      expect send(sent) == "refused that id belongs to a sale with other details"
+      expect ask(sent) == "refused\tthat id belongs to a sale with other details"
     }
 
-    expect send("sale b Marie cod 415 Olsen 180") == "confirmed 4"
-    expect send("correct x 3 Marie cod 4 Olsen 180") == "confirmed 5 void"
+    expect ask("sale\tb\tMarie\tcod\t415\tOlsen\t180\n") == "confirmed\t4"
+    expect ask("correct\tx\t3\tMarie\tcod\t4\tOlsen\t180\n") == "confirmed\t5\tvoid"
   })
 }
 
 test "of two rival changes in one batch, the first is recorded" {
   with_daemon(() => {
-    expect send(sale_a) == "confirmed 1"
-    expect send_together([void_v, correct_k, "sale b Bo eel 1 Berg 2"]) == [
-      "confirmed 2 Marie cod 415.000 Olsen 180.00",
-      "refused #1 was replaced, and the latest is #2",
-      "confirmed 3",
+    expect ask(sale_a) == "confirmed\t1"
+    expect ask_together([void_v, correct_k, "sale\tb\tBo\teel\t1\tBerg\t2\n"]) == [
+      "confirmed\t2\tMarie\tcod\t415.000\tOlsen\t180.00",
+      "refused\t#1 was replaced, and the latest is #2",
+      "confirmed\t3",
     ]
     expect column(1) == ["1", "2", "2"]
   })
@@ -906,29 +904,29 @@ test "of two rival changes in one batch, the first is recorded" {
 
 test "a change whose flush failed has replaced nothing, and has refused no rival" {
   with_daemon(() => {
-    expect send(sale_a) == "confirmed 1"
+    expect ask(sale_a) == "confirmed\t1"
     main_host().edit_disk(disk => { disk.failing_syncs = 1 })
-    failed = "failed the ledger can't be written"
-    expect send_together([void_v, correct_k]) == [failed, failed]
-    expect send(correct_k) == "confirmed 2 Marie cod 415.000 Olsen 180.00"
-    expect send(void_v) == "refused #1 was replaced, and the latest is #2"
+    failed = "failed\tthe ledger can't be written"
+    expect ask_together([void_v, correct_k]) == [failed, failed]
+    expect ask(correct_k) == "confirmed\t2\tMarie\tcod\t415.000\tOlsen\t180.00"
+    expect ask(void_v) == "refused\t#1 was replaced, and the latest is #2"
     expect rows_of("list market") == ["1,{time_of(1)},Marie,cod,41.500,Olsen,180.00"]
   })
 }
 
 test "whatever fails, just one of two rival changes is recorded, and it's the one confirmed" {
   with_daemon(() => {
-    expect send(sale_a) == "confirmed 1"
+    expect ask(sale_a) == "confirmed\t1"
     rivals = [void_v, correct_k]
-    replies = simulate(() => tasks.map(rivals, rival => send(rival)))
+    replies = simulate(() => tasks.map(rivals, rival => ask(rival)))
     wait(10s)
-    retries = rivals.map(rival => send(rival))
+    retries = rivals.map(rival => ask(rival))
     restart_after_power_loss()
 
     winner = if recorded_ids() == ["a", "v"] { 0 } else { 1 }
     expect recorded_ids() == ["a", ["v", "k"][winner]]
-    expect retries[winner].ends_with(" 2 Marie cod 415.000 Olsen 180.00")
-    expect retries[1 - winner] == "refused #1 was replaced, and the latest is #2"
+    expect retries[winner].ends_with("\t2\tMarie\tcod\t415.000\tOlsen\t180.00")
+    expect retries[1 - winner] == "refused\t#1 was replaced, and the latest is #2"
     expect not replies[winner].starts_with("refused")
     expect not replies[1 - winner].starts_with("confirmed")
     if replies[winner].starts_with("confirmed") { expect retries[winner].starts_with("already") }
@@ -938,15 +936,15 @@ test "whatever fails, just one of two rival changes is recorded, and it's the on
 test "a change after the mark is kept, and one that's damaged stops the daemon" {
   scenarios.run(main, autostart: false, () => {
     first = start_daemon()
-    expect send(sale_a) == "confirmed 1"
+    expect ask(sale_a) == "confirmed\t1"
     old_mark = ledger_text().lines()[1]
-    expect send(void_v) == "confirmed 2 Marie cod 415.000 Olsen 180.00"
+    expect ask(void_v) == "confirmed\t2\tMarie\tcod\t415.000\tOlsen\t180.00"
     stop(first)
     write_file("market/ledger", ledger_text().replace(ledger_text().lines()[1], old_mark))
 
     second = start_daemon()
     expect second.stderr().contains("kept 1 entry ")
-    expect send(void_v) == "already 2 Marie cod 415.000 Olsen 180.00"
+    expect ask(void_v) == "already\t2\tMarie\tcod\t415.000\tOlsen\t180.00"
     expect rows_of("list market") == []
     stop(second)
 
@@ -1143,16 +1141,14 @@ test "a ledger and a desk from before there were changes still work, with the la
   })
 }
 
-const sale_c = "sale c Freja cod 10 Dahl 20"
+const sale_c = "sale\tc\tFreja\tcod\t10\tDahl\t20\n"
 const restore_command = "restore market backup"
 
 // A daemon confirms two sales and a correction, and is stopped. Its ledger is copied to "backup".
 fn with_backup(scene: fn()) {
   scenarios.run(main, autostart: false, () => {
     process = start_daemon()
-    for sent in [sale_a, "sale b Havbris ling 12 Berg 95", correct_k] {
-      expect send(sent).starts_with("confirmed")
-    }
+    for sent in [sale_a, ling_b, correct_k] { expect ask(sent).starts_with("confirmed") }
 
     stop(process)
     write_file("backup", ledger_text())
@@ -1195,8 +1191,8 @@ test "a damaged ledger is restored twice, and each old one is kept" {
     expect read_file("market/ledger.replaced") == first
     expect read_file("market/ledger.2.replaced") == second
     _ = start_daemon()
-    expect send(correct_k) == "already 3 Marie cod 415.000 Olsen 180.00"
-    expect send(sale_c) == "confirmed 4"
+    expect ask(correct_k) == "already\t3\tMarie\tcod\t415.000\tOlsen\t180.00"
+    expect ask(sale_c) == "confirmed\t4"
   })
 }
 
@@ -1215,7 +1211,7 @@ test "a restore leaves a running daemon alone" {
   with_backup(() => {
     _ = start_daemon()
     expect_refusal(restore_command, 3, "holds this ledger")
-    expect send(sale_c) == "confirmed 4"
+    expect ask(sale_c) == "confirmed\t4"
   })
 }
 
@@ -1240,7 +1236,7 @@ test "a backup may end with an unfinished write" {
     _ = damage_ledger()
     expect run_command(restore_command) == restored_three()
     _ = start_daemon()
-    expect send(sale_c) == "confirmed 4"
+    expect ask(sale_c) == "confirmed\t4"
   })
 }
 
@@ -1275,7 +1271,7 @@ test "a daemon that starts during a restore is kept out, or else keeps its sale"
   with_backup(() => {
     (result, has_sold) = during_restore(() => {
       code = start_command("serve market").wait_for_exit(1s)
-      code != 3 and send(sale_c) == "confirmed 4"
+      code != 3 and ask(sale_c) == "confirmed\t4"
     })
 
     expect result == restored_three() or (result.exit_code == 3 and has_sold)
@@ -1302,7 +1298,7 @@ test "of two restores at once, each one that succeeds has a kept copy of its own
 // A daemon starts, confirms these requests one at a time, and is stopped.
 fn confirm(requests: [Str]) {
   process = start_daemon()
-  for sent in requests { expect send(sent).starts_with("confirmed") }
+  for sent in requests { expect ask(sent).starts_with("confirmed") }
   stop(process)
 }
 
@@ -1358,11 +1354,11 @@ fn with_one_later_sale(scene: fn()) {
   with_backup(() => {
     process = start_daemon()
     for number in 4..=33 {
-      expect send("sale s{number} Freja cod 1 Dahl 20") == "confirmed {number}"
+      expect ask("sale\ts{number}\tFreja\tcod\t1\tDahl\t20\n") == "confirmed\t{number}"
     }
 
     write_file("backup", ledger_text())
-    expect send(sale_c) == "confirmed 34"
+    expect ask(sale_c) == "confirmed\t34"
     stop(process)
     scene()
   })
@@ -1406,7 +1402,8 @@ test "a sale from after the backup is carried over from a damaged ledger" {
     ]
 
     _ = start_daemon()
-    expect send(sale_c) == "already 34" and send("sale d Sol hake 5 Duarte 30") == "confirmed 35"
+    expect ask(sale_c) == "already\t34"
+      and ask("sale\td\tSol\thake\t5\tDuarte\t30\n") == "confirmed\t35"
   })
 }
 
