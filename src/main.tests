@@ -4,63 +4,22 @@ import net
 import sim
 import streams
 import tasks
+import server/scenarios {
+  CommandResult, becomes_true, main_host, read_file, run_command, set_disk_fault, start_command,
+  wait, write_file,
+}
 import ./checked_line
 import ./layout
 import ./protocol
 import ./sale
-import server/scenarios {
-  CommandResult, becomes_true, main_host, power_loss, read_file, run_command, set_disk_fault,
-  start_command, wait, write_file,
+import ./end_to_end/machine {
+  ask, column, confirm, correct_k, damage_ledger, enter, ledger_text, lines_starting, ling_b,
+  number_shown, recorded_ids, request, restart_after_power_loss, rows_of, sale_a, sale_c, sell,
+  shown_cod, start_daemon, stop, time_of, two_sales_put_right, typed_cod, void_v, with_backup,
+  with_daemon, with_machine,
 }
 
 with scenarios
-
-fn with_daemon(scene: fn()) {
-  scenarios.run(main, autostart: false, () => {
-    main_host().start_service("serve market")
-    scene()
-  })
-}
-
-fn restart_after_power_loss() {
-  power_loss()
-  main_host().start()
-  wait(1s)
-}
-
-// Sends lines on a new connection, and returns the first replies, or "no answer".
-fn ask(lines: Str, count: Int = 1) -> Text {
-  main_host().run_function(() => tasks.limit_waits(1m, () => {
-    exchange(lines, count) catch _ { "no answer" }
-  }))
-}
-
-fn exchange(lines: Str, count: Int) -> Text {
-  connection = net.connect_at("market/socket")
-  connection.add(lines)
-  var reader = streams.LineReader.new(1024), replies = List<Text>()
-  for _ in 0..count {
-    if not connection.next_line(edit reader) { return "no answer" }
-    replies.push(reader.line().utf8_lossy())
-  }
-
-  replies.join("\n")
-}
-
-fn request(id: Str) -> Text { "sale\t{id}\tMarie\tcod\t41.5\tOlsen\t180\n" }
-
-fn sell(id: Str) -> Text { ask(request(id)) }
-
-fn ledger_text() -> Text { read_file("market/ledger") else panic("there's a ledger") }
-
-// One field of each entry in the ledger file.
-fn column(index: Int) -> List<Text> {
-  ledger_text()
-    .lines()[2..]
-    .map(line => Text(line.split('\t').get(index) else panic("the line is whole")))
-}
-
-fn recorded_ids() -> List<Text> { column(3) }
 
 test "a retry is recorded once, and two sales with the same details both count" {
   with_daemon(() => {
@@ -209,7 +168,7 @@ test "whatever fails, a confirmed sale keeps its number, and each sale is record
 }
 
 test "SIGTERM lets a batch finish" {
-  scenarios.run(main, autostart: false, () => {
+  with_machine(() => {
     process = start_command("serve market")
     wait(1s)
     set_disk_fault(:slow(200ms))
@@ -371,13 +330,6 @@ test "the listing shows every sale if the mark is torn" {
   })
 }
 
-const typed_cod = "Marie, cod, 41.5, Olsen, 180\n"
-const shown_cod = "41.500 kg of cod from Marie to Olsen at 180.00"
-
-fn lines_starting(output: Str, word: Str) -> List<Text> {
-  output.lines().filter(line => line.starts_with(word)).map(line => Text(line))
-}
-
 test "a clerk's identical sales both count, and a mistyped one is pointed out" {
   with_daemon(() => {
     expect run_command("clerk market desk", input: typed_cod)
@@ -393,7 +345,7 @@ test "a clerk's identical sales both count, and a mistyped one is pointed out" {
 }
 
 test "a clerk goes on entering sales while the daemon is away" {
-  scenarios.run(main, autostart: false, () => {
+  with_machine(() => {
     client = start_command("clerk market desk", piped_input: (typed_cod + typed_cod).bytes)
     wait(1m)
     expect lines_starting(client.stdout(), "saved").size == 2
@@ -423,7 +375,7 @@ test "a clerk that was killed before the answer came learns that the sale was re
 }
 
 test "a clerk's new sales are saved beside the waiting ones, and recorded after them" {
-  scenarios.run(main, autostart: false, () => {
+  with_machine(() => {
     for boats in [["Ada", "Bo"], ["Cy", "Di"]] {
       typed = boats.map(boat => "{boat}, cod, 1, Olsen, 2\n").join("")
       client = start_command("clerk market desk", piped_input: typed.bytes)
@@ -520,12 +472,8 @@ test "whatever fails, each entry that a clerk saw saved is recorded once" {
   })
 }
 
-fn number_shown(line: Str) -> Int {
-  line.trim_prefix("confirmed #").cut(':').0.cut(' ').0.to_int() else panic("it has a number")
-}
-
 test "a clerk says why it can't reach the daemon" {
-  scenarios.run(main, autostart: false, () => {
+  with_machine(() => {
     client = start_command("clerk wrong-folder desk", piped_input: typed_cod.bytes)
     wait(1s)
     expect client.stdout().lines()[1].contains("wrong-folder/socket")
@@ -567,7 +515,7 @@ fn answer_once_with(reply: Str) -> Text {
 }
 
 test "a reply that's cut off or garbled confirms nothing, and the same entry is sent again" {
-  scenarios.run(main, autostart: false, () => {
+  with_machine(() => {
     client = start_command("clerk market desk", piped_input: typed_cod.bytes)
     client.close_input()
     sent = answer_once_with(
@@ -592,21 +540,8 @@ test "a saved entry is sent after a restart, even beside a file with a huge numb
   })
 }
 
-const ling_b = "sale\tb\tHavbris\tling\t12\tBerg\t95\n"
 const hake_c = "sale\tc\tMarie\thake\t3\tDahl\t50\n"
 const hake_d = "sale\td\tMarie\thake\t3\tDahl\t50\n"
-
-// Unlike a service, this daemon isn't started again when it ends.
-fn start_daemon() -> scenarios.HostProcess {
-  process = start_command("serve market")
-  expect becomes_true(5s, () => process.stderr().contains("ready"))
-  process
-}
-
-fn stop(process: scenarios.HostProcess) {
-  process.signal(:term)
-  expect process.wait_for_exit(5s) == 0
-}
 
 // Records "a" and then each request, stops the daemon, and puts back the mark as it was after "a".
 fn restore_first_mark_after(requests: [Str]) {
@@ -619,7 +554,7 @@ fn restore_first_mark_after(requests: [Str]) {
 }
 
 test "a confirmed sale is kept when the mark from before it is put back" {
-  scenarios.run(main, autostart: false, () => {
+  with_machine(() => {
     restore_first_mark_after([ling_b])
     time_of_b = column(2)[1]
     wait(1m)
@@ -634,7 +569,7 @@ test "a confirmed sale is kept when the mark from before it is put back" {
 }
 
 test "a batch after the mark is kept as far as it's intact" {
-  scenarios.run(main, autostart: false, () => {
+  with_machine(() => {
     restore_first_mark_after([])
     entries = [ling_b, hake_c, hake_d].map(line => protocol.read_request(line.trim_suffix("\n")))
     batch = layout.batch_lines(entries, 2, 2, Clock.now())
@@ -652,7 +587,7 @@ test "a batch after the mark is kept as far as it's intact" {
 }
 
 test "a mark from two batches ago stops the daemon" {
-  scenarios.run(main, autostart: false, () => {
+  with_machine(() => {
     restore_first_mark_after([ling_b, hake_c])
     found = ledger_text()
     expect run_command("serve market").exit_code == 4 and ledger_text() == found
@@ -660,7 +595,7 @@ test "a mark from two batches ago stops the daemon" {
 }
 
 test "a sale whose flush failed is really on the disk once a restart has kept it" {
-  scenarios.run(main, autostart: false, () => {
+  with_machine(() => {
     first = start_daemon()
     expect sell("a") == "confirmed\t1"
     main_host().edit_disk(disk => { disk.failing_syncs = 1 })
@@ -754,7 +689,7 @@ test "other spellings of a weight are recorded, typed or sent" {
 }
 
 test "the daemon listens again when its socket is deleted" {
-  scenarios.run(main, autostart: false, () => {
+  with_machine(() => {
     process = start_daemon()
     expect sell("a") == "confirmed\t1"
     lose_socket(:deleted)
@@ -781,7 +716,7 @@ fn lose_socket(loss: SocketLoss) {
 }
 
 test "however often and whenever its socket is lost, the daemon is back within 5 s" {
-  scenarios.run(main, autostart: false, () => {
+  with_machine(() => {
     process = start_daemon()
     loss = each(SocketLoss.all)
     for at, delay in [0ms, 700ms, 1m] {
@@ -798,7 +733,7 @@ test "however often and whenever its socket is lost, the daemon is back within 5
 }
 
 test "sales that are being flushed when the socket is lost are confirmed, and recorded once" {
-  scenarios.run(main, autostart: false, () => {
+  with_machine(() => {
     process = start_daemon()
     set_disk_fault(:slow(2s))
     clients =
@@ -815,7 +750,7 @@ test "sales that are being flushed when the socket is lost are confirmed, and re
 }
 
 test "a daemon that can't listen again says why, and exits with 1" {
-  scenarios.run(main, autostart: false, () => {
+  with_machine(() => {
     process = start_daemon()
     lose_socket(:deleted)
     write_file(each("market/socket", "market/socket/note"), "a note")
@@ -825,7 +760,7 @@ test "a daemon that can't listen again says why, and exits with 1" {
 }
 
 test "an entry that's set aside doesn't replace an earlier one" {
-  scenarios.run(main, autostart: false, () => {
+  with_machine(() => {
     write_file("desk/0000000001.set-aside", "first")
     write_file("desk/0000000001.waiting", "second")
     result = run_command("clerk market desk")
@@ -835,10 +770,6 @@ test "an entry that's set aside doesn't replace an earlier one" {
     expect read_file("desk/0000000001.set-aside") == "first" and read_file(named) == "second"
   })
 }
-
-const sale_a = "sale\ta\tMarie\tcod\t415\tOlsen\t180\n"
-const correct_k = "correct\tk\t1\tMarie\tcod\t41.5\tOlsen\t180\n"
-const void_v = "void\tv\t1\n"
 
 // Sends requests on connections of their own, so that they come in one batch, in this order.
 fn ask_together(requests: [Str]) -> List<Text> {
@@ -854,17 +785,8 @@ fn ask_together(requests: [Str]) -> List<Text> {
   })
 }
 
-// What a command prints after its header. It has to succeed.
-fn rows_of(command: Str) -> List<Text> {
-  result = run_command(command)
-  expect result.exit_code == 0 and result.stderr == ""
-  result.stdout.lines()[1..].map(line => Text(line))
-}
-
-fn time_of(number: Int) -> Text { column(2)[number - 1] }
-
 test "a retry gets its first reply again, even once its entry was replaced" {
-  scenarios.run(main, autostart: false, () => {
+  with_machine(() => {
     first = start_daemon()
     exchanges = [
       (sale_a, "1"),
@@ -934,7 +856,7 @@ test "whatever fails, just one of two rival changes is recorded, and it's the on
 }
 
 test "a change after the mark is kept, and one that's damaged stops the daemon" {
-  scenarios.run(main, autostart: false, () => {
+  with_machine(() => {
     first = start_daemon()
     expect ask(sale_a) == "confirmed\t1"
     old_mark = ledger_text().lines()[1]
@@ -961,18 +883,6 @@ test "a change after the mark is kept, and one that's damaged stops the daemon" 
       == CommandResult { exit_code: 4, stderr: listing.stderr }
   })
 }
-
-// Types these lines at a desk.
-fn enter(desk: Str, lines: [Str]) -> CommandResult {
-  run_command("clerk market {desk}", input: "{lines.join("\n")}\n")
-}
-
-const two_sales_put_right = [
-  "Marie, cod, 415, Olsen, 180",
-  "Havbris, ling, 12, Berg, 95",
-  "correct 1, Marie, cod, 41.5, Olsen, 180",
-  "VOID #2",
-]
 
 test "a clerk corrects one sale and voids another, and is shown what they were" {
   with_daemon(() => {
@@ -1121,7 +1031,7 @@ test "a ledger and a desk from before there were changes still work, with the la
     "2\t2\t2027-01-06T14:22:47.762985Z\t8f005e6c-6977-4055-9105-e3a6814c03c2\t{big}\td923a177",
   ]
   waiting = "99fae436-94ce-452e-a8df-364877c22177\tMarie\tcod\t1.000\tBerg\t2.00\t3a70fb48\n"
-  scenarios.run(main, autostart: false, () => {
+  with_machine(() => {
     write_file("market/ledger", "{ledger.join("\n")}\n")
     write_file("desk/0000000001.waiting", waiting)
     expect run_command("list market").stdout.lines() == [
@@ -1141,26 +1051,7 @@ test "a ledger and a desk from before there were changes still work, with the la
   })
 }
 
-const sale_c = "sale\tc\tFreja\tcod\t10\tDahl\t20\n"
 const restore_command = "restore market backup"
-
-// A daemon confirms two sales and a correction, and is stopped. Its ledger is copied to "backup".
-fn with_backup(scene: fn()) {
-  scenarios.run(main, autostart: false, () => {
-    process = start_daemon()
-    for sent in [sale_a, ling_b, correct_k] { expect ask(sent).starts_with("confirmed") }
-
-    stop(process)
-    write_file("backup", ledger_text())
-    scene()
-  })
-}
-
-// Returns what the ledger then holds.
-fn damage_ledger(from: Str = "Havbris", to: Str = "Havbriz") -> Text {
-  write_file("market/ledger", ledger_text().replace(from, to))
-  ledger_text()
-}
 
 fn restored_three(kept: Str = "ledger.replaced") -> CommandResult {
   CommandResult { stdout: "entries restored: 3\nthe old ledger is kept in market/{kept}\n" }
@@ -1293,13 +1184,6 @@ test "of two restores at once, each one that succeeds has a kept copy of its own
     expect read_file("market/ledger.replaced") == damaged
     expect (read_file("market/ledger.2.replaced") == whole) == has_both
   })
-}
-
-// A daemon starts, confirms these requests one at a time, and is stopped.
-fn confirm(requests: [Str]) {
-  process = start_daemon()
-  for sent in requests { expect ask(sent).starts_with("confirmed") }
-  stop(process)
 }
 
 test "a damaged ledger with no mark to read isn't replaced by a shorter one" {
@@ -1493,7 +1377,7 @@ test "a refusal that can't be printed is told by the next run" {
 }
 
 test "damage on the desk that can't be printed is told by the next run" {
-  scenarios.run(main, autostart: false, () => {
+  with_machine(() => {
     client = start_command("clerk market ann", piped_input: "Freja, cod, 10, Dahl, 20\n".bytes)
     wait(1s)
     client.signal(:kill)
