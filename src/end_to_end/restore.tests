@@ -1,11 +1,11 @@
-// These tests run the real main on a simulated machine.
+// The `restore` command. src/restore.tests tries many more kinds of damage.
 import io
 import sim
 import server/scenarios {
   CommandResult, main_host, read_file, run_command, start_command, write_file,
 }
-import ./layout
-import ./end_to_end/machine {
+import /src/layout
+import ./machine {
   ask, confirm, correct_k, damage_ledger, ledger_text, recorded_ids, restart_after_power_loss,
   rows_of, sale_c, start_daemon, stop, with_backup,
 }
@@ -24,6 +24,11 @@ fn expect_refusal(command: Str, exit_code: Int, reason: Str) {
   expect result.exit_code == exit_code and result.stdout == "" and result.stderr.contains(reason)
   expect ledger_text() == found and read_file("backup") == backup
   expect read_file("market/ledger.replaced") is none
+}
+
+fn expect_warning(result: CommandResult, stdout: Str) {
+  expect result.exit_code == 0 and result.stdout == stdout
+  expect result.stderr.lines() is [line] and line.contains("later entries may be missing")
 }
 
 test "a damaged ledger is restored twice, and each old one is kept" {
@@ -59,29 +64,6 @@ test "a market that has no ledger, or doesn't exist, is restored" {
   })
 }
 
-test "a restore leaves a running daemon alone" {
-  with_backup(() => {
-    _ = start_daemon()
-    expect_refusal(restore_command, 3, "holds this ledger")
-    expect ask(sale_c) == "confirmed\t4"
-  })
-}
-
-test "a backup that's damaged, missing or the ledger itself is refused" {
-  with_backup(() => {
-    write_file("backup", ledger_text().replace("Havbris", "Havbriz"))
-    expect_refusal(restore_command, 4, "the backup is damaged at line 4")
-    write_file("backup", ledger_text().repeat(2))
-    expect_refusal(restore_command, 4, "the backup is damaged at line 6")
-    write_file("backup", "")
-    expect_refusal(restore_command, 4, "the backup is damaged at line 1")
-    expect_refusal("restore market nowhere", 1, "no such file")
-    expect_refusal("restore market market", 1, "folder")
-    expect_refusal("restore market market/ledger", 1, "the market's own ledger")
-    expect_refusal("restore market", 2, "BACKUP")
-  })
-}
-
 test "a backup may end with an unfinished write" {
   with_backup(() => {
     write_file("backup", ledger_text() + "4\t4\t20")
@@ -89,89 +71,6 @@ test "a backup may end with an unfinished write" {
     expect run_command(restore_command) == restored_three()
     _ = start_daemon()
     expect ask(sale_c) == "confirmed\t4"
-  })
-}
-
-test "wherever a restore is killed or its disk fails, nothing is lost, and the next one works" {
-  with_backup(() => {
-    whole = ledger_text()
-    damaged = damage_ledger()
-    result = simulate(() => run_command(restore_command))
-    if result.exit_code == 0 or ledger_text() != damaged {
-      expect ledger_text() == whole and read_file("market/ledger.replaced") == damaged
-    }
-
-    is_kept = read_file("market/ledger.replaced") is not none
-    expect run_command(restore_command)
-      == restored_three(if is_kept { "ledger.2.replaced" } else { "ledger.replaced" })
-    restart_after_power_loss()
-    expect ledger_text() == whole and read_file("backup") == whole
-    expect read_file("market/ledger.replaced") == damaged
-  })
-}
-
-// Runs `rival` just before each of a restore's file operations in turn, and last of all after it.
-fn during_restore(rival: concurrent fn() -> Bool) -> (CommandResult, Bool) {
-  operation = each(1..=100)
-  (result, other) =
-    sim.pause_at_file_operation(operation, 1m, () => run_command(restore_command), _ => rival())
-  if operation == 100 { expect other is none }  // So no operation was left out.
-  (result, other else rival())
-}
-
-test "a daemon that starts during a restore is kept out, or else keeps its sale" {
-  with_backup(() => {
-    (result, has_sold) = during_restore(() => {
-      code = start_command("serve market").wait_for_exit(1s)
-      code != 3 and ask(sale_c) == "confirmed\t4"
-    })
-
-    expect result == restored_three() or (result.exit_code == 3 and has_sold)
-    expect recorded_ids().join(" ") == if has_sold { "a b k c" } else { "a b k" }
-  })
-}
-
-test "of two restores at once, each one that succeeds has a kept copy of its own" {
-  with_backup(() => {
-    whole = ledger_text()
-    damaged = damage_ledger()
-    (result, has_both) = during_restore(() => {
-      code = run_command(restore_command).exit_code
-      expect code is 0 | 3
-      code == 0
-    })
-
-    expect result.exit_code == 0 and ledger_text() == whole
-    expect read_file("market/ledger.replaced") == damaged
-    expect (read_file("market/ledger.2.replaced") == whole) == has_both
-  })
-}
-
-test "a damaged ledger with no mark to read isn't replaced by a shorter one" {
-  with_backup(() => {
-    confirm([sale_c])
-    for (from, to) in each<List<(Text, Text)>>(
-      [("\n", "\r\n")],
-      [("confirmed", "confirmes"), ("Freja", "Freya")],
-    ) {
-      _ = damage_ledger(from, to)
-    }
-
-    expect_refusal(restore_command, 1, "mark can't be read, and it's longer than")
-  })
-}
-
-fn expect_warning(result: CommandResult, stdout: Str) {
-  expect result.exit_code == 0 and result.stdout == stdout
-  expect result.stderr.lines() is [line] and line.contains("later entries may be missing")
-}
-
-test "an emptied ledger is restored with a warning" {
-  with_backup(() => {
-    confirm([sale_c])
-    write_file("market/ledger", "")
-    expect_warning(run_command(restore_command), restored_three().stdout)
-    expect read_file("market/ledger.replaced") == "" and read_file("backup") == ledger_text()
   })
 }
 
@@ -191,6 +90,44 @@ test "the books have a busy backup's last batch straight after the restore" {
       "Berg,1,12.000,1140.00", "Dahl,1,10.000,200.00", "Olsen,1,41.500,7470.00",
       ",3,63.500,8810.00",
     ]
+  })
+}
+
+test "a backup that's damaged, missing or the ledger itself is refused" {
+  with_backup(() => {
+    write_file("backup", ledger_text().replace("Havbris", "Havbriz"))
+    expect_refusal(restore_command, 4, "the backup is damaged at line 4")
+    write_file("backup", ledger_text().repeat(2))
+    expect_refusal(restore_command, 4, "the backup is damaged at line 6")
+    write_file("backup", "")
+    expect_refusal(restore_command, 4, "the backup is damaged at line 1")
+    expect_refusal("restore market nowhere", 1, "no such file")
+    expect_refusal("restore market market", 1, "folder")
+    expect_refusal("restore market market/ledger", 1, "the market's own ledger")
+    expect_refusal("restore market", 2, "BACKUP")
+  })
+}
+
+test "a damaged ledger with no mark to read isn't replaced by a shorter one" {
+  with_backup(() => {
+    confirm([sale_c])
+    for (from, to) in each<List<(Text, Text)>>(
+      [("\n", "\r\n")],
+      [("confirmed", "confirmes"), ("Freja", "Freya")],
+    ) {
+      _ = damage_ledger(from, to)
+    }
+
+    expect_refusal(restore_command, 1, "mark can't be read, and it's longer than")
+  })
+}
+
+test "an emptied ledger is restored with a warning" {
+  with_backup(() => {
+    confirm([sale_c])
+    write_file("market/ledger", "")
+    expect_warning(run_command(restore_command), restored_three().stdout)
+    expect read_file("market/ledger.replaced") == "" and read_file("backup") == ledger_text()
   })
 }
 
@@ -263,6 +200,24 @@ test "an older backup is refused if the later sale is damaged, or if nothing is"
   })
 }
 
+test "wherever a restore is killed or its disk fails, nothing is lost, and the next one works" {
+  with_backup(() => {
+    whole = ledger_text()
+    damaged = damage_ledger()
+    result = simulate(() => run_command(restore_command))
+    if result.exit_code == 0 or ledger_text() != damaged {
+      expect ledger_text() == whole and read_file("market/ledger.replaced") == damaged
+    }
+
+    is_kept = read_file("market/ledger.replaced") is not none
+    expect run_command(restore_command)
+      == restored_three(if is_kept { "ledger.2.replaced" } else { "ledger.replaced" })
+    restart_after_power_loss()
+    expect ledger_text() == whole and read_file("backup") == whole
+    expect read_file("market/ledger.replaced") == damaged
+  })
+}
+
 test "wherever a restore is stopped, the sale that it carries over is in the ledger" {
   with_backup(() => {
     confirm([sale_c])
@@ -276,5 +231,50 @@ test "wherever a restore is stopped, the sale that it carries over is in the led
 
     expect ledger_text() == whole and read_file("market/ledger.replaced") == damaged
     expect run_command(restore_command).exit_code == 1  // The ledger is no longer damaged.
+  })
+}
+
+test "a restore leaves a running daemon alone" {
+  with_backup(() => {
+    _ = start_daemon()
+    expect_refusal(restore_command, 3, "holds this ledger")
+    expect ask(sale_c) == "confirmed\t4"
+  })
+}
+
+// Runs `rival` just before each of a restore's file operations in turn, and last of all after it.
+fn during_restore(rival: concurrent fn() -> Bool) -> (CommandResult, Bool) {
+  operation = each(1..=100)
+  (result, other) =
+    sim.pause_at_file_operation(operation, 1m, () => run_command(restore_command), _ => rival())
+  if operation == 100 { expect other is none }  // So no operation was left out.
+  (result, other else rival())
+}
+
+test "a daemon that starts during a restore is kept out, or else keeps its sale" {
+  with_backup(() => {
+    (result, has_sold) = during_restore(() => {
+      code = start_command("serve market").wait_for_exit(1s)
+      code != 3 and ask(sale_c) == "confirmed\t4"
+    })
+
+    expect result == restored_three() or (result.exit_code == 3 and has_sold)
+    expect recorded_ids().join(" ") == if has_sold { "a b k c" } else { "a b k" }
+  })
+}
+
+test "of two restores at once, each one that succeeds has a kept copy of its own" {
+  with_backup(() => {
+    whole = ledger_text()
+    damaged = damage_ledger()
+    (result, has_both) = during_restore(() => {
+      code = run_command(restore_command).exit_code
+      expect code is 0 | 3
+      code == 0
+    })
+
+    expect result.exit_code == 0 and ledger_text() == whole
+    expect read_file("market/ledger.replaced") == damaged
+    expect (read_file("market/ledger.2.replaced") == whole) == has_both
   })
 }
