@@ -2,26 +2,13 @@ import file_trees
 import system { FakeDisk, FakeLog }
 import tasks
 import unix { FakeStderr }
-import ./book { Verdict }
 import ./listing
+import ./mishaps { Corruption, Version, corrupt, every_version, ledger_after, sell }
 import ./sale { Entry }
 import ./salvage { LongerWithoutMark, WouldLose }
-import ./samples { cod_entry }
 
 with Fs, Disk, FileInfo, FileControl = FakeDisk.new(), Log = FakeLog.new()
 with Stderr = FakeStderr {}
-
-// Starts a daemon, which records a sale for each of these ids in one batch.
-fn sell(ids: Str, market: Path = "market") -> List<Verdict> {
-  var running = ledger.Ledger.open(market)
-  running.record(ids.words().map(id => cod_entry(id)))
-}
-
-// Returns the ledger's bytes after these sales.
-fn ledger_after(ids: Str) -> List<u8> {
-  _ = sell(ids)
-  io.read("market/ledger")
-}
 
 fn with_mark_of(earlier: [u8], later: [u8]) -> List<u8> { concat([earlier, later[earlier.size..]]) }
 
@@ -298,61 +285,27 @@ test "a private ledger stays private and writable, whatever the backup's mode" {
   }
 }
 
-// A version is the ledger as it was after that many batches.
-type Version = u8 where it <= 4
-
-fn every_version() -> List<List<u8>> { ["", "a", "b c", "d", "e f"].map(ids => ledger_after(ids)) }
-
 fn entries_in_books() -> List<Entry> {
   listing.read_book("market", _ => {}).entries
 }
 
 fn was_warned() -> Bool { Stderr.bytes.contains("later entries may be missing") }
 
-type Mishap =
-  | flipped(at: u16)
-  | zeroed(at: u16, size: u8)
-  | removed(at: u16, size: u8)
-  | inserted(at: u16, List<u8>)
-  | lost_lines_from(at: u16)
-  | torn_mark
-  | cr_lf
+type Corruptions = List<Corruption> where it.size <= 4
 
-type Mishaps = List<Mishap> where it.size <= 4
-
-fn after_mishaps(whole: [u8], mishaps: [Mishap]) -> List<u8> {
+fn corrupted(whole: [u8], corruptions: [Corruption]) -> List<u8> {
   var bytes = copy whole
-  for mishap in mishaps {
-    if bytes.is_empty() { break }
-    match mishap {
-      :flipped(at) => bytes[Int(at) % bytes.size] ^= 1
-      :zeroed(at, size) | :removed(at, size) => {
-        (front, back) = (bytes[..Int(at) % bytes.size], bytes[Int(at) % bytes.size..])
-        lost = min(Int(size), back.size)
-        zeros = List.filled(if mishap is :zeroed(_, _) { lost } else { 0 }, u8(0))
-        bytes = concat([front, zeros, back[lost..]])
-      }
-      :inserted(at, added) => {
-        bytes = concat([bytes[..Int(at) % bytes.size], added, bytes[Int(at) % bytes.size..]])
-      }
-      :lost_lines_from(at) => {
-        bytes.truncate((bytes[..Int(at) % bytes.size].find_last('\n') else -1) + 1)
-      }
-      :torn_mark => bytes = bytes.replace("confirmed", "confirmes")
-      :cr_lf => bytes = bytes.replace("\n", "\r\n")
-    }
-  }
-
+  for corruption in corruptions { corrupt(edit bytes, corruption) }
   bytes
 }
 
 test "whatever befalls a ledger, a restore that gives no warning has every confirmed entry" (
   version: Version,
-  mishaps: Mishaps,
+  corruptions: Corruptions,
 ) {
   versions = every_version()
   confirmed = entries_in_books()
-  found = after_mishaps(versions[4], mishaps)
+  found = corrupted(versions[4], corruptions)
   io.save("backup", versions[version])
   io.save("market/ledger", found)
 
@@ -395,7 +348,7 @@ data Unfinished { size: u8, hole: u8 }
 
 test "whatever befalls the part that a backup has, the restored ledger is as if nothing had" (
   version: Version,
-  mishaps: Mishaps,
+  corruptions: Corruptions,
   unfinished: Unfinished,
 ) {
   versions = every_version()
@@ -409,7 +362,7 @@ test "whatever befalls the part that a backup has, the restored ledger is as if 
 
   io.save("market/ledger", confirmed + tail)
   expected = ledger_after("")
-  front = after_mishaps(confirmed[..backup.size], mishaps)
+  front = corrupted(confirmed[..backup.size], corruptions)
   found = concat([front, confirmed[backup.size..], tail])
   io.save("backup", backup)
   io.save("market/ledger", found)
