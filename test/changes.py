@@ -3,11 +3,11 @@
 # Python's own arithmetic.
 import os
 import random
-import socket
 import subprocess
 import time
 
-PROGRAM = os.environ["PROGRAM"]
+from harness import PROGRAM, connect, running_daemon
+
 CLIENTS = 200
 ROUNDS = int(os.environ.get("ROUNDS", 100))
 LARGEST = 2**63 - 1
@@ -17,16 +17,8 @@ entries = {}  # For each number, its sale's first number and its details, which 
 latest = {}  # For each first number, the latest one.
 
 
-def start_daemon():
-    daemon = subprocess.Popen([PROGRAM, "serve", "market"], stderr=subprocess.PIPE, text=True)
-    assert any("ready" in line for line in daemon.stderr), "the daemon didn't start"
-    return daemon
-
-
-def connect():
-    with socket.socket(socket.AF_UNIX) as connection:
-        connection.connect("market/socket")
-        connection.settimeout(60)
+def new_client():
+    with connect() as connection:
         return connection.makefile("rw", encoding="utf-8")
 
 
@@ -103,19 +95,13 @@ def check_books():
         assert rows_of("totals", party) == rows + [total_row("", sales)]
 
 
-daemon = start_daemon()
-try:
-    clients = [connect() for _ in range(CLIENTS)]
+with running_daemon():
+    clients = [new_client() for _ in range(CLIENTS)]
     for round in range(ROUNDS):
         sell(clients, round)
         winners = race(clients, round)
 
-    daemon.kill()
-    daemon.wait()
-    daemon = start_daemon()
-    retries = ask_all([connect() for _ in winners], [request for request, _ in winners])
+with running_daemon():
+    retries = ask_all([new_client() for _ in winners], [request for request, _ in winners])
     assert retries == [["already", *reply[1:]] for _, reply in winners]
     check_books()
-finally:
-    daemon.kill()
-    daemon.wait()

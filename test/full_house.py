@@ -1,13 +1,12 @@
 #!/usr/bin/env python3
 # Has one client take every connection that the built daemon has room for, and then runs a clerk.
 import contextlib
-import os
-import socket
 import subprocess
 import time
 from concurrent.futures import ThreadPoolExecutor
 
-PROGRAM = os.environ["PROGRAM"]
+from harness import PROGRAM, connect, running_daemon
+
 MAX_FILES = 128
 REQUEST = b"sale\ta\tMarie\tcod\t41.5\tOlsen\t180\n"
 
@@ -22,20 +21,8 @@ STOPS = {
 }
 
 
-@contextlib.contextmanager
-def daemon_at(market):
-    command = ["sh", "-c", f'ulimit -n {MAX_FILES} && exec "$@"', "sh", PROGRAM, "serve", market]
-    with subprocess.Popen(command, stderr=subprocess.PIPE, text=True) as daemon:
-        try:
-            assert any("ready" in line for line in daemon.stderr), "the daemon didn't start"
-            yield
-        finally:
-            daemon.kill()
-
-
 def connect_and_send(market, sent):
-    connection = socket.socket(socket.AF_UNIX)
-    connection.connect(f"{market}/socket")
+    connection = connect(market)
     with contextlib.suppress(ConnectionError):  # A full daemon hangs up.
         connection.sendall(sent)
     time.sleep(0.005)  # The daemon reads this before the next one comes.
@@ -43,7 +30,7 @@ def connect_and_send(market, sent):
 
 
 def check_clerk_gets_in(market, sent):
-    with daemon_at(market), contextlib.ExitStack() as held:
+    with running_daemon(market, max_files=MAX_FILES), contextlib.ExitStack() as held:
         for _ in range(MAX_FILES):
             held.enter_context(connect_and_send(market, sent))
 

@@ -6,52 +6,41 @@ import shutil
 import subprocess
 from pathlib import Path
 
-PROGRAM = os.environ["PROGRAM"]
+from harness import PROGRAM, running_daemon
+
 README = (Path(__file__).resolve().parent.parent / "README.md").read_text(encoding="utf-8")
 SECTION = README.split("### Giving up later entries\n")[1].split("\n#")[0]
 STEPS = re.findall(r"\n\n((?: {4,}\S.*\n)+)", SECTION)
-running = []
+clients = []
 
 
 def run(*arguments):
     return subprocess.run([PROGRAM, *arguments], input="", capture_output=True, text=True, timeout=60)
 
 
-def start(*arguments):
-    pipes = {"stdin": subprocess.PIPE, "stdout": subprocess.PIPE, "stderr": subprocess.STDOUT}
-    running.append(subprocess.Popen([PROGRAM, *arguments], text=True, **pipes))
-    return running[-1]
-
-
-def wait_for(process, word):
-    assert any(word in line for line in process.stdout), f"it never said {word}"
-
-
-def stop_all():
-    while running:
-        running[-1].kill()
-        running.pop().wait()
-
-
-def start_daemon():
-    wait_for(start("serve", "market"), "ready")
-
-
 # Types a line while no daemon answers, and leaves the client running.
 def leave_waiting(desk, line):
-    client = start("clerk", "market", desk)
+    pipes = {"stdin": subprocess.PIPE, "stdout": subprocess.PIPE, "stderr": subprocess.STDOUT}
+    client = subprocess.Popen([PROGRAM, "clerk", "market", desk], text=True, **pipes)
+    clients.append(client)
     print(line, file=client.stdin, flush=True)
-    wait_for(client, "saved")
+    assert any("saved" in shown for shown in client.stdout), "it was never saved"
+
+
+def stop_clients():
+    while clients:
+        clients[-1].kill()
+        clients.pop().wait()
 
 
 # If `stays_waiting`, the desk is left as by a client that was stopped before the answer came.
 def confirm(line, stays_waiting=False):
     leave_waiting("ann", line)
-    stop_all()
+    stop_clients()
     waiting = {path: path.read_bytes() for path in Path("ann").glob("*.waiting")}
-    start_daemon()
-    assert run("clerk", "market", "ann").returncode == 0
-    stop_all()
+    with running_daemon():
+        assert run("clerk", "market", "ann").returncode == 0
+
     for path, contents in waiting.items() if stays_waiting else []:
         path.write_bytes(contents)
 
@@ -62,7 +51,7 @@ def follow_steps():
     for step in STEPS:
         shown += subprocess.run(["sh", "-c", step], stdout=subprocess.PIPE, text=True, timeout=60).stdout
         if "still in use: bob" in shown:
-            stop_all()
+            stop_clients()
 
     return shown
 
@@ -71,11 +60,12 @@ def follow_steps():
 def check_given_up(history, places):
     assert run("restore", "market", "backup").returncode == 1
     shown = follow_steps()
-    start_daemon()
-    for desk in ["bob", "ann"]:
-        run("clerk", "market", desk)
+    with running_daemon():
+        for desk in ["bob", "ann"]:
+            run("clerk", "market", desk)
 
-    assert run("history", "market").stdout == history, run("history", "market").stdout
+        assert run("history", "market").stdout == history, run("history", "market").stdout
+
     for word, ledgers in places.items():
         [id] = re.findall(rf"\.waiting:([\w-]+)\t.*{word}", shown)
         assert re.findall(rf"^(\S*ledger):.*\t{id}\t", shown, re.M) == ledgers, shown
@@ -100,7 +90,7 @@ def check_waiting_void():
     damage_ledger()
     leave_waiting("ann", "void 4")
     leave_waiting("bob", "Sol, hake, 5, Duarte, 30")
-    stop_all()
+    stop_clients()
     check_given_up(history, {"void\t4": [], "Duarte": []})
 
 
@@ -124,6 +114,6 @@ for check in [check_every_kind_of_waiting_entry, check_waiting_void]:
     try:
         check()
     finally:
-        stop_all()
+        stop_clients()
 
     os.chdir("..")

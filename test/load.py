@@ -3,26 +3,18 @@
 import os
 import resource
 import shutil
-import socket
 import subprocess
 import time
 
-PROGRAM = os.environ["PROGRAM"]
+from harness import PROGRAM, connect, running_daemon
+
 CLIENTS = 200
 ROUNDS = int(os.environ.get("ROUNDS", 250))
 
 
-def start_daemon():
-    daemon = subprocess.Popen([PROGRAM, "serve", "market"], stderr=subprocess.PIPE, text=True)
-    assert any("ready" in line for line in daemon.stderr), "the daemon didn't start"
-    return daemon
-
-
 class Client:
     def __init__(self):
-        self.socket = socket.socket(socket.AF_UNIX)
-        self.socket.connect("market/socket")
-        self.socket.settimeout(60)
+        self.socket = connect()
         self.replies = self.socket.makefile(encoding="utf-8")
 
     def send(self, id, name="Marie"):
@@ -125,23 +117,17 @@ def check_carry_over(count):
         assert ledger.read() == whole
 
 
-daemon = start_daemon()
-try:
+with running_daemon() as daemon:
     check_client_that_stops_reading()
     check_failed_write(daemon)
     check_longest_entry()
     shutil.copy("market/ledger", "early")
     confirmed = check_crowd()
-    daemon.kill()
-    daemon.wait()
-    daemon = start_daemon()
+
+with running_daemon():
     check_books(confirmed)
-    daemon.kill()
-    daemon.wait()
-    check_restore(len(confirmed) + 3)
-    check_carry_over(len(confirmed) + 3)
-    daemon = start_daemon()
+
+check_restore(len(confirmed) + 3)
+check_carry_over(len(confirmed) + 3)
+with running_daemon():
     check_books(confirmed)
-finally:
-    daemon.kill()
-    daemon.wait()

@@ -3,28 +3,14 @@
 import contextlib
 import os
 import socket
-import subprocess
-import time
 
-PROGRAM = os.environ["PROGRAM"]
+from harness import connect, read_log, running_daemon, wait_for_log
+
 SOCKET = "market/socket"
 
 
-def read_log():
-    with open("log", encoding="utf-8") as log:
-        return log.read()
-
-
-def wait_for_log(text, count):
-    deadline = time.monotonic() + 5
-    while read_log().count(text) < count:
-        assert time.monotonic() < deadline, read_log()
-        time.sleep(0.01)
-
-
 def connect_and_send(sent):
-    connection = socket.socket(socket.AF_UNIX)
-    connection.connect(SOCKET)
+    connection = connect()
     connection.settimeout(0.2)
     with contextlib.suppress(TimeoutError):  # The buffers are full both ways.
         connection.sendall(sent)
@@ -32,22 +18,12 @@ def connect_and_send(sent):
     return connection
 
 
-@contextlib.contextmanager
-def running_daemon():
-    with open("log", "w") as log, subprocess.Popen([PROGRAM, "serve", "market"], stderr=log) as daemon:
-        try:
-            wait_for_log("ready", 1)
-            yield daemon
-        finally:
-            daemon.kill()
-
-
-with running_daemon() as daemon:
+with running_daemon(ready_within=5) as daemon:
     stalls = [b"", b"sale\ta\tMarie\tcod\t41.5\tOlsen\t18", b"x\n" * 500_000]
     for number, sent in enumerate(stalls, 1):
         with connect_and_send(sent):
             os.remove(SOCKET)
-            wait_for_log("listening again", number)
+            wait_for_log("listening again", seconds=5, count=number)
 
         with connect_and_send(f"sale\t{number}\tMarie\tcod\t1\tOlsen\t2\n".encode()) as client:
             assert client.makefile().readline() == f"confirmed\t{number}\n"
@@ -56,7 +32,7 @@ with running_daemon() as daemon:
     assert daemon.wait(10) == 0
 
 # It doesn't take the name from another program that's listening there.
-with running_daemon() as daemon, socket.socket(socket.AF_UNIX) as other:
+with running_daemon(ready_within=5) as daemon, socket.socket(socket.AF_UNIX) as other:
     with connect_and_send(b"hello\n") as client:
         assert client.makefile().readline().startswith("refused")
 
@@ -65,6 +41,6 @@ with running_daemon() as daemon, socket.socket(socket.AF_UNIX) as other:
     os.rename("market/other", SOCKET)
     assert daemon.wait(5) == 1 and "in use" in read_log(), read_log()
 
-with running_daemon() as daemon:
+with running_daemon(ready_within=5) as daemon:
     os.rename("market", "moved")
     assert daemon.wait(5) == 1 and "folder doesn't exist" in read_log(), read_log()
