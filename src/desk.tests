@@ -90,6 +90,15 @@ test "an entry is untold until it's marked, and other files' names flag nothing"
   expect desk.untold().is_empty() and io.exists(aside.kept)
 }
 
+test "only a waiting entry, or one that's set aside under its first name, holds a place" {
+  desk = Desk.open("desk")
+  for kind in ["2.set-aside", "set-aside.untold", "2.waiting", "waiting.untold"] {
+    io.save("desk/0000000007.{kind}", "")
+  }
+
+  expect desk.leftovers() == Leftovers {} and desk.untold().is_empty()
+}
+
 test "whatever else is on a desk, the entries that are saved next are found again, in order" {
   // These are the last numbers that fit an integer type, or the ten digits of a file's name.
   number = each(0, 0x7fff_ffff, 0xffff_ffff, 9_999_999_999, 1 << 62) - each(0, 1)

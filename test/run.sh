@@ -108,6 +108,14 @@ printf 'entries restored: 3\nthe old ledger is kept in market/ledger.replaced\n'
 cmp damaged market/ledger.replaced
 cmp whole market/ledger
 
+# A restore that can't print its count says that it's done.
+mkdir unheard
+cp damaged unheard/ledger
+expect_exit 1 sh -c '"$PROGRAM" restore unheard whole > /dev/full'
+expect_text err "restored, but couldn't print that"
+cmp whole unheard/ledger
+cmp damaged unheard/ledger.replaced
+
 # A name is taken even by a link that leads out of the market.
 ln -s ../damaged market/ledger.2.replaced
 expect_exit 0 "$PROGRAM" restore market whole

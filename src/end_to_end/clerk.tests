@@ -383,6 +383,32 @@ test "an entry that's set aside doesn't replace an earlier one" {
   })
 }
 
+test "an entry that's set aside under a second name is told of again while it has a flag" {
+  with_backup(() => {
+    client = start_command("clerk market ann", piped_input: "void 9\n".bytes)
+    wait(1s)
+    client.signal(:kill)
+    write_file("ann/0000000001.set-aside", "first")
+    _ = start_daemon()
+    whereabouts = "It's kept in ann/0000000001.2.set-aside"
+    expect run_command("clerk market ann") == CommandResult {
+      exit_code: 1,
+      stdout: "waiting: void #9\nrefused: void #9: there is no #9. {whereabouts}\n",
+    }
+
+    write_file("ann/0000000001.2.set-aside.untold", "")
+    result = enter("ann", ["Freja, cod, 10, Dahl, 20"])
+    expect result.exit_code == 1
+      and result.stdout.lines() == [
+        "set aside: void #9: the daemon refused it. {whereabouts}",
+        "saved: 10.000 kg of cod from Freja to Dahl at 20.00",
+        "confirmed #4: 10.000 kg of cod from Freja to Dahl at 20.00",
+      ]
+    expect run_command("clerk market ann") == CommandResult {}
+    expect read_file("ann/0000000001.set-aside") == "first"
+  })
+}
+
 const typed_stale_correction = "correct 1, Marie, cod, 4.15, Olsen, 180\n"
 const first_set_aside = "ann/0000000001.set-aside"
 

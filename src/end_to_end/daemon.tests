@@ -10,8 +10,8 @@ import server/scenarios {
 import /src/main
 import ./machine {
   ask, column, correct_k, ledger_text, lines_starting, number_shown, recorded_ids, request,
-  restart_after_power_loss, rows_of, sale_a, sell, shown_cod, start_daemon, stop, time_of,
-  typed_cod, void_v, with_daemon, with_machine,
+  restart_after_power_loss, rows_of, sale_a, sale_c, sell, shown_cod, start_daemon, stop, time_of,
+  typed_cod, void_v, with_backup, with_daemon, with_machine,
 }
 
 with scenarios
@@ -135,6 +135,18 @@ test "a retry gets its first reply again, even once its entry was replaced" {
 
     expect ask("sale\tb\tMarie\tcod\t415\tOlsen\t180\n") == "confirmed\t4"
     expect ask("correct\tx\t3\tMarie\tcod\t4\tOlsen\t180\n") == "confirmed\t5\tvoid"
+  })
+}
+
+test "a refused change is judged anew, and a correction needn't alter anything" {
+  with_backup(() => {
+    _ = start_daemon()
+    expect ask("void\tv\t4\n") == "refused\tthere is no #4" and ask(sale_c) == "confirmed\t4"
+    expect ask("void\tv\t004\n") == "confirmed\t5\tFreja\tcod\t10.000\tDahl\t20.00"
+    expect ask("correct\tn\t2\tHavbris\tling\t12\tBerg\t95\n")
+      == "confirmed\t6\tHavbris\tling\t12.000\tBerg\t95.00"
+    expect rows_of("totals market buyers")
+      == ["Berg,1,12.000,1140.00", "Olsen,1,41.500,7470.00", ",2,53.500,8610.00"]
   })
 }
 

@@ -1,13 +1,14 @@
 // The `restore` command. src/restore.tests tries many more kinds of damage.
+import file_details
 import io
 import sim
 import server/scenarios {
-  CommandResult, main_host, read_file, run_command, start_command, write_file,
+  CommandResult, main_host, read_file, run_command, start_command, wait, write_file,
 }
 import /src/layout
 import ./machine {
-  ask, confirm, correct_k, damage_ledger, ledger_text, recorded_ids, restart_after_power_loss,
-  rows_of, sale_c, start_daemon, stop, with_backup,
+  ask, confirm, correct_k, damage_ledger, ledger_text, ling_b, recorded_ids,
+  restart_after_power_loss, rows_of, sale_a, sale_c, start_daemon, stop, with_backup,
 }
 
 with scenarios
@@ -90,6 +91,41 @@ test "the books have a busy backup's last batch straight after the restore" {
       "Berg,1,12.000,1140.00", "Dahl,1,10.000,200.00", "Olsen,1,41.500,7470.00",
       ",3,63.500,8810.00",
     ]
+  })
+}
+
+test "a backup that has the same entries at other times is restored with its own times" {
+  with_backup(() => {
+    history = run_command("history market")
+    main_host().run_function(() => io.rename("market", "first"))
+    wait(1s)
+    confirm([sale_a, ling_b, correct_k])
+    main_host().run_function(() => {
+      io.rename("market", "other")
+      io.rename("first", "market")
+    })
+
+    expect run_command("restore market other/ledger") == restored_three()
+    expect run_command("history market") == run_command("history other")
+    expect run_command("history market") != history
+  })
+}
+
+test "a ledger that's a symbolic link stays one, and its kept copy is a plain file" {
+  with_backup(() => {
+    damaged = damage_ledger()
+    main_host().run_function(() => {
+      io.rename("market/ledger", "market/real")
+      file_details.make_symlink("real", "market/ledger")
+    })
+
+    expect run_command(restore_command) == restored_three()
+    expect read_file("market/real") == read_file("backup")
+    expect read_file("market/ledger.replaced") == damaged
+    main_host().run_function(() => {
+      expect io.stat_no_follow("market/ledger")?.kind is some(:link)
+      expect io.stat_no_follow("market/ledger.replaced")?.kind is some(:file)
+    })
   })
 }
 
@@ -186,6 +222,23 @@ test "a sale from after the backup is carried over from a damaged ledger" {
     _ = start_daemon()
     expect ask(sale_c) == "already\t34"
       and ask("sale\td\tSol\thake\t5\tDuarte\t30\n") == "confirmed\t35"
+  })
+}
+
+test "later changes are carried over too, and an unfinished write is left out" {
+  with_backup(() => {
+    confirm([sale_c, "void\tv\t2\n", "correct\tn\t4\tFreja\tcod\t11\tDahl\t20\n"])
+    history = run_command("history market")
+    write_file("market/ledger", damage_ledger() + "7\t7\t20")
+    expect run_command(restore_command) == CommandResult {
+      stdout: "entries restored: 6\nthe old ledger is kept in market/ledger.replaced\n",
+    }
+
+    expect run_command("history market") == history
+    expect rows_of("totals market buyers")
+      == ["Dahl,1,11.000,220.00", "Olsen,1,41.500,7470.00", ",2,52.500,7690.00"]
+    _ = start_daemon()
+    expect ask("void\tw\t2\n") == "refused\t#2 was replaced, and the latest is #5"
   })
 }
 

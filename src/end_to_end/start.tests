@@ -3,8 +3,8 @@ import server/scenarios { CommandResult, main_host, read_file, run_command, wait
 import /src/layout
 import /src/protocol
 import ./machine {
-  ask, column, ledger_text, ling_b, recorded_ids, restart_after_power_loss, rows_of, sale_a, sell,
-  start_daemon, stop, time_of, void_v, with_daemon, with_machine,
+  ask, column, damage_ledger, ledger_text, ling_b, recorded_ids, restart_after_power_loss, rows_of,
+  sale_a, sell, start_daemon, stop, time_of, void_v, with_backup, with_daemon, with_machine,
 }
 
 with scenarios
@@ -18,6 +18,19 @@ test "damage stops the daemon with an explanation" {
     result = run_command("serve market")
     expect result.exit_code == 4 and result.stderr.contains("damaged at line 3 (byte 78)")
     expect read_file("market/ledger") == damaged
+  })
+}
+
+test "the explanation counts changes as intact, but not an entry that lost the newline before it" {
+  with_backup(() => {
+    (from, to, intact) = each(("415.000", "416.000", 2), ("\n2\t2\t", "x2\t2\t", 1))
+    _ = damage_ledger(from, to)
+    result = run_command("serve market")
+    expect result.exit_code == 4
+      and result.stderr.contains(
+        "damaged at line 3 (byte 78): the line doesn't match its checksum, or isn't a sale. "
+          + "Intact sales: 0 before that, and {intact} from there on."
+      )
   })
 }
 
