@@ -5,6 +5,7 @@
 import ./book { Book, Sequel, can_all_follow, can_follow }
 import ./layout { Record, header_size }
 import ./sale { Entry }
+import ./whole_lines { WholeLines, first_line }
 
 // What the first `size` bytes of a ledger hold.
 pub data Confirmed { book: Book, last_batch: Size, size: Size }
@@ -192,11 +193,21 @@ pub fn check_tail(contents: [u8], confirmed: Confirmed) fails Damage {
   // No crash leaves two unconfirmed batches, but a copy that was made of a busy ledger may have
   // them, and then the sales of the first were confirmed.
   rest = contents[confirmed.size..]
-  if count_intact(rest, record => record.batch > confirmed.last_batch + 1) > 0 {
+  if has_batch_after(rest, confirmed.last_batch + 1) {
     fail damage_at(contents, confirmed.size, :stale_mark)
   }
 
   if is_foreign(rest, confirmed) { fail damage_at(contents, confirmed.size, :foreign_tail) }
+}
+
+fn has_batch_after(rest: [u8], batch: Int) -> Bool {
+  claim if result { rest.has('\n') }
+
+  for (_, line) in WholeLines(rest) {
+    if Record.read(line) is some(record) and record.batch > batch { return true }
+  }
+
+  false
 }
 
 // Whether what follows the mark has a mark of its own, or begins with a sale that isn't the next.
@@ -205,7 +216,7 @@ fn is_foreign(rest: [u8], confirmed: Confirmed) -> Bool {
   claim if result { rest.has('\n') }
 
   first = first_line(rest) else return false
-  if count_whole(rest, layout.is_mark) > 0 { return true }
+  if WholeLines(rest).any(((_, line)) => layout.is_mark(line)) { return true }
   record = Record.read(first) else return false
   record.number != confirmed.book.entries.size + 1 or record.batch != confirmed.last_batch + 1
 }
@@ -250,8 +261,8 @@ fn damage_at(contents: [u8], offset: Size, flaw: Flaw) -> Damage {
     flaw,
     offset,
     line: count_lines(contents[..offset]) + 1,
-    intact_before: count_intact(contents[..offset], _ => true),
-    intact_after: count_intact(contents[offset..], _ => true),
+    intact_before: count_intact(contents[..offset]),
+    intact_after: count_intact(contents[offset..]),
   }
 }
 
@@ -271,30 +282,25 @@ pub spec fn has_intact_lines(book: Book, bytes: [u8], end: Int) -> Bool {
 pub fn first_intact_outside(bytes: [u8], book: Book) -> Int? {
   claim if result is none { has_intact_lines(book, bytes, bytes.size) }
 
-  var at: Size = 0
-  while first_line(bytes[at..]) is some(line) {
-    invariant at <= bytes.size and has_intact_lines(book, bytes, at)
+  for (_, line) in WholeLines(bytes) {
+    invariant _rest.bytes == bytes and has_intact_lines(book, bytes, _rest.at)
 
     if record_ending(line) is some((_, record))
         and book.entries.get(record.number - 1) != record.entry {
       return record.number
     }
-
-    at += line.size
   }
 
   none
 }
 
-// The lines of the undamaged records, whatever lies between them.
+// The lines of the undamaged records, even one that has lost the newline before it.
 pub fn intact_lines(bytes: [u8]) -> List<Line> {
-  var lines = List<Line>(), at: Size = 0
-  while first_line(bytes[at..]) is some(line) {
+  var lines = List<Line>()
+  for (at, line) in WholeLines(bytes) {
     if record_ending(line) is some((start, record)) {
       lines.push(Line { at: at + start, bytes: line[start..], number: record.number })
     }
-
-    at += line.size
   }
 
   lines
@@ -315,27 +321,15 @@ fn record_ending(line: [u8]) -> (Size, Record)? {
   none
 }
 
-// Counts the undamaged records that match, whatever lies between them.
-fn count_intact(bytes: [u8], matches: fn(Record) -> Bool) -> Int {
-  claim result == 0 or bytes.has('\n')
-
-  count_whole(bytes, line => Record.read(line) is some(record) and matches(record))
-}
-
-// Counts the lines that match, each with its newline.
-fn count_whole(bytes: [u8], matches: fn([u8]) -> Bool) -> Int {
-  claim result == 0 or bytes.has('\n')
-
-  var count = 0, rest = bytes
-  while first_line(rest) is some(line) {
-    if matches(line) { count += 1 }
-    rest = rest[line.size..]
+// Counts the lines that are a record as they stand. Unlike a restore, it doesn't look inside a line
+// for a record that has lost the newline before it.
+fn count_intact(bytes: [u8]) -> Int {
+  var count = 0
+  for (_, line) in WholeLines(bytes) {
+    if Record.read(line) is not none { count += 1 }
   }
 
   count
 }
-
-// Returns the first line with its newline, or none if there's no whole line.
-fn first_line(bytes: [u8]) -> [u8]? { bytes[..(try bytes.find('\n')) + 1] }
 
 fn count_lines(bytes: [u8]) -> Int { bytes.count(byte => byte == '\n') }
