@@ -3,7 +3,8 @@
 import ./draft { Draft }
 import ./layout { header_size }
 import ./ledger
-import ./recovery { Line }
+import ./recovery
+import ./remains { Line }
 
 // The ledger may have confirmed an entry with this number, and the draft has none or another.
 pub data WouldLose { number: Int }
@@ -30,11 +31,11 @@ pub fn complete(take from_backup: Draft, contents: [u8], spare: [u8]) -> Draft {
 
   // Nor does it lose an intact line, but for those of an unfinished write after a mark.
   claim if succeeds and recovery.recover(contents) fails _ {
-    recovery.has_intact_lines(result.whole.book, spare, spare.size)
+    remains.has_intact_lines(result.whole.book, spare, spare.size)
       and match layout.read_mark(contents) {
-        none => recovery.has_intact_lines(result.whole.book, contents, contents.size)
+        none => remains.has_intact_lines(result.whole.book, contents, contents.size)
         some(_) => any Tail.find(_, _, _, _) returned tail {
-          recovery.has_intact_lines(result.whole.book, contents[..tail.kept_end], tail.kept_end)
+          remains.has_intact_lines(result.whole.book, contents[..tail.kept_end], tail.kept_end)
         }
       }
   }
@@ -62,7 +63,7 @@ pub fn complete(take from_backup: Draft, contents: [u8], spare: [u8]) -> Draft {
 
 // Without a mark, any of the bytes may have been confirmed.
 fn salvage_all(edit draft: Draft, contents: [u8], spare: [u8]) {
-  carry_over(edit draft, recovery.intact_lines(contents) + recovery.intact_lines(spare))
+  carry_over(edit draft, remains.intact_lines(contents) + remains.intact_lines(spare))
   if contents.size > draft.whole.size { fail LongerWithoutMark {} }
   check_has_intact(draft, contents)
 }
@@ -71,9 +72,9 @@ fn salvage_all(edit draft: Draft, contents: [u8], spare: [u8]) {
 fn salvage_to_mark(edit draft: Draft, contents: [u8], mark: Size, spare: [u8]) {
   require mark >= header_size
 
-  lines = recovery.intact_lines(contents)
+  lines = remains.intact_lines(contents)
   carry_over(edit draft, maybe_confirmed(lines, mark), until_size: mark)
-  carry_over(edit draft, recovery.intact_lines(spare))
+  carry_over(edit draft, remains.intact_lines(spare))
   if not draft.has_line_end_at(mark) {
     check_has_intact(draft, contents.first_items(mark))
     fail WouldLose { number: draft.count_within(mark) + 1 }
@@ -154,10 +155,10 @@ fn carry_over(edit draft: Draft, lines: [Line], until_size: Int = Int.max_value(
 // A line from after a gap is refused under the gap's number, since that's the entry that's lost.
 fn check_has_intact(draft: Draft, bytes: [u8]) {
   claim if succeeds {
-    recovery.has_intact_lines(draft.whole.book, bytes, bytes.size)
+    remains.has_intact_lines(draft.whole.book, bytes, bytes.size)
   }
 
-  if recovery.first_intact_outside(bytes, draft.whole.book) is some(number) {
+  if remains.first_intact_outside(bytes, draft.whole.book) is some(number) {
     fail WouldLose { number: min(number, draft.next_number()) }
   }
 }
