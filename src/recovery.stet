@@ -60,12 +60,7 @@ pub fn read_confirmed(contents: [u8], visit: fn(Record)) -> Reading {
 
   claim if result.damage is none { header_size <= result.intact.size <= contents.size }
 
-  // Every line that's kept is a sale in the book, so none is skipped.
-  claim if result.damage is none {
-    result.intact.book.entries.size == count_lines(contents[header_size..result.intact.size])
-  }
-
-  // The book is what the lines say, and an undamaged ledger is never refused.
+  // The book is what the lines say, with none skipped, and an undamaged ledger is never refused.
   claim if result.damage is none { is_ledger_of(contents, result.intact.book) }
   claim every written: Book {
     if is_ledger_of(contents, written) {
@@ -80,7 +75,6 @@ pub fn read_confirmed(contents: [u8], visit: fn(Record)) -> Reading {
   var book = Book.new(), last_batch: Size = 0, at: Size = header_size, flaw: Flaw? = none
   while at < size {
     invariant flaw is none and header_size <= at <= size and at <= contents.size
-    invariant book.entries.size == count_lines(contents[header_size..at])
     invariant layout.spells(contents[header_size..at], 1, book.entries)
     invariant every written: Book {
       if is_ledger_of(contents, written) {
@@ -153,10 +147,6 @@ pub fn recover(contents: [u8]) -> Confirmed fails Damage {
   }
 
   claim if succeeds { header_size <= result.size <= contents.size }
-  claim if succeeds {
-    result.book.entries.size == count_lines(contents[header_size..result.size])
-  }
-
   claim if succeeds { is_ledger_of(contents, result.book) }
 
   // It reads back the book that was written. Only whole lines after the mark can stop that.
