@@ -114,19 +114,27 @@ pub fn Record.read(line: [u8]) -> Record? {
   }
 }
 
+// A record's line, split up without checking anything, so that a damaged one can be looked at.
+data Columns { number: [u8], time: [u8], entry: List<[u8]>, checksum: [u8] }
+
+fn Columns.of(line: [u8]) -> Columns? {
+  fields = line.split('\t').list()
+  [number, _batch, written, _id, _, ..] = fields else return none
+  last = fields.size - 1
+  Columns { number, time: written, entry: fields[3..last], checksum: fields[last] }
+}
+
 // Whether a damaged line still shows that it was another record than this intact one, under the
 // same number. Damage is unlikely to have changed its entry and its checksum, and made up another
 // time too.
-pub fn is_rival(damaged: [u8], intact: [u8]) -> Bool {
-  (found, known) = (damaged.split('\t').list(), intact.split('\t').list())
-  found.size > 4
-    and known.size > 4
-    and found[0] == known[0]
-    and found[2] != known[2]
-    and found[2].utf8() is some(written)
-    and time.parse(written) is not none
-    and found[3..found.size - 1] != known[3..known.size - 1]
-    and found.last() != known.last()
+pub fn was_other_record(damaged: [u8], intact: [u8]) -> Bool {
+  (some(found), some(known)) = (Columns.of(damaged), Columns.of(intact)) else return false
+  has_time = found.time.utf8() is some(written) and time.parse(written) is not none
+  found.number == known.number
+    and has_time
+    and found.time != known.time
+    and found.entry != known.entry
+    and found.checksum != known.checksum
 }
 
 fn read_count(digits: Str) -> Size? { Size.of(try digits.parse_digits(10)) }

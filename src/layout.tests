@@ -38,3 +38,19 @@ test "the layout of a change doesn't change" {
   record = Record { number: 7, batch: 3, time: Moment.epoch(), entry: Entry { id: "a1", action } }
   expect record.line() == checked_line.write("7\t3\t1970-01-01T00:00:00.000Z\ta1\t{spelled}")
 }
+
+test "a damaged line was another record only if its time, its entry and its checksum all differ" {
+  intact = "7\t3\t2027-01-06T05:30:00.000Z\ta\tvoid\t2\t11111111"
+  other = "7\t3\t2027-01-06T05:31:00.000Z\ta\tvoid\t4\t22222222"
+  expect was_other_record(other, intact)
+  for (from, to) in [
+    ("7\t3", "8\t3"),
+    ("05:31", "05:30"),
+    ("05:31", "05:3x"),
+    ("void\t4", "void\t2"),
+    ("22222222", "11111111"),
+    ("\ta\tvoid\t4", ""),
+  ] {
+    expect not was_other_record(other.replace(from, to), intact)
+  }
+}

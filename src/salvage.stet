@@ -88,7 +88,7 @@ fn salvage_to_mark(edit draft: Draft, contents: [u8], mark: Size, spare: [u8]) {
   // Files that agree on the last confirmed entry have the same history, so that line is worth a
   // look even if it's damaged.
   restored = last_line(draft.lines[..mark - header_size])
-  if mark <= contents.size and layout.is_rival(last_line(contents[..mark]), restored) {
+  if mark <= contents.size and layout.was_other_record(last_line(contents[..mark]), restored) {
     fail WouldLose { number: draft.count_within(mark) }
   }
 }
