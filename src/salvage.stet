@@ -35,7 +35,11 @@ pub fn complete(take from_backup: Draft, contents: [u8], spare: [u8]) -> Draft {
       and match layout.read_mark(contents) {
         none => remains.has_intact_lines(result.whole.book, contents, contents.size)
         some(_) => any Tail.find(_, _, _, _) returned tail {
-          remains.has_intact_lines(result.whole.book, contents[..tail.kept_end], tail.kept_end)
+          remains.has_intact_lines(
+            result.whole.book,
+            contents[..tail.unfinished_at],
+            tail.unfinished_at,
+          )
         }
       }
   }
@@ -72,31 +76,28 @@ fn salvage_all(edit draft: Draft, contents: [u8], spare: [u8]) {
 fn salvage_to_mark(edit draft: Draft, contents: [u8], mark: Size, spare: [u8]) {
   require mark >= header_size
 
+  // The confirmed lines come first, since the tail can only be judged as a start would judge it
+  // once they stand whole before it.
   lines = remains.intact_lines(contents)
-  carry_over(edit draft, maybe_confirmed(lines, mark), until_size: mark)
-  carry_over(edit draft, remains.intact_lines(spare))
-  if not draft.has_line_end_at(mark) {
-    check_has_intact(draft, contents.first_items(mark))
-    fail WouldLose { number: draft.count_within(mark) + 1 }
-  }
+  mend_confirmed(edit draft, contents, lines, mark, spare)
+  carry_tail(edit draft, contents, lines, mark)
 
-  tail = Tail.find(draft, contents, lines, mark)
-  carry_over(edit draft, lines.filter(line => line.end() <= tail.kept_end))
-  check_has_intact(draft, contents[..tail.kept_end])
-  if tail.size_needed > draft.whole.size { fail WouldLose { number: draft.next_number() } }
-
-  // Files that agree on the last confirmed entry have the same history, so that line is worth a
-  // look even if it's damaged.
-  restored = last_line(draft.lines[..mark - header_size])
-  if mark <= contents.size and layout.was_other_record(last_line(contents[..mark]), restored) {
-    fail WouldLose { number: draft.count_within(mark) }
-  }
+  // A damaged line is the weakest evidence, so it only decides if the intact ones showed no loss.
+  check_last_confirmed(draft, contents, mark)
 }
 
-// The last line of some bytes, without its last byte, which is its newline unless that's damaged.
-fn last_line(bytes: [u8]) -> [u8] {
-  (before, after) = bytes.first_items(max(bytes.size - 1, 0)).cut_last('\n')
-  after else before
+// Brings the draft up to the mark, which has to fall at the end of one of its lines.
+fn mend_confirmed(edit draft: Draft, contents: [u8], lines: [Line], mark: Size, spare: [u8]) {
+  require mark >= header_size
+
+  // The spare's lines were written after the ledger's, so they can only continue them.
+  carry_over(edit draft, maybe_confirmed(lines, mark), until_size: mark)
+  carry_over(edit draft, remains.intact_lines(spare))
+  if draft.has_line_end_at(mark) { return }
+
+  // It's refused either way, but an intact line that disagrees tells better which entry is lost.
+  check_has_intact(draft, contents.first_items(mark))
+  fail WouldLose { number: draft.count_within(mark) + 1 }
 }
 
 // Bytes that were added may have pushed confirmed lines past the mark. But there, one that follows
@@ -110,9 +111,22 @@ fn maybe_confirmed(lines: [Line], mark: Size) -> List<Line> {
   sure
 }
 
-// What follows the mark. The ledger's bytes from `kept_end` on are an unfinished write. If broken
-// lines after the mark may have been confirmed, the draft needs `size_needed` bytes to cover them.
-data Tail { kept_end: Size, size_needed: Size = 0 }
+// Adds what follows the mark, but for an unfinished write. The draft is then as full as it will
+// get, so every intact line before that write has to be in it.
+fn carry_tail(edit draft: Draft, contents: [u8], lines: [Line], mark: Size) {
+  tail = Tail.find(draft, contents, lines, mark)
+  carry_over(edit draft, lines.filter(line => line.end() <= tail.unfinished_at))
+  check_has_intact(draft, contents[..tail.unfinished_at])
+  if tail.size_needed is some(size) and size > draft.whole.size {
+    fail WouldLose { number: draft.next_number() }
+  }
+}
+
+// What follows the mark.
+data Tail {
+  unfinished_at: Size,        // the ledger's bytes from here on are an unfinished write
+  size_needed: Size? = none,  // the draft's size that covers a broken line which may be confirmed
+}
 
 // Asks what a start would make of the tail, if the draft's lines stood before it.
 fn Tail.find(draft: Draft, contents: [u8], lines: [Line], mark: Size) -> Tail {
@@ -126,28 +140,44 @@ fn Tail.find(draft: Draft, contents: [u8], lines: [Line], mark: Size) -> Tail {
   }
 
   tail = contents[start..]
-  if tail.is_empty() { return Tail { kept_end: start } }
+  if tail.is_empty() { return Tail { unfinished_at: start } }
   mended = concat([layout.title, layout.mark_line(mark), draft.lines[..mark - header_size], tail])
   confirmed = recovery.recover(mended) catch damage {
     // If the mark is out of date, even a broken last line may have been confirmed.
     is_end_in_doubt = damage.flaw is :stale_mark and lines.last()?.end() != contents.size
     return Tail {
-      kept_end: contents.size,
-      size_needed: if is_end_in_doubt { mended.size } else { 0 },
+      unfinished_at: contents.size,
+      size_needed: if is_end_in_doubt { mended.size } else { none },
     }
   }
 
-  Tail { kept_end: start + confirmed.continuation(tail).lines.size }
+  Tail { unfinished_at: start + confirmed.continuation(tail).lines.size }
+}
+
+// Files that agree on the last confirmed entry have the same history, so that line is worth a look
+// even if it's damaged. Any other damaged line is only compared by size.
+fn check_last_confirmed(draft: Draft, contents: [u8], mark: Size) {
+  if mark > contents.size { return }
+  restored = last_line(draft.lines[..mark - header_size])
+  if layout.was_other_record(last_line(contents[..mark]), restored) {
+    fail WouldLose { number: draft.count_within(mark) }
+  }
+}
+
+// The last line of some bytes, without its last byte, which is its newline unless that's damaged.
+fn last_line(bytes: [u8]) -> [u8] {
+  (before, after) = bytes.first_items(max(bytes.size - 1, 0)).cut_last('\n')
+  after else before
 }
 
 // Adds those of the lines that continue the draft, in whatever order they stand.
-fn carry_over(edit draft: Draft, lines: [Line], until_size: Int = Int.max_value()) {
+fn carry_over(edit draft: Draft, lines: [Line], until_size: Size? = none) {
   claim (old draft.whole.book.entries).is_prefix_of(draft.whole.book.entries)
   claim draft.whole.size >= old draft.whole.size
 
   next = draft.next_number()
   for line in lines.filter(line => line.number >= next).sorted_by(line => line.number) {
-    if draft.whole.size >= until_size { break }
+    if until_size is some(size) and draft.whole.size >= size { break }
     draft.add_if_next(line.bytes)
   }
 }
