@@ -81,7 +81,10 @@ pub fn run(market: Path, backup: Path) -> Restored {
   old_contents = old_file.read_all()
   draft = salvage.complete(from_backup, old_contents, spare)
 
-  kept = free_name(market)
+  earlier = earlier_copies(market)
+  if is_link_to_any(path, earlier) { fail LinkToKeptCopy {} }
+  kept = kept_copy_in(market, earlier.size + 1)
+
   if layout.read_mark(old_contents) is none { warn_of_lost_mark() }
   keep_and_replace(path, old_file, kept, draft.contents())
   Restored { entry_count: draft.whole.book.entries.size, kept }
@@ -159,16 +162,22 @@ fn is_still_at(path: Path, file: io.File) -> Bool {
   }
 }
 
-// The first name for a kept copy that isn't taken.
-fn free_name(market: Path) -> Path {
-  path = ledger.path_in(market)
-  is_link = io.stat_no_follow(path)?.kind is not some(:file)
-  var name: Path = "{market}/ledger.replaced", attempt = 1
-  while io.exists(name) {
-    if is_link and io.is_within(path, name) { fail LinkToKeptCopy {} }
-    attempt += 1
-    name = "{market}/ledger.{attempt}.replaced"
-  }
+// The name of the first kept copy, the second, and so on.
+fn kept_copy_in(market: Path, ordinal: Int) -> Path {
+  if ordinal == 1 { "{market}/ledger.replaced" } else { "{market}/ledger.{ordinal}.replaced" }
+}
 
-  name
+// The kept copies that come before the first name that's free.
+fn earlier_copies(market: Path) -> List<Path> {
+  var copies = List<Path>()
+  loop {
+    next = kept_copy_in(market, copies.size + 1)
+    if not io.exists(next) { return copies }
+    copies.push(next)
+  }
+}
+
+fn is_link_to_any(path: Path, targets: [Path]) -> Bool {
+  io.stat_no_follow(path)?.kind is not some(:file)
+    and targets.any(target => io.is_within(path, target))
 }
