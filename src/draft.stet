@@ -1,11 +1,12 @@
 // The ledger that a restore puts together in memory. Its mark covers all of its lines, so the books
 // show every entry with no daemon to start first.
+import ./confirmed { Confirmed, Continuation }
 import ./layout { Record, header_size }
 import ./ledger
-import ./recovery { Confirmed, Continuation }
+import ./recovery
 
 pub type Draft { pub readonly whole: Confirmed, pub readonly lines: List<u8> }
-  claim @whole.size == header_size + @lines.size and layout.spells(@lines, 1, @whole.book.entries)
+  claim @whole.is_spelled_by(@lines)
 
 // Begins with the entries that a daemon would start with, from this backup and this spare.
 pub fn Draft.of_backup(contents: [u8], take confirmed: Confirmed, spare: [u8]) -> Draft {
@@ -26,11 +27,8 @@ fn Draft.keep(edit self, kept: Continuation) {
   proved require kept.follows(@whole.book)
   claim @whole.book.entries == old @whole.book.entries + kept.entries
 
-  if kept.entries.is_empty() { return }
   proof layout.lines_join(@lines, kept.lines, 1, @whole.book.entries, kept.entries)
-  @whole.book.join(kept.entries)
-  @whole.last_batch += 1
-  @whole.size += kept.lines.size
+  @whole.extend(kept)
   @lines.extend(kept.lines)
 }
 

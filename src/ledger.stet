@@ -4,8 +4,9 @@ import io
 import system
 import unix
 import ./book { Book, Verdict }
+import ./confirmed { Confirmed, Continuation }
 import ./layout
-import ./recovery { Confirmed, Continuation }
+import ./recovery
 import ./sale { Entry }
 
 // Another daemon holds the lock.
@@ -24,32 +25,28 @@ pub type Ledger {
   // After a failure, the writer may be ahead of the disk, so the next batch begins with a recovery.
   needs_recovery: Bool = false,
 }
-  claim @confirmed_count <= @writer.book.entries.size
+  claim @confirmed_count <= @writer.written.book.entries.size
   claim if not @needs_recovery {
-    @writer.is_in_step() and @confirmed_count == @writer.book.entries.size
+    @writer.is_in_step() and @confirmed_count == @writer.written.book.entries.size
   }
 
-// An open file whose first `size` bytes are durable, and hold just the sales in `book`.
+// An open file, and what it holds.
 type Writer {
   file: io.File,
-  book: Book,
-  last_batch: Size,
-  size: Size,
+  written: Confirmed,
   lines: ProofOnly<List<u8>>,  // what follows the header: all that was recovered or appended
 }
 
 // Only a failed batch puts the book ahead of the file.
-spec fn Writer.is_in_step(self) -> Bool {
-  @size == layout.header_size + @lines.size and layout.spells(@lines, 1, @book.entries)
-}
+spec fn Writer.is_in_step(self) -> Bool { @written.is_spelled_by(@lines) }
 
-pub fn Ledger.book(self) -> read Book { @writer.book }
+pub fn Ledger.book(self) -> read Book { @writer.written.book }
 
-fn Ledger.confirmed(self) -> [Entry] { @writer.book.entries[..@confirmed_count] }
+fn Ledger.confirmed(self) -> [Entry] { @writer.written.book.entries[..@confirmed_count] }
 
 // Whether the ledger's flushed lines have this entry under this number.
 pub spec fn Ledger.holds(self, number: Int, entry: Entry) -> Bool {
-  not @needs_recovery and @writer.book.entries.get(number - 1) == entry
+  not @needs_recovery and @writer.written.book.entries.get(number - 1) == entry
 }
 
 // A restart finds the writer's very book in a file that has its mark and its lines, whatever an
@@ -58,8 +55,10 @@ pub proof fn a_restart_finds_the_book(ledger: Ledger, contents: [u8]) {
   require contents.size <= 1 << 48  // No list can hold more.
   claim if not ledger.needs_recovery {
     writer = ledger.writer
-    if (layout.title.bytes + layout.mark_line(writer.size) + writer.lines).is_prefix_of(contents) {
-      recovery.is_ledger_of(contents, writer.book)
+    if (layout.title.bytes + layout.mark_line(writer.written.size) + writer.lines).is_prefix_of(
+      contents
+    ) {
+      recovery.is_ledger_of(contents, writer.written.book)
     }
   }
 }
@@ -135,7 +134,7 @@ pub fn Ledger.open(market: Path) -> Ledger {
     folder_lock,
     locked_file,
     identity,
-    confirmed_count: writer.book.entries.size,
+    confirmed_count: writer.written.book.entries.size,
     writer,
   }
 }
@@ -148,7 +147,8 @@ pub fn Ledger.record(edit self, batch: [Entry]) -> List<Verdict> {
 
   // Each verdict is borne out by the book that the file's lines spell.
   claim if succeeds {
-    not @needs_recovery and every at, entry in batch { @writer.book.bears_out(entry, result[at]) }
+    not @needs_recovery
+      and every at, entry in batch { @writer.written.book.bears_out(entry, result[at]) }
   }
 
   // A confirmed sale keeps its number, whether or not this batch or an earlier one failed.
@@ -172,7 +172,7 @@ pub fn Ledger.record(edit self, batch: [Entry]) -> List<Verdict> {
 
   @needs_recovery = true  // This stays set if the batch fails.
   verdicts = @writer.record(batch)
-  (@confirmed_count, @needs_recovery) = (@writer.book.entries.size, false)
+  (@confirmed_count, @needs_recovery) = (@writer.written.book.entries.size, false)
   @check_undisturbed()
   verdicts
 }
@@ -182,13 +182,13 @@ fn Ledger.check_undisturbed(self) {
     any file_details.metadata(path, _) returned some(now) {
       path == @path
         and now.is_same_file(@identity)
-        and (@needs_recovery or now.size == @writer.size)
+        and (@needs_recovery or now.size == @writer.written.size)
     }
   }
 
   now = file_details.metadata(@path, true) else fail Disturbed {}
   if not now.is_same_file(@identity) { fail Disturbed {} }
-  if not @needs_recovery and now.size != @writer.size { fail Disturbed {} }
+  if not @needs_recovery and now.size != @writer.written.size { fail Disturbed {} }
 }
 
 // Recovers the ledger at startup. It keeps the sales that continue it after the mark, since they
@@ -211,13 +211,13 @@ fn Writer.start(market: Path) -> Writer {
   // They're back in the ledger before the spare goes, and before anyone is answered.
   claim before io.remove(path, _) { path == spare_in(market) and are_sales_kept() }
   claim if succeeds { are_sales_kept() }
-  claim if succeeds { move_mark(_, result.size) returned _ }
+  claim if succeeds { move_mark(_, result.written.size) returned _ }
 
   // The daemon begins with the sales before the mark, then the kept ones, and no others.
   claim if succeeds {
     result.is_in_step() and any sales_to_keep(confirmed, _, _) returned kept {
       recovery.recover returned confirmed
-        and result.book.entries == confirmed.book.entries + kept.entries
+        and result.written.book.entries == confirmed.book.entries + kept.entries
     }
   }
 
@@ -240,7 +240,7 @@ fn Writer.start(market: Path) -> Writer {
 
   var writer = Writer.trim(file, contents, confirmed)
   if not kept.lines.is_empty() { writer.keep(kept) }
-  log_trimmed(contents.size - writer.size)
+  log_trimmed(contents.size - writer.written.size)
   if io.exists(spare) { io.remove(spare) }
   writer
 }
@@ -292,13 +292,14 @@ fn Writer.recover(path: Path, known: [Entry]) -> Writer {
 
   claim never uses files except [files.read, io.open_to_write, Writer.trim]
   claim if succeeds {
-    result.is_in_step() and known.is_prefix_of(result.book.entries)
+    result.is_in_step() and known.is_prefix_of(result.written.book.entries)
   }
 
   // The writer has the lines that were really read, and a flushed mark covers them.
   claim if succeeds {
-    move_mark(_, result.size) returned _ and any io.File.read_all(_, _) returned found {
-      result.size <= found.size and result.lines == found[layout.header_size..result.size]
+    move_mark(_, result.written.size) returned _ and any io.File.read_all(_, _) returned found {
+      result.written.size <= found.size
+        and result.lines == found[layout.header_size..result.written.size]
     }
   }
 
@@ -308,7 +309,7 @@ fn Writer.recover(path: Path, known: [Entry]) -> Writer {
   if confirmed.book.entries.first_items(known.size) != known { fail Disturbed {} }
 
   writer = Writer.trim(file, contents, confirmed)
-  log_trimmed(contents.size - writer.size)
+  log_trimmed(contents.size - writer.written.size)
   writer
 }
 
@@ -338,46 +339,47 @@ fn Writer.trim(take file: io.File, contents: [u8], take confirmed: Confirmed) ->
   }
 
   // A retry is only answered from sales that a flushed mark covers.
-  claim if succeeds { move_mark(_, result.size) returned _ }
+  claim if succeeds { move_mark(_, result.written.size) returned _ }
 
   // The writer starts from the lines that were really read, and the book that they spell.
   claim if succeeds {
-    result.is_in_step() and result.book.entries == (old confirmed).book.entries
+    result.is_in_step() and result.written.book.entries == (old confirmed).book.entries
   }
 
   claim if succeeds {
-    result.size <= contents.size and result.lines == contents[layout.header_size..result.size]
+    result.written.size <= contents.size
+      and result.lines == contents[layout.header_size..result.written.size]
   }
-
-  Confirmed { book, last_batch, size } = take confirmed
 
   // These steps are needed even if the file looks right. After a kill or a failed flush, a cut or a
   // mark may read back from memory and not be on the disk, and a retry is about to rely on them.
-  file.resize(size)
+  file.resize(confirmed.size)
   file.sync()
-  move_mark(file, size)
+  move_mark(file, confirmed.size)
 
   if layout.read_mark(contents) is none { Log.line("rewrote the mark, which couldn't be read") }
-  Writer { file, book, last_batch, size, lines: proof_only(contents[layout.header_size..size]) }
+  Writer {
+    file,
+    lines: proof_only(contents[layout.header_size..confirmed.size]),
+    written: confirmed,
+  }
 }
 
 // Appends the very lines that were found, so that their sales keep their numbers and times.
 fn Writer.keep(edit self, kept: Continuation) {
-  proved require @is_in_step() and kept.follows(@book)
-  claim if succeeds { append(_, old @size, kept.lines) returned _ }
-  claim if succeeds { move_mark(_, @size) returned _ }
+  proved require @is_in_step() and kept.follows(@written.book)
+  claim if succeeds { append(_, old @written.size, kept.lines) returned _ }
+  claim if succeeds { move_mark(_, @written.size) returned _ }
   claim if succeeds {
-    @is_in_step() and @book.entries == old @book.entries + kept.entries
+    @is_in_step() and @written.book.entries == old @written.book.entries + kept.entries
   }
 
   claim append.calls.size <= 1
   claim never uses files except [append]
 
-  append(@file, @size, kept.lines)
-  proof layout.lines_join(@lines, kept.lines, 1, @book.entries, kept.entries)
-  @book.join(kept.entries)
-  @last_batch += 1
-  @size += kept.lines.size
+  append(@file, @written.size, kept.lines)
+  proof layout.lines_join(@lines, kept.lines, 1, @written.book.entries, kept.entries)
+  @written.extend(kept)
   @lines = proof_only(@lines + kept.lines)
   count = if kept.entries.all(entry => entry.action is :sale(_)) {
     kept.entries.size.with_noun("sale")
@@ -391,37 +393,49 @@ fn Writer.keep(edit self, kept: Continuation) {
 fn Writer.record(edit self, batch: [Entry]) -> List<Verdict> {
   proved require @is_in_step()
   claim if succeeds {
-    result.size == batch.size and every at, entry in batch { @book.bears_out(entry, result[at]) }
+    result.size == batch.size
+      and every at, entry in batch { @written.book.bears_out(entry, result[at]) }
   }
 
   // The file gains the book's new sales, in one write at its end, and nothing else.
   claim if succeeds { @is_in_step() }
-  claim (old @book.entries).is_prefix_of(@book.entries)
-  claim every entry in @book.entries[old @book.entries.size..] { batch.has(entry) }
+  claim (old @written.book.entries).is_prefix_of(@written.book.entries)
+  claim every entry in @written.book.entries[old @written.book.entries.size..] { batch.has(entry) }
   claim append.calls.size <= 1
   claim never uses files except [append]
-  claim if succeeds and @book.entries.size > old @book.entries.size {
-    any append(_, at, added) returned _ { at == old @size and @lines == old @lines + added }
+  claim if succeeds and @written.book.entries.size > old @written.book.entries.size {
+    any append(_, at, added) returned _ { at == old @written.size and @lines == old @lines + added }
   }
 
-  claim if succeeds and @book.entries.size == old @book.entries.size {
+  claim if succeeds and @written.book.entries.size == old @written.book.entries.size {
     append never called and @lines == old @lines
   }
 
   // No confirmed sale is ever overwritten, even by a batch that fails.
   claim before io.File.write_at(_, at, bytes) {
-    at >= old @size or at + bytes.size <= layout.header_size
+    at >= old @written.size or at + bytes.size <= layout.header_size
   }
 
-  first_new = @book.entries.size
-  verdicts = @book.admit_all(batch)
-  if @book.entries.size == first_new { return verdicts }
+  first_new = @written.book.entries.size
+  verdicts = @written.book.admit_all(batch)
+  if @written.book.entries.size == first_new { return verdicts }
 
-  @last_batch += 1
-  lines = layout.batch_lines(@book.entries[first_new..], first_new + 1, @last_batch, Clock.now())
-  append(@file, @size, lines)
-  proof layout.lines_join(@lines, lines, 1, old @book.entries, @book.entries[first_new..])
-  @size += lines.size
+  @written.last_batch += 1
+  lines = layout.batch_lines(
+    @written.book.entries[first_new..],
+    first_new + 1,
+    @written.last_batch,
+    Clock.now(),
+  )
+  append(@file, @written.size, lines)
+  proof layout.lines_join(
+    @lines,
+    lines,
+    1,
+    old @written.book.entries,
+    @written.book.entries[first_new..],
+  )
+  @written.size += lines.size
   @lines = proof_only(@lines + lines)
   verdicts
 }

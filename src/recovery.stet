@@ -2,19 +2,13 @@
 //
 // The two can look just the same, so the mark decides, and not their looks. All that's before it
 // has to be perfect. What's after it may be trimmed, but for the sales that continue the ledger.
-import ./book { Book, Sequel, can_all_follow, can_follow }
+import ./book { Book, can_follow }
+import ./confirmed { Confirmed }
 import ./layout { Record, header_size }
-import ./sale { Entry }
 import ./whole_lines { WholeLines, first_line }
-
-// What the first `size` bytes of a ledger hold.
-pub data Confirmed { book: Book, last_batch: Size, size: Size }
 
 // A ledger as far as it can be read, which is up to the mark unless there's damage before that.
 pub data Reading { intact: Confirmed, damage: Damage? }
-
-// Entries that directly continue a ledger, and their lines.
-pub data Continuation { entries: List<Entry>, lines: List<u8> }
 
 pub table Flaw | text: Str {
   no_title     | "it doesn't begin as a ledger of format 1 does"
@@ -204,41 +198,6 @@ fn is_foreign(rest: [u8], confirmed: Confirmed) -> Bool {
   if WholeLines(rest).any(((_, line)) => layout.is_mark(line)) { return true }
   record = Record.read(first) else return false
   record.number != confirmed.book.entries.size + 1 or record.batch != confirmed.last_batch + 1
-}
-
-// Returns the next batch's entries that `tail` begins with.
-pub fn Confirmed.continuation(self, tail: [u8]) -> Continuation {
-  claim result.lines.is_prefix_of(tail) and result.follows(@book)
-
-  // It only stops at a line that isn't whole and intact, or can't be the next entry.
-  claim if first_line(tail[result.lines.size..]) is some(line) and Record.read(line) is some(next) {
-    next.batch != @last_batch + 1
-      or next.number != @book.entries.size + result.entries.size + 1
-      or not can_follow(@book.entries + result.entries, next.entry)
-  }
-
-  first = @book.entries.size + 1
-  var sequel = Sequel.new(), at: Size = 0
-  loop {
-    // Each pass takes one line, for one more entry.
-    invariant at <= tail.size and layout.spells(tail[..at], first, sequel.entries)
-    invariant can_all_follow(@book.entries, sequel.entries)
-
-    line = first_line(tail[at..]) else break
-    record = Record.read(line) else break
-    if record.batch != @last_batch + 1 or record.number != first + sequel.entries.size { break }
-    proof layout.one_line_spells(line, record.number, record.entry)
-    proof layout.lines_join(tail[..at], line, first, sequel.entries, [record.entry])
-    if not sequel.add(@book, record.entry) { break }
-    at += line.size
-  }
-
-  Continuation { entries: sequel.entries, lines: tail[..at] }
-}
-
-// Whether the lines are just these entries, which the book would record under its next numbers.
-pub spec fn Continuation.follows(self, book: Book) -> Bool {
-  layout.spells(@lines, book.entries.size + 1, @entries) and can_all_follow(book.entries, @entries)
 }
 
 fn damage_at(contents: [u8], offset: Size, flaw: Flaw) -> Damage {
