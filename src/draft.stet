@@ -2,8 +2,8 @@
 // show every entry with no daemon to start first.
 import ./confirmed { Confirmed, Continuation }
 import ./layout { Record, header_size }
-import ./ledger
 import ./recovery
+import ./start { Start }
 
 pub type Draft { pub readonly whole: Confirmed, pub readonly lines: List<u8> }
   claim @whole.is_spelled_by(@lines)
@@ -11,25 +11,24 @@ pub type Draft { pub readonly whole: Confirmed, pub readonly lines: List<u8> }
 // Begins with the entries that a daemon would start with, from this backup and this spare.
 pub fn Draft.of_backup(contents: [u8], take confirmed: Confirmed, spare: [u8]) -> Draft {
   proved require header_size <= confirmed.size <= contents.size
-  proved require layout.spells(contents[header_size..confirmed.size], 1, confirmed.book.entries)
+  proved require confirmed.is_spelled_by(contents[header_size..confirmed.size])
   claim (old confirmed).book.entries.is_prefix_of(result.whole.book.entries)
 
-  kept = ledger.sales_to_keep(confirmed, contents[confirmed.size..], spare)
-  var draft = Draft { lines: contents[header_size..confirmed.size], whole: confirmed }
-  draft.keep(kept)
+  Start { mark, continuation, whole } = take Start.plan(contents, confirmed, spare)
+  var draft = Draft { whole, lines: concat([contents[header_size..mark], continuation.lines]) }
 
   // Once the mark is past the backup's last batch, a start would go on to a later one in the spare.
-  draft.keep(draft.whole.continuation(spare))
+  draft.extend(draft.whole.continuation(spare))
   draft
 }
 
-fn Draft.keep(edit self, kept: Continuation) {
-  proved require kept.follows(@whole.book)
-  claim @whole.book.entries == old @whole.book.entries + kept.entries
+fn Draft.extend(edit self, next: Continuation) {
+  proved require next.follows(@whole.book)
+  claim @whole.book.entries == old @whole.book.entries + next.entries
 
-  proof layout.lines_join(@lines, kept.lines, 1, @whole.book.entries, kept.entries)
-  @whole.extend(kept)
-  @lines.extend(kept.lines)
+  proof layout.lines_join(@lines, next.lines, 1, @whole.book.entries, next.entries)
+  @whole.extend(next)
+  @lines.extend(next.lines)
 }
 
 // Adds a line if it's intact, and its entry can be the next one.

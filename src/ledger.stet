@@ -4,10 +4,11 @@ import io
 import system
 import unix
 import ./book { Book, Verdict }
-import ./confirmed { Confirmed, Continuation }
+import ./confirmed { Confirmed }
 import ./layout
 import ./recovery
 import ./sale { Entry }
+import ./start { Start }
 
 // Another daemon holds the lock.
 pub data InUse {}
@@ -25,9 +26,9 @@ pub type Ledger {
   // After a failure, the writer may be ahead of the disk, so the next batch begins with a recovery.
   needs_recovery: Bool = false,
 }
-  claim @confirmed_count <= @writer.written.book.entries.size
+  claim @confirmed_count <= @writer.entries().size
   claim if not @needs_recovery {
-    @writer.is_in_step() and @confirmed_count == @writer.written.book.entries.size
+    @writer.is_in_step() and @confirmed_count == @writer.entries().size
   }
 
 // An open file, and what it holds.
@@ -37,16 +38,18 @@ type Writer {
   lines: ProofOnly<List<u8>>,  // what follows the header: all that was recovered or appended
 }
 
+fn Writer.entries(self) -> [Entry] { @written.book.entries }
+
 // Only a failed batch puts the book ahead of the file.
 spec fn Writer.is_in_step(self) -> Bool { @written.is_spelled_by(@lines) }
 
 pub fn Ledger.book(self) -> read Book { @writer.written.book }
 
-fn Ledger.confirmed(self) -> [Entry] { @writer.written.book.entries[..@confirmed_count] }
+fn Ledger.confirmed(self) -> [Entry] { @writer.entries()[..@confirmed_count] }
 
 // Whether the ledger's flushed lines have this entry under this number.
 pub spec fn Ledger.holds(self, number: Int, entry: Entry) -> Bool {
-  not @needs_recovery and @writer.written.book.entries.get(number - 1) == entry
+  not @needs_recovery and @writer.entries().get(number - 1) == entry
 }
 
 // A restart finds the writer's very book in a file that has its mark and its lines, whatever an
@@ -134,7 +137,7 @@ pub fn Ledger.open(market: Path) -> Ledger {
     folder_lock,
     locked_file,
     identity,
-    confirmed_count: writer.written.book.entries.size,
+    confirmed_count: writer.entries().size,
     writer,
   }
 }
@@ -172,7 +175,7 @@ pub fn Ledger.record(edit self, batch: [Entry]) -> List<Verdict> {
 
   @needs_recovery = true  // This stays set if the batch fails.
   verdicts = @writer.record(batch)
-  (@confirmed_count, @needs_recovery) = (@writer.written.book.entries.size, false)
+  (@confirmed_count, @needs_recovery) = (@writer.entries().size, false)
   @check_undisturbed()
   verdicts
 }
@@ -191,34 +194,38 @@ fn Ledger.check_undisturbed(self) {
   if not @needs_recovery and now.size != @writer.written.size { fail Disturbed {} }
 }
 
-// Recovers the ledger at startup. It keeps the sales that continue it after the mark, since they
-// were confirmed if someone has put an older mark back.
+// Recovers the ledger at startup, and makes it hold what `Start.plan` says.
 //
-// Their flush may also have failed. Then they read back without being on the disk, and only get
-// there if they're cut off and written anew. The spare holds them meanwhile.
+// The continuation's flush may have failed. Then its lines read back without being on the disk, and
+// only get there if they're cut off and written anew. The spare holds them meanwhile.
 fn Writer.start(market: Path) -> Writer {
-  // The file is only cut if it's undamaged, and once the sales to keep are safe in the spare.
-  claim before Writer.trim(_, contents, confirmed) {
+  // The file is only cut at its mark, if it's undamaged, and once the continuation is in the spare.
+  claim before trim(_, contents, size) {
     io.File.read_all returned contents
-      and recovery.recover(contents) returned confirmed
-      and any sales_to_keep(of, tail, _) returned kept {
-        of == confirmed
-          and tail == contents[confirmed.size..]
-          and (kept.lines.is_empty() or io.save_private(spare_in(market), kept.lines) returned _)
+      and any Start.plan(of, confirmed, _) returned start {
+        lines = start.continuation.lines
+        of == contents
+          and recovery.recover(contents) returned confirmed
+          and size == confirmed.size
+          and (lines.is_empty() or io.save_private(spare_in(market), lines) returned _)
       }
   }
 
-  // They're back in the ledger before the spare goes, and before anyone is answered.
-  claim before io.remove(path, _) { path == spare_in(market) and are_sales_kept() }
-  claim if succeeds { are_sales_kept() }
+  // It's back in the ledger, in one write, before the spare goes and before anyone is answered.
+  claim before append(_, _, _) { trim returned _ }
+  claim append.calls.size <= 1
+  claim before io.remove(path, _) { path == spare_in(market) and is_continuation_written() }
+  claim if succeeds { is_continuation_written() }
   claim if succeeds { move_mark(_, result.written.size) returned _ }
 
-  // The daemon begins with the sales before the mark, then the kept ones, and no others.
+  // The daemon begins with the entries before the mark, then the continuation's, and no others.
   claim if succeeds {
-    result.is_in_step() and any sales_to_keep(confirmed, _, _) returned kept {
-      recovery.recover returned confirmed
-        and result.written.book.entries == confirmed.book.entries + kept.entries
-    }
+    result.is_in_step()
+      and any Start.plan(contents, confirmed, _) returned start {
+        recovery.recover(contents) returned confirmed
+          and result.entries() == confirmed.book.entries + start.continuation.entries
+          and result.lines == contents[layout.header_size..start.mark] + start.continuation.lines
+      }
   }
 
   claim never uses files except [
@@ -226,74 +233,59 @@ fn Writer.start(market: Path) -> Writer {
     io.open_to_write,
     io.save_private,
     io.remove,
-    Writer.trim,
-    Writer.keep,
+    trim,
+    append,
   ]
 
   file = io.open_to_write(path_in(market), create: false)
   contents = file.read_all()
-  confirmed = recovery.recover(contents)
-  tail = contents[confirmed.size..]
+  Start { mark, continuation, whole } =
+    take Start.plan(contents, recovery.recover(contents), read_spare(market))
   spare = spare_in(market)
-  kept = sales_to_keep(confirmed, tail, read_spare(market))
-  if not kept.lines.is_empty() { io.save_private(spare, kept.lines) }
+  if not continuation.lines.is_empty() { io.save_private(spare, continuation.lines) }
 
-  var writer = Writer.trim(file, contents, confirmed)
-  if not kept.lines.is_empty() { writer.keep(kept) }
-  log_trimmed(contents.size - writer.written.size)
+  trim(file, contents, mark)
+  if not continuation.lines.is_empty() {
+    // These are the very lines that were found, so their entries keep their numbers and times.
+    append(file, mark, continuation.lines)
+    log_continuation(continuation.entries)
+  }
+
+  log_trimmed(contents.size - whole.size)
   if io.exists(spare) { io.remove(spare) }
-  writer
+  spec lines = contents[layout.header_size..mark] + continuation.lines
+  Writer { file, written: whole, lines: proof_only(lines) }
 }
 
-// The spare has more than the ledger's tail if a start was stopped after its cut.
-pub fn sales_to_keep(confirmed: Confirmed, tail: [u8], spare: [u8]) -> Continuation {
-  claim result.follows(confirmed.book)
-
-  // Whatever the spare holds, no sale that continues the ledger is given up for it.
-  claim confirmed.continuation(tail).lines.is_prefix_of(result.lines)
-
-  (in_tail, in_spare) = (confirmed.continuation(tail), confirmed.continuation(spare))
-  if in_spare.lines.starts_with(in_tail.lines) { in_spare } else { in_tail }
+spec fn is_continuation_written() -> Bool {
+  any Start.plan(_, _, _) returned start {
+    start.continuation.lines.is_empty()
+      or append(_, start.mark, start.continuation.lines) returned _
+  }
 }
 
-// Works out the book that a daemon would begin with, from a ledger and a spare with these bytes.
-pub fn foresee_start(contents: [u8], take confirmed: Confirmed, spare: [u8]) -> Book {
-  require confirmed.size <= contents.size
-
-  // It's the book that `Writer.start` claims.
-  claim any sales_to_keep(of, tail, lines) returned kept {
-    of == old confirmed
-      and tail == contents[of.size..]
-      and lines == spare
-      and result.entries == of.book.entries + kept.entries
+fn log_continuation(entries: [Entry]) {
+  count = if entries.all(entry => entry.action is :sale(_)) {
+    entries.size.with_noun("sale")
+  } else {
+    entries.size.with_noun("entry", "entries")
   }
 
-  kept = sales_to_keep(confirmed, contents[confirmed.size..], spare)
-  var book = take confirmed.book
-  book.join(kept.entries)
-  book
-}
-
-spec fn are_sales_kept() -> Bool {
-  any sales_to_keep(_, _, _) returned kept {
-    kept.lines.is_empty() or Writer.keep(_, kept) returned _
-  }
+  Log.line("kept {system.unquoted_line(count)} from after the mark")
 }
 
 // Recovers the ledger after this daemon's own failed batch, and trims what that left after the
 // mark. `known` has the sales that are known to have been confirmed.
 fn Writer.recover(path: Path, known: [Entry]) -> Writer {
   // The file is only changed if it's undamaged, and has every one of those sales.
-  claim before Writer.trim(_, contents, confirmed) {
-    io.File.read_all returned contents
-      and recovery.recover(contents) returned confirmed
-      and known.is_prefix_of(confirmed.book.entries)
+  claim before trim(_, contents, size) {
+    io.File.read_all returned contents and any recovery.recover(of) returned confirmed {
+      of == contents and size == confirmed.size and known.is_prefix_of(confirmed.book.entries)
+    }
   }
 
-  claim never uses files except [files.read, io.open_to_write, Writer.trim]
-  claim if succeeds {
-    result.is_in_step() and known.is_prefix_of(result.written.book.entries)
-  }
+  claim never uses files except [files.read, io.open_to_write, trim]
+  claim if succeeds { result.is_in_step() and known.is_prefix_of(result.entries()) }
 
   // The writer has the lines that were really read, and a flushed mark covers them.
   claim if succeeds {
@@ -308,9 +300,10 @@ fn Writer.recover(path: Path, known: [Entry]) -> Writer {
   confirmed = recovery.recover(contents)
   if confirmed.book.entries.first_items(known.size) != known { fail Disturbed {} }
 
-  writer = Writer.trim(file, contents, confirmed)
-  log_trimmed(contents.size - writer.written.size)
-  writer
+  trim(file, contents, confirmed.size)
+  log_trimmed(contents.size - confirmed.size)
+  spec lines = contents[layout.header_size..confirmed.size]
+  Writer { file, written: confirmed, lines: proof_only(lines) }
 }
 
 fn log_trimmed(size: Int) {
@@ -319,16 +312,9 @@ fn log_trimmed(size: Int) {
   }
 }
 
-// Cuts a file that has these contents at its mark.
-fn Writer.trim(take file: io.File, contents: [u8], take confirmed: Confirmed) -> Writer {
-  proved require layout.header_size <= confirmed.size <= contents.size
-  proved require layout.spells(
-    contents[layout.header_size..confirmed.size],
-    1,
-    confirmed.book.entries,
-  )
-
-  claim before io.File.resize(_, size) { size == (old confirmed).size }
+// Cuts a file that has these contents at its mark, which is `mark` bytes in.
+fn trim(file: io.File, contents: [u8], mark: Size) {
+  claim before io.File.resize(_, size) { size == mark }
   claim before move_mark(_, size) { last io.File.resize(_, size) returned _ }
   claim never uses files except [io.File.resize, io.File.sync, move_mark]
 
@@ -338,56 +324,16 @@ fn Writer.trim(take file: io.File, contents: [u8], take confirmed: Confirmed) ->
     io.File.resize returned _ and after io.File.resize(_, _) returned _ { io.File.sync returned _ }
   }
 
-  // A retry is only answered from sales that a flushed mark covers.
-  claim if succeeds { move_mark(_, result.written.size) returned _ }
-
-  // The writer starts from the lines that were really read, and the book that they spell.
-  claim if succeeds {
-    result.is_in_step() and result.written.book.entries == (old confirmed).book.entries
-  }
-
-  claim if succeeds {
-    result.written.size <= contents.size
-      and result.lines == contents[layout.header_size..result.written.size]
-  }
+  // A retry is only answered from entries that a flushed mark covers.
+  claim if succeeds { move_mark(_, mark) returned _ }
 
   // These steps are needed even if the file looks right. After a kill or a failed flush, a cut or a
   // mark may read back from memory and not be on the disk, and a retry is about to rely on them.
-  file.resize(confirmed.size)
+  file.resize(mark)
   file.sync()
-  move_mark(file, confirmed.size)
+  move_mark(file, mark)
 
   if layout.read_mark(contents) is none { Log.line("rewrote the mark, which couldn't be read") }
-  Writer {
-    file,
-    lines: proof_only(contents[layout.header_size..confirmed.size]),
-    written: confirmed,
-  }
-}
-
-// Appends the very lines that were found, so that their sales keep their numbers and times.
-fn Writer.keep(edit self, kept: Continuation) {
-  proved require @is_in_step() and kept.follows(@written.book)
-  claim if succeeds { append(_, old @written.size, kept.lines) returned _ }
-  claim if succeeds { move_mark(_, @written.size) returned _ }
-  claim if succeeds {
-    @is_in_step() and @written.book.entries == old @written.book.entries + kept.entries
-  }
-
-  claim append.calls.size <= 1
-  claim never uses files except [append]
-
-  append(@file, @written.size, kept.lines)
-  proof layout.lines_join(@lines, kept.lines, 1, @written.book.entries, kept.entries)
-  @written.extend(kept)
-  @lines = proof_only(@lines + kept.lines)
-  count = if kept.entries.all(entry => entry.action is :sale(_)) {
-    kept.entries.size.with_noun("sale")
-  } else {
-    kept.entries.size.with_noun("entry", "entries")
-  }
-
-  Log.line("kept {system.unquoted_line(count)} from after the mark")
 }
 
 fn Writer.record(edit self, batch: [Entry]) -> List<Verdict> {
@@ -399,15 +345,15 @@ fn Writer.record(edit self, batch: [Entry]) -> List<Verdict> {
 
   // The file gains the book's new sales, in one write at its end, and nothing else.
   claim if succeeds { @is_in_step() }
-  claim (old @written.book.entries).is_prefix_of(@written.book.entries)
-  claim every entry in @written.book.entries[old @written.book.entries.size..] { batch.has(entry) }
+  claim (old self).entries().is_prefix_of(@entries())
+  claim every entry in @entries()[(old self).entries().size..] { batch.has(entry) }
   claim append.calls.size <= 1
   claim never uses files except [append]
-  claim if succeeds and @written.book.entries.size > old @written.book.entries.size {
-    any append(_, at, added) returned _ { at == old @written.size and @lines == old @lines + added }
+  claim if succeeds and @entries().size > (old self).entries().size {
+    any append(_, at, bytes) returned _ { at == old @written.size and @lines == old @lines + bytes }
   }
 
-  claim if succeeds and @written.book.entries.size == old @written.book.entries.size {
+  claim if succeeds and @entries().size == (old self).entries().size {
     append never called and @lines == old @lines
   }
 
@@ -416,25 +362,15 @@ fn Writer.record(edit self, batch: [Entry]) -> List<Verdict> {
     at >= old @written.size or at + bytes.size <= layout.header_size
   }
 
-  first_new = @written.book.entries.size
+  first_new = @entries().size
   verdicts = @written.book.admit_all(batch)
-  if @written.book.entries.size == first_new { return verdicts }
+  if @entries().size == first_new { return verdicts }
 
   @written.last_batch += 1
-  lines = layout.batch_lines(
-    @written.book.entries[first_new..],
-    first_new + 1,
-    @written.last_batch,
-    Clock.now(),
-  )
+  added = @entries()[first_new..]
+  lines = layout.batch_lines(added, first_new + 1, @written.last_batch, Clock.now())
   append(@file, @written.size, lines)
-  proof layout.lines_join(
-    @lines,
-    lines,
-    1,
-    old @written.book.entries,
-    @written.book.entries[first_new..],
-  )
+  proof layout.lines_join(@lines, lines, 1, (old self).entries(), added)
   @written.size += lines.size
   @lines = proof_only(@lines + lines)
   verdicts

@@ -2,9 +2,9 @@
 // of a damaged one. What may have been confirmed ends up in the draft, or the restore is refused.
 import ./draft { Draft }
 import ./layout { header_size }
-import ./ledger
 import ./recovery
 import ./remains { Line }
+import ./start { Start }
 
 // The ledger may have confirmed an entry with this number, and the draft has none or another.
 pub data WouldLose { number: Int }
@@ -55,9 +55,9 @@ pub fn complete(take from_backup: Draft, contents: [u8], spare: [u8]) -> Draft {
     return draft
   }
 
-  present = ledger.foresee_start(contents, confirmed, spare)
-  for at, entry in present.entries {
-    invariant present.entries[..at].is_prefix_of(draft.whole.book.entries)
+  start = Start.plan(contents, confirmed, spare)
+  for at, entry in start.whole.book.entries {
+    invariant start.whole.book.entries[..at].is_prefix_of(draft.whole.book.entries)
 
     if draft.whole.book.entries.get(at) != entry { fail WouldLose { number: at + 1 } }
   }
