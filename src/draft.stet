@@ -13,6 +13,7 @@ pub fn Draft.of_backup(contents: [u8], take confirmed: Confirmed, spare: [u8]) -
   proved require header_size <= confirmed.size <= contents.size
   proved require confirmed.is_spelled_by(contents[header_size..confirmed.size])
   claim (old confirmed).book.entries.is_prefix_of(result.whole.book.entries)
+  claim contents[header_size..old confirmed.size].is_prefix_of(result.lines)
 
   Start { mark, continuation, whole } = take Start.plan(contents, confirmed, spare)
   var draft = Draft { whole, lines: concat([contents[header_size..mark], continuation.lines]) }
@@ -25,6 +26,7 @@ pub fn Draft.of_backup(contents: [u8], take confirmed: Confirmed, spare: [u8]) -
 fn Draft.extend(edit self, next: Continuation) {
   proved require next.follows(@whole.book)
   claim @whole.book.entries == old @whole.book.entries + next.entries
+  claim @lines == old @lines + next.lines
 
   proof layout.lines_join(@lines, next.lines, 1, @whole.book.entries, next.entries)
   @whole.extend(next)
@@ -35,7 +37,7 @@ fn Draft.extend(edit self, next: Continuation) {
 pub fn Draft.add_if_next(edit self, line: [u8]) {
   require line.find('\n') == line.size - 1
   claim (old @whole.book.entries).is_prefix_of(@whole.book.entries)
-    and @whole.size >= old @whole.size
+  claim (old @lines).is_prefix_of(@lines)
 
   record = Record.read(line) else return
   spec earlier = @whole.book.entries
@@ -63,6 +65,7 @@ pub fn Draft.count_within(self, size: Size) -> Int {
 pub fn Draft.contents(self) -> List<u8> {
   // It's a ledger of just these entries, with nothing after its mark.
   claim recovery.is_ledger_of(result, @whole.book) and layout.read_mark(result) == result.size
+  claim result[header_size..] == @lines
 
   concat([layout.title, layout.mark_line(@whole.size), @lines])
 }

@@ -3,7 +3,7 @@ import file_details
 import io
 import unix { Stderr }
 import ./draft { Draft }
-import ./layout
+import ./layout { header_size }
 import ./ledger
 import ./recovery
 import ./salvage
@@ -19,7 +19,8 @@ pub data Restored { entry_count: Size, kept: Path? }
 
 // Any damage that this fails with is the backup's.
 pub fn run(market: Path, backup: Path) -> Restored {
-  // Only the ledger is saved, under the folder's lock, and only with an undamaged backup's entries.
+  // Only the ledger is saved, under the folder's lock. It begins with an undamaged backup's
+  // confirmed lines, byte for byte.
   claim before io.save_new(saved, bytes, _) { may_save(market, backup, saved, bytes) }
   claim before keep_and_replace(saved, _, _, bytes) { may_save(market, backup, saved, bytes) }
 
@@ -98,6 +99,7 @@ spec fn may_save(market: Path, backup: Path, saved: Path, bytes: [u8]) -> Bool {
     and any file_details.open_regular_file(opened) returned file {
       opened == backup and any recovery.recover(contents) returned confirmed {
         io.File.read_all(file, _) returned contents
+          and contents[header_size..confirmed.size].is_prefix_of(bytes[header_size..])
           and any Draft.contents(draft) returned _ {
             recovery.is_ledger_of(bytes, draft.whole.book)
               and confirmed.book.entries.is_prefix_of(draft.whole.book.entries)

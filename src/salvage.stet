@@ -15,8 +15,10 @@ pub data LongerWithoutMark {}
 
 // `contents` and `spare` are the old ledger's.
 pub fn complete(take from_backup: Draft, contents: [u8], spare: [u8]) -> Draft {
+  // The backup's entries and lines are only ever added to.
   claim if succeeds {
     (old from_backup).whole.book.entries.is_prefix_of(result.whole.book.entries)
+      and (old from_backup).lines.is_prefix_of(result.lines)
   }
 
   // An undamaged ledger is only replaced if the backup has each confirmed entry under its number.
@@ -173,7 +175,7 @@ fn last_line(bytes: [u8]) -> [u8] {
 // Adds those of the lines that continue the draft, in whatever order they stand.
 fn carry_over(edit draft: Draft, lines: [Line], until_size: Size? = none) {
   claim (old draft.whole.book.entries).is_prefix_of(draft.whole.book.entries)
-  claim draft.whole.size >= old draft.whole.size
+  claim (old draft.lines).is_prefix_of(draft.lines)
 
   next = draft.next_number()
   for line in lines.filter(line => line.number >= next).sorted_by(line => line.number) {
