@@ -231,7 +231,7 @@ fn tell(aside: Aside, opening: Str) {
   claim if succeeds { Aside.mark_told returned _ }
   claim never uses files except [Aside.mark_told]
 
-  say("{opening} kept in {aside.kept.display()}")
+  say("{opening} kept in {aside.file.display()}")
   as_cleanup(() => aside.mark_told())  // The other task may have failed meanwhile.
 }
 

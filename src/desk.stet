@@ -15,11 +15,17 @@ pub data Saved { place: Int, entry: Entry }
 // What an earlier run left: the entries to send again, and the files that hold no entry.
 pub data Leftovers { waiting: List<Saved> = [], damaged: List<Int> = [], last_place: Int = 0 }
 
-// Where an entry that's set aside is kept, and its flag.
-pub data Aside { kept: Path, flag: Path }
+// The file of an entry that's set aside, and its flag.
+pub data Aside { file: Path, flag: Path }
 
 // An entry that was set aside by a run that may not have said so. `entry` is none if it's damaged.
 pub data Untold { aside: Aside, entry: Entry? }
+
+// The name of an entry's file. If an earlier entry was set aside from the same place, the next
+// attempt gives another name.
+type FileName = waiting(place: Int) | aside(place: Int, attempt: Int)
+
+const flag_suffix = ".untold"
 
 pub fn Desk.open(folder: Path) -> Desk {
   // What's found on the desk is on the disk, before the clerk is told that it's waiting.
@@ -35,10 +41,11 @@ pub fn Desk.open(folder: Path) -> Desk {
 
 pub fn Desk.leftovers(self) -> Leftovers {
   var found = Leftovers {}
-  for name in io.list_names(@folder) {
-    place = place_of(name) else continue
+  for listed in io.list_names(@folder) {
+    name = FileName.read(listed) else continue
+    :waiting(place) | :aside(place, 1) = name else continue
     found.last_place = max(found.last_place, place)
-    if name != file_name(place, "waiting") { continue }
+    if name is not :waiting(_) { continue }
     match read_entry(io.read(@waiting_file(place))) {
       some(entry) => found.waiting.push(Saved { place, entry })
       none => found.damaged.push(place)
@@ -70,44 +77,49 @@ pub fn Desk.forget(self, place: Int) {
   io.remove(@waiting_file(place))
 }
 
-// Keeps an entry that can't be recorded for a person to look at, and returns where it is. It counts
-// as untold until `Aside.mark_told`.
+// Leaves an entry that can't be recorded for a person to look at, and returns where it is. It
+// counts as untold until `Aside.mark_told`.
 pub fn Desk.set_aside(self, place: Int) -> Aside {
   // The entry never stops waiting without a flag on the disk for the next run to find.
   claim before io.rename_new(from, to, _) {
     from == @waiting_file(place)
       and any Desk.aside(_, _) returned aside {
-        to == aside.kept and io.open_to_write(aside.flag, true, true) returned _
+        to == aside.file and io.open_to_write(aside.flag, true, true) returned _
       }
   }
 
-  claim if succeeds { io.rename_new(_, result.kept, _) returned _ }
+  claim if succeeds { io.rename_new(_, result.file, _) returned _ }
 
   // No file is ever replaced or removed for it.
   claim never uses files except [files.read, io.open_to_write, io.rename_new]
 
   var attempt = 1
-  while io.exists(@aside(kept_name(place, attempt)).kept) { attempt += 1 }
-  aside = @aside(kept_name(place, attempt))
-  _ = io.open_to_write(aside.flag)
-  io.rename_new(@waiting_file(place), aside.kept)
+  while io.exists(@aside(:aside(place, attempt)).file) { attempt += 1 }
+  aside = @aside(:aside(place, attempt))
+  aside.mark_untold()
+  io.rename_new(@waiting_file(place), aside.file)
   aside
 }
 
 pub fn Desk.untold(self) -> List<Untold> {
   var found = List<Untold>()
-  for flag in io.list_names(@folder) {
-    name = flag.strip_suffix(".untold") else continue
-    if not is_kept_name(name) { continue }
+  for listed in io.list_names(@folder) {
+    flagged = listed.strip_suffix(flag_suffix) else continue
+    name = FileName.read(flagged) else continue
+    if name is not :aside(_, _) { continue }
 
     // A run that was stopped may have made the flag, and left the entry waiting.
     aside = @aside(name)
-    contents = io.read(aside.kept) catch io.Error { reason: :missing, .. } { continue }
+    contents = io.read(aside.file) catch io.Error { reason: :missing, .. } { continue }
     found.push(Untold { aside, entry: read_entry(contents) })
   }
 
   found
 }
+
+// Opening the flag makes it, empty, and flushes its name. Unlike `io.save_new`, that also works if
+// a run that was stopped has made it already.
+fn Aside.mark_untold(self) { _ = io.open_to_write(@flag) }
 
 pub fn Aside.mark_told(self) {
   claim before io.remove(path, _) { path == @flag }
@@ -116,29 +128,31 @@ pub fn Aside.mark_told(self) {
   io.remove(@flag)
 }
 
-fn Desk.aside(self, name: Str) -> Aside {
-  Aside { kept: "{@folder}/{name}", flag: "{@folder}/{name}.untold" }
+fn Desk.aside(self, name: FileName) -> Aside {
+  Aside { file: "{@folder}/{name.text()}", flag: "{@folder}/{name.text()}{flag_suffix}" }
 }
 
-fn kept_name(place: Int, attempt: Int) -> Text {
-  file_name(place, if attempt == 1 { "set-aside" } else { "{attempt}.set-aside" })
+fn Desk.waiting_file(self, place: Int) -> Path { "{@folder}/{FileName.waiting(place).text()}" }
+
+fn FileName.text(self) -> Text {
+  match self {
+    :waiting(place) => "{place.zero_pad(10)}.waiting"
+    :aside(place, 1) => "{place.zero_pad(10)}.set-aside"
+    :aside(place, attempt) => "{place.zero_pad(10)}.{attempt}.set-aside"
+  }
 }
 
-fn is_kept_name(name: Str) -> Bool {
-  [digits, second, ..] = name.split('.').list() else return false
-  place = digits.parse_digits(10) else return false
-  name == kept_name(place, second.parse_digits(10) else 1)
-}
-
-fn Desk.waiting_file(self, place: Int) -> Path { "{@folder}/{file_name(place, "waiting")}" }
-
-fn file_name(place: Int, kind: Str) -> Text { "{place.zero_pad(10)}.{kind}" }
-
-// Returns none for a file that isn't one of the desk's own.
-fn place_of(name: Str) -> Int? {
-  (digits, some(kind)) = name.cut('.') else return none
+// Returns none for a name that isn't spelled just as the desk would spell it.
+fn FileName.read(text: Str) -> FileName? {
+  (digits, some(rest)) = text.cut('.') else return none
   place = try digits.parse_digits(10)
-  if kind is "waiting" | "set-aside" and name == file_name(place, kind) { place } else { none }
+  name: FileName = if rest == "waiting" {
+    :waiting(place)
+  } else {
+    :aside(place, rest.cut('.').0.parse_digits(10) else 1)
+  }
+
+  if name.text() == text { name } else { none }
 }
 
 fn read_entry(contents: [u8]) -> Entry? {

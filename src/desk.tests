@@ -21,7 +21,7 @@ test "a damaged entry is reported, and one that's set aside keeps its place" {
   io.update("desk/0000000001.waiting", contents => (contents else []).replace("180", "130"))
   for name in ["notes", "9223372036854775807"] { io.save("desk/{name}.txt", "not an entry") }
   expect desk.leftovers() == Leftovers { damaged: [1], last_place: 1 }
-  expect io.exists(desk.set_aside(1).kept)
+  expect io.exists(desk.set_aside(1).file)
   expect desk.leftovers() == Leftovers { last_place: 1 }
 }
 
@@ -87,7 +87,7 @@ test "an entry is untold until it's marked, and other files' names flag nothing"
   aside = desk.set_aside(1)
   expect desk.untold().size == 1
   aside.mark_told()
-  expect desk.untold().is_empty() and io.exists(aside.kept)
+  expect desk.untold().is_empty() and io.exists(aside.file)
 }
 
 test "only a waiting entry, or one that's set aside under its first name, holds a place" {
@@ -122,7 +122,7 @@ test "each entry that's set aside stays where the clerk was told, whatever comes
   var named = List<Path>()
   for at, place in places {
     io.save(desk.waiting_file(place), "entry {at}")
-    named.push(desk.set_aside(place).kept)
+    named.push(desk.set_aside(place).file)
   }
 
   _ = take desk
