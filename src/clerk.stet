@@ -24,6 +24,9 @@ pub data CannotSave { cause: io.Error }
 // Another task has failed, and will say why.
 pub data Stopped {}
 
+// Why an entry was set aside. The daemon's reason isn't saved, so a later run doesn't have it.
+type Cause = refused(Action, reason: Text) | refused_earlier(Action) | damaged
+
 shared port Unsent = queue.Queue<Saved> { handle }
 
 fn unsent(take request: queue.Request<Saved>) -> queue.Response<Saved> { Unsent.handle(request) }
@@ -59,15 +62,7 @@ pub fn run(market: Path, folder: Path) -> Bool {
   desk = Desk.open(folder)
   leftovers = desk.leftovers()
   for place in leftovers.damaged { _ = desk.set_aside(place) }
-  all_untold = desk.untold()
-  for at, untold in all_untold {
-    invariant every earlier in all_untold[..at] { tell(earlier.aside, _) returned _ }
-
-    tell(untold.aside, match untold.entry {
-      some(entry) => "set aside: {entry.action.describe()}: the daemon refused it. It's"
-      none => "damaged: an entry can't be read, and is"
-    })
-  }
+  has_told = tell_untold(desk)
 
   with Unsent = queue.Queue<Saved>.new(system.no_limit) {
     for at, saved in leftovers.waiting {
@@ -79,8 +74,30 @@ pub fn run(market: Path, folder: Path) -> Bool {
 
     (all_saved, all_confirmed) =
       tasks.all(() => take_entries(desk, leftovers.last_place), () => send_entries(market, desk))
-    all_saved and all_confirmed and all_untold.is_empty()
+    all_saved and all_confirmed and not has_told
   }
+}
+
+// Tells of each entry that was set aside without the clerk hearing of it, and returns whether there
+// were any.
+fn tell_untold(desk: Desk) -> Bool {
+  claim if succeeds {
+    any Desk.untold(_) returned found {
+      result == not found.is_empty() and every untold in found { tell(untold.aside, _) returned _ }
+    }
+  }
+
+  all_untold = desk.untold()
+  for at, untold in all_untold {
+    invariant every earlier in all_untold[..at] { tell(earlier.aside, _) returned _ }
+
+    tell(untold.aside, match untold.entry {
+      some(entry) => :refused_earlier(entry.action)
+      none => :damaged
+    })
+  }
+
+  not all_untold.is_empty()
 }
 
 // Returns whether every line was an entry.
@@ -216,7 +233,7 @@ fn deliver(market: Path, desk: Desk, saved: Saved) -> Bool {
       }
       :refused(reason) => {
         aside = desk.set_aside(saved.place)
-        tell(aside, "refused: {saved.entry.action.describe()}: {reason}. It's")
+        tell(aside, :refused(saved.entry.action, reason))
         return false
       }
       :failed(reason) => wait_to_retry(reason, pause_after_failure, edit has_warned)
@@ -224,14 +241,22 @@ fn deliver(market: Path, desk: Desk, saved: Saved) -> Bool {
   }
 }
 
-// Says where an entry that was set aside is kept, after the words in `opening`.
-fn tell(aside: Aside, opening: Str) {
+// Says why an entry was set aside, and where it is.
+fn tell(aside: Aside, cause: Cause) {
   // Its flag only goes once the line is out.
   claim before Aside.mark_told(told) { told.flag == aside.flag and io.write_stdout returned _ }
   claim if succeeds { Aside.mark_told returned _ }
   claim never uses files except [Aside.mark_told]
 
-  say("{opening} kept in {aside.file.display()}")
+  file = aside.file.display()
+  say(match cause {
+    :refused(action, reason) => "refused: {action.describe()}: {reason}. It's kept in {file}"
+    :refused_earlier(action) => {
+      "set aside: {action.describe()}: the daemon refused it. It's kept in {file}"
+    }
+    :damaged => "damaged: an entry can't be read, and is kept in {file}"
+  })
+
   as_cleanup(() => aside.mark_told())  // The other task may have failed meanwhile.
 }
 
