@@ -1,6 +1,6 @@
 // The entries that have been recorded, the rule that tells a retry from a new one, and the rule for
 // what a change may replace.
-import ./sale { Entry, Id, Number, Replaced, Sale }
+import ./sale { Action, Entry, Id, Number, Replaced, Sale }
 
 // An entry's number is its place in `entries`, counting from 1. A sale and its changes share the
 // sale's own number as their *first*.
@@ -119,7 +119,8 @@ pub fn Book.admit(edit self, entry: Entry) -> Verdict {
 
   number = @entries.size + 1
   if entry.action.replaces() is some(replaced) {
-    if @refusal(replaced, entry.action is :void(_)) is some(refusal) { return :refused(refusal) }
+    (named, latest) = (@entries.get(replaced - 1), @latest_of(replaced))
+    if refusal(entry.action, replaced, named, latest) is some(reason) { return :refused(reason) }
     first = @first_of(replaced)
     @firsts[number] = first
     @latests[first] = number
@@ -130,12 +131,12 @@ pub fn Book.admit(edit self, entry: Entry) -> Verdict {
   :recorded(number)
 }
 
-// Returns why a change can't replace this entry, or none if it can.
-fn Book.refusal(self, number: Number, is_void: Bool) -> Refusal? {
-  entry = @entries.get(number - 1) else return :missing(number)
-  latest = @latest_of(number)
+// Returns why a change can't replace the entry with this number, or none if it can. `named` is that
+// entry, if there is one, and `latest` is the number of its sale's latest.
+fn refusal(change: Action, number: Number, named: read Entry?, latest: Int) -> Refusal? {
+  entry = named else return :missing(number)
   if latest != number { return :replaced(number, latest) }
-  if is_void and entry.action is :void(_) { :already_void(number) } else { none }
+  if change is :void(_) and entry.action is :void(_) { :already_void(number) } else { none }
 }
 
 // Admits a batch in order, so that a retry is recognized even beside its first try, and a change is
@@ -237,7 +238,10 @@ pub fn Sequel.add(edit self, book: Book, entry: Entry) -> Bool {
 
   if book.places.has(entry.id) or @ids.has(entry.id) { return false }
   if entry.action.replaces() is some(number) {
-    if not @can_replace(book, number, entry.action is :void(_)) { return false }
+    // The book doesn't know of the changes that are here.
+    if @replaced.has(number) { return false }
+    (named, latest) = (@entry_at(book, number), book.latest_of(number))
+    if refusal(entry.action, number, named, latest) is not none { return false }
     @replaced.add(number)
   }
 
@@ -246,11 +250,9 @@ pub fn Sequel.add(edit self, book: Book, entry: Entry) -> Bool {
   true
 }
 
-fn Sequel.can_replace(self, book: Book, number: Number, is_void: Bool) -> Bool {
-  if @replaced.has(number) { return false }
-  if number <= book.entries.size { return book.refusal(number, is_void) is none }
-  entry = @entries.get(number - book.entries.size - 1) else return false
-  not (is_void and entry.action is :void(_))
+// The entry that would have this number, once the sequel is joined to the book.
+fn Sequel.entry_at(self, book: Book, number: Number) -> read Entry? {
+  book.entries.get(number - 1) else @entries.get(number - book.entries.size - 1)
 }
 
 pub proof fn no_entry_is_recorded_twice(book: Book, first: Size, second: Size) {
