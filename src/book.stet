@@ -119,8 +119,8 @@ pub fn Book.admit(edit self, entry: Entry) -> Verdict {
 
   number = @entries.size + 1
   if entry.action.replaces() is some(replaced) {
-    (named, latest) = (@entries.get(replaced - 1), @latest_of(replaced))
-    if refusal(entry.action, replaced, named, latest) is some(reason) { return :refused(reason) }
+    objection = refusal(entry.action, replaced, @entries.get(replaced - 1), @latest_of(replaced))
+    if objection is some(reason) { return :refused(reason) }
     first = @first_of(replaced)
     @firsts[number] = first
     @latests[first] = number
