@@ -1,5 +1,5 @@
 // A clerk's client. One task saves what's typed and another sends it, so the clerk can go on
-// entering sales while the daemon is away.
+// typing while the daemon is away.
 import error
 import io
 import net

@@ -43,6 +43,8 @@ pub fn Desk.leftovers(self) -> Leftovers {
   var found = Leftovers {}
   for listed in io.list_names(@folder) {
     name = FileName.read(listed) else continue
+
+    // An entry that's under a later name doesn't hold its place, since `set_aside` skips that name.
     :waiting(place) | :aside(place, 1) = name else continue
     found.last_place = max(found.last_place, place)
     if name is not :waiting(_) { continue }

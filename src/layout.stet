@@ -7,7 +7,7 @@
 //     NUMBER  BATCH  TIME  ID  void  N  CHECKSUM
 //
 // The second line is the mark, which is the only part that's ever overwritten. It moves past a
-// batch once that batch is on the disk, and before any of its sales is confirmed.
+// batch once that batch is on the disk, and before any of its entries is confirmed.
 part proofs/layout
 
 import time
@@ -22,7 +22,7 @@ pub const header_size = title.size + mark_label.size + mark_digits + checked_lin
 // No record's line is longer.
 pub const max_line_size = 1024
 
-// The sales of one batch were written together, and have the same `batch` and `time`.
+// The entries of one batch were written together, and have the same `batch` and `time`.
 pub data Record { number: Size, batch: Size, time: Moment, entry: Entry }
 
 pub fn empty_ledger() -> Text { title + mark_line(header_size) }
@@ -53,7 +53,7 @@ pub fn is_mark(line: [u8]) -> Bool {
   checked_line.read(line) is some(text) and text.starts_with(mark_label)
 }
 
-// Whether a line is read as this sale, under this number.
+// Whether a line is read as this entry, under this number.
 pub spec fn reads_as(line: [u8], number: Int, entry: Entry) -> Bool {
   line.size <= 1 << 48
     and Record.read(line) is some(record)
@@ -81,7 +81,7 @@ pub fn Record.line(self) -> Text {
   checked_line.write("{@number}\t{@batch}\t{time.format(@time)}\t{fields}")
 }
 
-// The lines of a batch, whose first sale has the number `first`.
+// The lines of a batch, whose first entry has the number `first`.
 pub fn batch_lines(entries: [Entry], first: Size, batch: Size, time: Moment) -> Text {
   claim spells(result, first, entries)
 

@@ -22,7 +22,7 @@ pub type Ledger {
   locked_file: io.File,  // This stays open when a recovery replaces the writer's handle.
   identity: unix.Metadata,
   writer: Writer,
-  confirmed_count: Size,  // how many of the writer's sales a clerk may have been told of
+  confirmed_count: Size,  // how many of the writer's entries a clerk may have been told of
   // After a failure, the writer may be ahead of the disk, so the next batch begins with a recovery.
   needs_recovery: Bool = false,
 }
@@ -68,7 +68,7 @@ pub proof fn a_restart_finds_the_book(ledger: Ledger, contents: [u8]) {
 
 pub fn path_in(market: Path) -> Path { "{market}/ledger" }
 
-// Where a starting daemon has a spare copy of the sales that it keeps, until the mark covers them.
+// Where a starting daemon has a spare copy of the continuation, until the mark covers it.
 fn spare_in(market: Path) -> Path { "{market}/ledger.keeping" }
 
 pub fn read_spare(market: Path) -> List<u8> {
@@ -102,7 +102,7 @@ pub fn Ledger.open(market: Path) -> Ledger {
     }
   }
 
-  // The ledger's name is on the disk before any sale is confirmed into it.
+  // The ledger's name is on the disk before any entry is confirmed into it.
   claim if succeeds { io.sync_parent(path_in(market)) returned _ }
 
   // An existing ledger is only changed by recovery.
@@ -142,7 +142,7 @@ pub fn Ledger.open(market: Path) -> Ledger {
   }
 }
 
-// Makes the batch's new sales durable together, and only then returns what to tell each clerk.
+// Makes the batch's new entries durable together, and only then returns what to tell each clerk.
 pub fn Ledger.record(edit self, batch: [Entry]) -> List<Verdict> {
   claim if succeeds {
     result.size == batch.size and Writer.record(_, batch) returned result
@@ -154,7 +154,7 @@ pub fn Ledger.record(edit self, batch: [Entry]) -> List<Verdict> {
       and every at, entry in batch { @writer.written.book.bears_out(entry, result[at]) }
   }
 
-  // A confirmed sale keeps its number, whether or not this batch or an earlier one failed.
+  // A confirmed entry keeps its number, whether or not this batch or an earlier one failed.
   claim (old self).confirmed().is_prefix_of(@confirmed())
 
   claim if succeeds { io.File.write_at never failed and io.File.sync never failed }
@@ -275,9 +275,9 @@ fn log_continuation(entries: [Entry]) {
 }
 
 // Recovers the ledger after this daemon's own failed batch, and trims what that left after the
-// mark. `known` has the sales that are known to have been confirmed.
+// mark. `known` has the entries that are known to have been confirmed.
 fn Writer.recover(path: Path, known: [Entry]) -> Writer {
-  // The file is only changed if it's undamaged, and has every one of those sales.
+  // The file is only changed if it's undamaged, and has every one of those entries.
   claim before trim(_, contents, size) {
     io.File.read_all returned contents and any recovery.recover(of) returned confirmed {
       of == contents and size == confirmed.size and known.is_prefix_of(confirmed.book.entries)
@@ -343,7 +343,7 @@ fn Writer.record(edit self, batch: [Entry]) -> List<Verdict> {
       and every at, entry in batch { @written.book.bears_out(entry, result[at]) }
   }
 
-  // The file gains the book's new sales, in one write at its end, and nothing else.
+  // The file gains the book's new entries, in one write at its end, and nothing else.
   claim if succeeds { @is_in_step() }
   claim (old self).entries().is_prefix_of(@entries())
   claim every entry in @entries()[(old self).entries().size..] { batch.has(entry) }
@@ -357,7 +357,7 @@ fn Writer.record(edit self, batch: [Entry]) -> List<Verdict> {
     append never called and @lines == old @lines
   }
 
-  // No confirmed sale is ever overwritten, even by a batch that fails.
+  // No confirmed entry is ever overwritten, even by a batch that fails.
   claim before io.File.write_at(_, at, bytes) {
     at >= old @written.size or at + bytes.size <= layout.header_size
   }
@@ -395,7 +395,8 @@ fn append(file: io.File, at: Size, lines: [u8]) {
   move_mark(file, at + lines.size)
 }
 
-// This has a flush of its own. In a shared one, the mark could reach the disk before the sales did.
+// This has a flush of its own. In a shared one, the mark could reach the disk before the entries
+// did.
 fn move_mark(file: io.File, size: Size) {
   claim if succeeds {
     any io.File.write_at(_, at, line) returned _ {

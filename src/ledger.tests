@@ -408,19 +408,19 @@ fn line_after(fate: LineFate, number: Size) -> List<u8> {
   line
 }
 
-test "a restart keeps just the sales that directly continue the ledger" (later: Fates) {
+test "a restart takes up just the sales that directly continue the ledger" (later: Fates) {
   _ = run_once("1")
   fates = [LineFate.intact] + later
   lines = List.filled_by(fates.size, at => line_after(fates[at], at + 2))
-  kept = fates.find_where(fate => fate is not :intact) else fates.size
-  records = io.read("market/ledger")[layout.header_size..] + lines[..kept].join([])
+  count = fates.find_where(fate => fate is not :intact) else fates.size
+  records = io.read("market/ledger")[layout.header_size..] + lines[..count].join([])
   io.open_to_write("market/ledger").add(lines.join([]))
 
   _ = Ledger.open("market")
   Disk.restart(0)
   expect io.read("market/ledger")
     == concat([layout.title, layout.mark_line(layout.header_size + records.size), records])
-  expect run_once("{kept + 1} {kept + 2}") == [:repeated(kept + 1), :recorded(kept + 2)]
+  expect run_once("{count + 1} {count + 2}") == [:repeated(count + 1), :recorded(count + 2)]
 }
 
 // Starts a daemon, which meets a fault and is killed. Returns whether it had opened the ledger.
@@ -471,7 +471,7 @@ test "wherever a restart is stopped, the next one still has the sales after the 
   expect_restart_to_give(whole)
 }
 
-test "through any run of failed starts, the sales after the mark are kept" (starts: BadStarts) {
+test "through any run of failed starts, the sales after the mark are taken up" (starts: BadStarts) {
   whole = restore_older_mark()
   Fs.garbles_torn_writes = true
   Fs.shows_freed_blocks = true
@@ -480,7 +480,7 @@ test "through any run of failed starts, the sales after the mark are kept" (star
 }
 
 // Writing these lines again where they are wouldn't save them, since they begin a new block.
-test "sales that a restart keeps outlast a power cut, though their own flush had failed" {
+test "sales that a restart takes up outlast a power cut, though their own flush had failed" {
   var ledger = Ledger.open("market")
   _ = ledger.record(lots("a"))
   Fs.failing_syncs = 1
@@ -496,7 +496,7 @@ test "sales that a restart keeps outlast a power cut, though their own flush had
   ]))
 }
 
-test "a ledger whose sales were kept is still one file, with one daemon" {
+test "a ledger whose sales were taken up is still one file, with one daemon" {
   whole = restore_older_mark()
   other = reach_by(:linked_file)
   _first = Ledger.open("market")

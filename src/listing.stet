@@ -13,7 +13,7 @@ import ./totals { Party, Range, Row }
 pub fn read_ledger(market: Path, visit: fn(Record)) -> Reading {
   claim never uses files except [files.read]
 
-  // The mark is read first. The daemon never changes the sales that it covers.
+  // The mark is read first. The daemon never changes the entries that it covers.
   file = io.open(ledger.path_in(market))
   header = read_header(file)
   contents = header + file.reader(at: header.size).read_all()

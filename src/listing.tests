@@ -3,7 +3,7 @@ import ./mishaps { Mishap, befall, every_version }
 
 with Fs, Disk, FileInfo, FileControl = FakeDisk.new(), Log = FakeLog.new()
 
-type Outcome = sales(Int) | damaged(recovery.Damage)
+type Outcome = entries(Int) | damaged(recovery.Damage)
 
 fn listed() -> Outcome {
   var count = 0
@@ -12,10 +12,10 @@ fn listed() -> Outcome {
   }
 
   expect book.entries.size == count
-  :sales(count)
+  :entries(count)
 }
 
-test "whatever befalls a ledger, the listing finds the sales or the damage that a daemon would" (
+test "whatever befalls a ledger, the listing finds the entries or the damage that a daemon would" (
   mishaps: List<Mishap>,
 ) {
   versions = every_version()
@@ -23,7 +23,7 @@ test "whatever befalls a ledger, the listing finds the sales or the damage that 
   for mishap in mishaps { befall(edit contents, mishap, versions) }
 
   io.save("market/ledger", contents)
-  recovered = Outcome.sales(recovery.recover(contents).book.entries.size) catch damage {
+  recovered = Outcome.entries(recovery.recover(contents).book.entries.size) catch damage {
     :damaged(damage)
   }
 

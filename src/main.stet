@@ -60,7 +60,7 @@ fn serve(market: Path) -> u8 {
   0
 }
 
-fn enter_sales(market: Path, folder: Path) -> u8 {
+fn run_clerk(market: Path, folder: Path) -> u8 {
   if Terminal.is_terminal(:input) {
     Log.line("Enter each sale as: boat, species, weight, buyer, price")
     Log.line("To change entry N: void N, or correct N, boat, species, weight, buyer, price")
@@ -113,7 +113,7 @@ fn restore_ledger(market: Path, backup: Path) -> u8 {
   }
 
   var summary = "entries restored: {restored.entry_count}\n"
-  if restored.kept is some(path) { summary.add("the old ledger is kept in {path}\n") }
+  if restored.kept_copy is some(path) { summary.add("the old ledger is kept in {path}\n") }
   io.write_stdout(summary) catch e { return report(1, "restored, but couldn't print that: {e}") }
   0
 }
@@ -136,7 +136,7 @@ fn main() -> u8 {
   command = cli.read<Command>("fishledger") catch e { return cli.report(e) }
   match command {
     :serve(market) => serve(market.path())
-    :clerk(market, folder) => enter_sales(market.path(), folder.path())
+    :clerk(market, folder) => run_clerk(market.path(), folder.path())
     :list(market) => print_books(() => listing.print_sales(market.path()))
     :history(market) => print_books(() => listing.print_history(market.path()))
     :totals(market, party, range) => {

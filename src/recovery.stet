@@ -1,7 +1,7 @@
 // Reads a ledger's bytes, and tells an unfinished last write from damage.
 //
 // The two can look just the same, so the mark decides, and not their looks. All that's before it
-// has to be perfect. What's after it may be trimmed, but for the sales that continue the ledger.
+// has to be perfect. What's after it may be trimmed, but for the entries that continue the ledger.
 import ./book { Book, can_follow }
 import ./confirmed { Confirmed }
 import ./layout { Record, header_size }
@@ -10,6 +10,7 @@ import ./whole_lines { WholeLines, first_line }
 // A ledger as far as it can be read, which is up to the mark unless there's damage before that.
 pub data Reading { intact: Confirmed, damage: Damage? }
 
+// What's printed says "sale" for any entry, here and in `Damage.describe`.
 pub table Flaw | text: Str {
   no_title     | "it doesn't begin as a ledger of format 1 does"
   cut_short    | "the file ends before its confirmed sales do"
@@ -34,7 +35,7 @@ pub fn Damage.describe(self, file: Str) -> Text {
     + "Nothing was changed."
 }
 
-// Whether the confirmed part of a file holds just these sales. It may end with anything.
+// Whether the confirmed part of a file holds just these entries. It may end with anything.
 pub spec fn is_ledger_of(contents: [u8], book: Book) -> Bool {
   if contents.size > 1 << 48 { return false }
   size = layout.read_mark(contents) else contents.size
@@ -43,10 +44,10 @@ pub spec fn is_ledger_of(contents: [u8], book: Book) -> Bool {
     and layout.spells(contents[header_size..size], 1, book.entries)
 }
 
-// Reads the sales up to the mark, or up to the first damage, and passes each one to `visit`.
+// Reads the entries up to the mark, or up to the first damage, and passes each one to `visit`.
 //
 // A power cut can tear the mark itself. That's only written when every line is whole and on the
-// disk, so without a mark the whole file has to be perfect, and all of it is kept.
+// disk, so without a mark the whole file has to be perfect, and all of it counts.
 pub fn read_confirmed(contents: [u8], visit: fn(Record)) -> Reading {
   claim if result.damage is none {
     result.intact.size == (layout.read_mark(contents) else contents.size)
@@ -134,7 +135,7 @@ pub fn admit_next(edit book: Book, record: Record) -> Flaw? {
   }
 }
 
-// Returns the sales up to the mark, unless there's damage before it or after it.
+// Returns the entries up to the mark, unless there's damage before it or after it.
 pub fn recover(contents: [u8]) -> Confirmed fails Damage {
   claim if succeeds {
     result.size == (layout.read_mark(contents) else contents.size)
@@ -170,7 +171,7 @@ pub fn check_tail(contents: [u8], confirmed: Confirmed) fails Damage {
   }
 
   // No crash leaves two unconfirmed batches, but a copy that was made of a busy ledger may have
-  // them, and then the sales of the first were confirmed.
+  // them, and then the entries of the first were confirmed.
   rest = contents[confirmed.size..]
   if has_batch_after(rest, confirmed.last_batch + 1) {
     fail damage_at(contents, confirmed.size, :stale_mark)
@@ -189,8 +190,8 @@ fn has_batch_after(rest: [u8], batch: Int) -> Bool {
   false
 }
 
-// Whether what follows the mark has a mark of its own, or begins with a sale that isn't the next.
-// A sale further on shows nothing, since a failed write may expose a block that a cut had freed.
+// Whether what follows the mark has a mark of its own, or begins with an entry that isn't the next.
+// An entry further on shows nothing, since a failed write may expose a block that a cut had freed.
 fn is_foreign(rest: [u8], confirmed: Confirmed) -> Bool {
   claim if result { rest.has('\n') }
 

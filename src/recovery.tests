@@ -19,7 +19,7 @@ fn ids_in(contents: [u8]) -> Text {
   recover(contents).book.entries.map(entry => Text(entry.id)).join(" ")
 }
 
-test "a whole ledger is kept" {
+test "a whole ledger is read" {
   expect ids_in(layout.empty_ledger()) == ""
   expect ids_in(three_sales()) == "a b c"
   expect recover(three_sales()).last_batch == 2
@@ -151,12 +151,12 @@ fn voids_of(numbers: [sale.Number]) -> Text {
   layout.batch_lines(entries, 4, 3, Moment.epoch())
 }
 
-test "a change that breaks the rules is damage before the mark, and ends what's kept after it" {
+test "a change that breaks the rules is damage before the mark, and ends the continuation after it" {
   // The second void names an entry that was replaced, a void, itself, or a later entry.
   batch = voids_of([1, each<sale.Number>(1, 4, 5, 6), 2])
   sales = three_sales()[header_size..].utf8_lossy()
   expect recover(ledger_of([sales, batch])) fails Damage { flaw: :bad_change, line: 7, .. }
 
-  kept = recover(three_sales() + batch.bytes).continuation(batch)
-  expect kept.lines == voids_of([1]).bytes
+  continuation = recover(three_sales() + batch.bytes).continuation(batch)
+  expect continuation.lines == voids_of([1]).bytes
 }

@@ -14,8 +14,8 @@ pub data OwnLedger {}
 // The ledger is a symbolic link to an earlier kept copy, which a save would replace.
 pub data LinkToKeptCopy {}
 
-// `kept` is where the old ledger is, if there was one.
-pub data Restored { entry_count: Size, kept: Path? }
+// `kept_copy` is where the old ledger is, if there was one.
+pub data Restored { entry_count: Size, kept_copy: Path? }
 
 // Any damage that this fails with is the backup's.
 pub fn run(market: Path, backup: Path) -> Restored {
@@ -42,8 +42,8 @@ pub fn run(market: Path, backup: Path) -> Restored {
   }
 
   claim if succeeds {
-    match result.kept {
-      some(kept) => keep_and_replace(_, _, kept, _) returned _
+    match result.kept_copy {
+      some(kept_copy) => keep_and_replace(_, _, kept_copy, _) returned _
       none => io.save_new returned _
     }
   }
@@ -75,7 +75,7 @@ pub fn run(market: Path, backup: Path) -> Restored {
   from_backup = Draft.of_backup(contents, confirmed, spare)
   if not io.exists(path) {
     io.save_new(path, from_backup.contents())
-    return Restored { entry_count: from_backup.whole.book.entries.size, kept: none }
+    return Restored { entry_count: from_backup.whole.book.entries.size, kept_copy: none }
   }
 
   old_file = ledger.lock_file(market)
@@ -84,11 +84,11 @@ pub fn run(market: Path, backup: Path) -> Restored {
 
   earlier = earlier_copies(market)
   if is_link_to_any(path, earlier) { fail LinkToKeptCopy {} }
-  kept = kept_copy_in(market, earlier.size + 1)
+  kept_copy = kept_copy_in(market, earlier.size + 1)
 
   if layout.read_mark(old_contents) is none { warn_of_lost_mark() }
-  keep_and_replace(path, old_file, kept, draft.contents())
-  Restored { entry_count: draft.whole.book.entries.size, kept }
+  keep_and_replace(path, old_file, kept_copy, draft.contents())
+  Restored { entry_count: draft.whole.book.entries.size, kept_copy }
 }
 
 spec fn may_save(market: Path, backup: Path, saved: Path, bytes: [u8]) -> Bool {
@@ -120,10 +120,10 @@ fn warn_of_lost_mark() {
 }
 
 // The old ledger is copied and not moved, since a daemon that found none would start again at #1.
-fn keep_and_replace(path: Path, old_file: io.File, kept: Path, contents: [u8]) {
+fn keep_and_replace(path: Path, old_file: io.File, kept_copy: Path, contents: [u8]) {
   // The ledger is replaced in one durable step, and only once its copy is durable.
   claim before io.save(saved, _, _) {
-    saved == path and file_details.copy_new(path, kept, true) returned _
+    saved == path and file_details.copy_new(path, kept_copy, true) returned _
   }
 
   claim if succeeds {
@@ -133,7 +133,7 @@ fn keep_and_replace(path: Path, old_file: io.File, kept: Path, contents: [u8]) {
   // The copy only goes if it's this restore's own, and the old ledger was seen to be in place after
   // the failure.
   claim before io.remove(removed, _) {
-    removed == kept
+    removed == kept_copy
       and not (file_details.copy_new failed io.Error { reason: :exists, .. })
       and is_still_at(path, old_file) returned true
   }
@@ -142,12 +142,12 @@ fn keep_and_replace(path: Path, old_file: io.File, kept: Path, contents: [u8]) {
   claim never uses files except [files.read, file_details.copy_new, io.save, io.remove]
 
   {
-    file_details.copy_new(path, kept)
+    file_details.copy_new(path, kept_copy)
     io.save(path, contents)
   } catch e {
     // Either call may have failed at its last flush, when its file was already in place.
     if e.reason is not :exists and is_still_at(path, old_file) {
-      io.remove(kept) catch _ {}  // The first failure is the one to report.
+      io.remove(kept_copy) catch _ {}  // The first failure is the one to report.
     }
 
     fail e

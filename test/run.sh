@@ -66,7 +66,7 @@ expect_text out "damaged: an entry can't be read, and is kept in desk/0000000001
 expect_exit 0 "$PROGRAM" clerk market desk < /dev/null
 test ! -s out
 
-# With the mark from before it put back, a sale is kept just as it was.
+# With the mark from before it put back, a sale is taken up just as it was.
 head -n 2 market/ledger > old_header
 echo 'Havbris, ling, 12, Berg, 95' | expect_exit 0 timeout 60 "$PROGRAM" clerk market desk
 kill -KILL $daemon

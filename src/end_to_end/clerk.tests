@@ -431,7 +431,7 @@ fn expect_told_of_correction(first_output: Str, has_ended_itself: Bool) {
     expect not second.stdout.contains("waiting: ")
   }
 
-  expect read_file(first_set_aside) is some(kept) and kept.contains("\t4.150\t")
+  expect read_file(first_set_aside) is some(aside) and aside.contains("\t4.150\t")
   expect run_command("clerk market ann") == CommandResult {} and recorded_ids().size == 3
 }
 

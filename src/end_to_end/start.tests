@@ -47,7 +47,7 @@ fn restore_first_mark_after(requests: [Str]) {
   write_file("market/ledger", ledger_text().replace(ledger_text().lines()[1], old_mark))
 }
 
-test "a confirmed sale is kept when the mark from before it is put back" {
+test "a confirmed sale is taken up when the mark from before it is put back" {
   with_machine(() => {
     restore_first_mark_after([ling_b])
     time_of_b = column(2)[1]
@@ -62,7 +62,7 @@ test "a confirmed sale is kept when the mark from before it is put back" {
   })
 }
 
-test "a batch after the mark is kept as far as it's intact" {
+test "a batch after the mark is taken up as far as it's intact" {
   with_machine(() => {
     restore_first_mark_after([])
     entries = [ling_b, hake_c, hake_d].map(line => protocol.read_request(line.trim_suffix("\n")))
@@ -88,7 +88,7 @@ test "a mark from two batches ago stops the daemon" {
   })
 }
 
-test "a sale whose flush failed is really on the disk once a restart has kept it" {
+test "a sale whose flush failed is really on the disk once a restart has taken it up" {
   with_machine(() => {
     first = start_daemon()
     expect sell("a") == "confirmed\t1"
@@ -106,7 +106,7 @@ test "a sale whose flush failed is really on the disk once a restart has kept it
   })
 }
 
-test "a change after the mark is kept, and one that's damaged stops the daemon" {
+test "a change after the mark is taken up, and one that's damaged stops the daemon" {
   with_machine(() => {
     first = start_daemon()
     expect ask(sale_a) == "confirmed\t1"

@@ -21,7 +21,7 @@ pub proof fn one_line_spells(line: [u8], number: Int, entry: Entry) {
   claim spells(line, number, [entry])
 }
 
-// Lines that are added to a ledger add their sales to its book, and change no earlier one.
+// Lines that are added to a ledger add their entries to its book, and change no earlier one.
 pub proof fn lines_join(front: [u8], back: [u8], first: Int, earlier: [Entry], later: [Entry]) {
   require spells(front, first, earlier), spells(back, first + earlier.size, later)
   claim spells(front + back, first, earlier + later)
