@@ -70,6 +70,8 @@ pub fn read_confirmed(contents: [u8], visit: fn(Record)) -> Reading {
   var book = Book.new(), last_batch: Size = 0, at: Size = header_size, flaw: Flaw? = none
   while at < size {
     invariant flaw is none and header_size <= at <= size and at <= contents.size
+
+    // The book has an entry for each line so far, and they're the first of those that were written.
     invariant layout.spells(contents[header_size..at], 1, book.entries)
     invariant every written: Book {
       if is_ledger_of(contents, written) {
@@ -92,16 +94,10 @@ pub fn read_confirmed(contents: [u8], visit: fn(Record)) -> Reading {
 
     spec earlier = book.entries
     proof layout.one_line_spells(line, record.number, record.entry)
-    prove every written: Book {
-      if is_ledger_of(contents, written) {
-        record.number == earlier.size + 1 and can_follow(earlier, record.entry)
-      }
-    }
 
     flaw = admit_next(edit book, record)
     if flaw is not none { break }
     proof layout.lines_join(contents[header_size..at], line, 1, earlier, [record.entry])
-    prove contents[header_size..at + line.size] == contents[header_size..at] + line
     visit(record)
     last_batch = record.batch
     at += line.size
