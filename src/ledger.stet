@@ -57,12 +57,9 @@ pub spec fn Ledger.holds(self, number: Int, entry: Entry) -> Bool {
 pub proof fn a_restart_finds_the_book(ledger: Ledger, contents: [u8]) {
   require contents.size <= 1 << 48  // No list can hold more.
   claim if not ledger.needs_recovery {
-    writer = ledger.writer
-    if (layout.title.bytes + layout.mark_line(writer.written.size) + writer.lines).is_prefix_of(
-      contents
-    ) {
-      recovery.is_ledger_of(contents, writer.written.book)
-    }
+    written = ledger.writer.written
+    bytes = layout.title.bytes + layout.mark_line(written.size) + ledger.writer.lines
+    if bytes.is_prefix_of(contents) { recovery.is_ledger_of(contents, written.book) }
   }
 }
 

@@ -37,11 +37,8 @@ pub fn complete(take from_backup: Draft, contents: [u8], spare: [u8]) -> Draft {
       and match layout.read_mark(contents) {
         none => remains.has_intact_lines(result.whole.book, contents, contents.size)
         some(_) => any Tail.find(_, _, _, _) returned tail {
-          remains.has_intact_lines(
-            result.whole.book,
-            contents[..tail.unfinished_at],
-            tail.unfinished_at,
-          )
+          end = tail.unfinished_at
+          remains.has_intact_lines(result.whole.book, contents[..end], end)
         }
       }
   }
